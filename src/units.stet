@@ -1,0 +1,40 @@
+// The trials count in whole milliseconds, bytes and bits per second, so nothing drifts. The limits
+// are far beyond any real recording, and are only here to keep that arithmetic within 64 bits.
+
+pub const max_millis = 1_000_000_000
+
+pub type Millis = Int where 0 <= it <= max_millis
+pub type Span = Int where 1 <= it <= max_millis  // A length of time that isn't empty.
+pub type SegmentBytes = Int where 1 <= it <= 1_000_000_000_000
+
+// Reads a number that isn't negative, and rounds it to a count of thousandths. That turns seconds
+// into milliseconds, and kbps into bits per second.
+pub fn read_thousandths(text: Str) -> Int? {
+  number = try text.to_float()
+  if number < 0.0 { return none }
+  (number * 1000.0).round().to_int()
+}
+
+pub fn seconds(millis: Int) -> Text {
+  require millis >= 0
+
+  "{millis / 1000}.{(millis % 1000).zero_pad(3)} s"
+}
+
+pub fn kbps(bits_per_second: Int) -> Text {
+  "{((bits_per_second + 500) / 1000).with_commas()} kbps"
+}
+
+test "numbers are rounded to thousandths" {
+  expect read_thousandths("2.002") == 2002
+  expect read_thousandths("3.336667") == 3337
+  expect read_thousandths("0") == 0
+  expect read_thousandths(each("", "-0.0001", "fast", "1e300", "inf", "nan")) is none
+}
+
+test "any time that's printed reads back the same" (millis: Millis) {
+  expect read_thousandths(seconds(millis).trim_suffix(" s")) == millis
+}
+
+expect seconds(61_005) == "61.005 s"
+expect kbps(4_400_500) == "4,401 kbps"

@@ -1,0 +1,94 @@
+// The video, as a player knows it from its manifest before anything is downloaded.
+import ./sheet
+import ./units { Millis, SegmentBytes }
+
+// `sizes` has an entry for each of the video's qualities. A higher quality is usually larger, but
+// in a single segment it needn't be.
+pub data Segment { start: Millis, end: Millis, sizes: List<SegmentBytes> }
+  where start < end and sizes.size > 0
+
+pub fn Segment.length(self) -> Int { @end - @start }
+
+// The speed, in bits per second, that downloads this segment as fast as it plays.
+pub fn Segment.bitrate(self, quality: Size) -> Int { (@sizes[quality] * 8000).ceil_div(@length()) }
+
+// `bitrate` is the average over the whole video, in bits per second.
+pub data Quality { name: Text, bitrate: Int }
+
+// The qualities are in order, lowest first, and are referred to by their positions.
+pub type Video { pub readonly qualities: List<Quality>, pub readonly segments: List<Segment> }
+
+pub fn Video.length(self) -> Millis { @segments[@segments.size - 1].end }
+
+// Reads a header such as "duration,360p,720p", and then a row for each segment.
+pub fn parse(text: Str) -> Video {
+  file = sheet.parse(text)
+  names = quality_names(file.header)
+  var segments = List<Segment>(), length: Millis = 0
+  for row in file.rows {
+    end = length + row.duration(length)
+    segments.push(Segment { start: length, end, sizes: read_sizes(row) })
+    length = end
+  }
+
+  if segments.is_empty() {
+    fail file.header.mistake("there are no segments below the header")
+  }
+
+  // The file's columns may be in any order.
+  bitrates = List.filled_by(names.size, column => average_bitrate(segments, column, length))
+  columns = List.filled_by(names.size, column => column).sorted_by(column => bitrates[column])
+  Video {
+    qualities: columns.map(column => Quality { name: names[column], bitrate: bitrates[column] }),
+    segments: segments.map(segment => {
+      Segment { ..segment, sizes: columns.map(column => segment.sizes[column]) }
+    }),
+  }
+}
+
+fn quality_names(header: sheet.Row) -> List<Text> {
+  if header.cells.size < 2 or header.cells[0] != "duration" {
+    fail header.mistake("expected a header such as duration,360p,720p")
+  }
+
+  names = copy header.cells[1..]
+  if names.has("") or Set.of(names).size < names.size {
+    fail header.mistake("each quality needs a name of its own")
+  }
+
+  names
+}
+
+fn read_sizes(row: sheet.Row) -> List<SegmentBytes> {
+  row.cells[1..].map(cell => {
+    read_size(cell) else fail row.mistake("a size has to be a whole number of bytes, 1 to 10^12")
+  })
+}
+
+fn read_size(text: Str) -> SegmentBytes? { SegmentBytes.of(try text.to_int()) }
+
+fn average_bitrate(segments: [Segment], quality: Size, length: Millis) -> Int {
+  var bytes: i128 = 0
+  for segment in segments { bytes += segment.sizes[quality] }
+  Int(bytes * 8000 / length)
+}
+
+test "segments follow each other, and qualities are put in order" {
+  video = parse("duration,high,low\n2,1000,500\n0.5,200,250\n")
+  expect video.qualities
+    == [Quality { name: "low", bitrate: 2400 }, Quality { name: "high", bitrate: 3840 }]
+  expect video.segments == [
+    Segment { start: 0, end: 2000, sizes: [500, 1000] },
+    Segment { start: 2000, end: 2500, sizes: [250, 200] },
+  ]
+  expect video.length() == 2500
+  expect video.segments[1].bitrate(0) == 4000
+}
+
+test "a mistake is reported with its line" {
+  header = each("duration", "seconds,low", "duration,low,low", "duration,", "duration,low")
+  expect parse(header) fails sheet.Mistake { line: 1, .. }
+
+  row = each("0,5", "0.0004,5", "-1,5", "x,5", "1,0", "1,1.5", "1,1000000000001", "1000000,5")
+  expect parse("duration,low\n1,5\n{row}") fails sheet.Mistake { line: 3, .. }
+}
