@@ -6,6 +6,7 @@ pub const max_millis = 1_000_000_000
 pub type Millis = Int where 0 <= it <= max_millis
 pub type Span = Int where 1 <= it <= max_millis  // A length of time that isn't empty.
 pub type SegmentBytes = Int where 1 <= it <= 1_000_000_000_000
+pub type Speed = Int where 0 <= it <= 100_000_000_000  // In bits per second.
 
 // Reads a number that isn't negative, and rounds it to a count of thousandths. That turns seconds
 // into milliseconds, and kbps into bits per second.

@@ -1,0 +1,42 @@
+// A recording of the network's speed.
+import ./sheet
+import ./units { Millis, Span, Speed }
+
+// A time in which the speed doesn't change.
+pub data Stretch { duration: Span, speed: Speed }
+
+// Reads the header "duration,kbps", and then a row for each stretch.
+pub fn parse(text: Str) -> List<Stretch> {
+  claim if succeeds { result.sum(stretch => stretch.duration) <= units.max_millis }
+
+  file = sheet.parse(text)
+  if file.header.cells != ["duration", "kbps"] {
+    fail file.header.mistake("expected the header duration,kbps")
+  }
+
+  var stretches = List<Stretch>(), length: Millis = 0
+  for row in file.rows {
+    duration = row.duration(length)
+    speed = read_speed(row.cells[1]) else fail row.mistake("the speed has to be 0 to 10^8 kbps")
+    stretches.push(Stretch { duration, speed })
+    length += duration
+  }
+
+  if stretches.is_empty() {
+    fail file.header.mistake("there are no speeds below the header")
+  }
+
+  stretches
+}
+
+fn read_speed(text: Str) -> Speed? { Speed.of(try units.read_thousandths(text)) }
+
+expect parse("duration,kbps\n1.5,800.25\n30,0\n")
+  == [Stretch { duration: 1500, speed: 800_250 }, Stretch { duration: 30_000, speed: 0 }]
+
+test "a mistake is reported with its line" {
+  expect parse(each("time,kbps\n1,1", "duration,kbps")) fails sheet.Mistake { line: 1, .. }
+
+  row = each("0,5", "1,-5", "1,fast", "1,100000001", "1000000,5")
+  expect parse("duration,kbps\n1,5\n{row}") fails sheet.Mistake { line: 3, .. }
+}
