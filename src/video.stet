@@ -17,6 +17,8 @@ pub data Quality { name: Text, bitrate: Int }
 
 // The qualities are in order, lowest first, and are referred to by their positions.
 pub type Video { pub readonly qualities: List<Quality>, pub readonly segments: List<Segment> }
+  claim @segments.size > 0 and @segments[0].start == 0
+  claim every at in 1..@segments.size { @segments[at].start == @segments[at - 1].end }
 
 pub fn Video.length(self) -> Millis { @segments[@segments.size - 1].end }
 
