@@ -1,0 +1,96 @@
+// The rules that choose a quality. They're given a View and nothing else, and a View has no place
+// for anything that hasn't happened yet.
+import ./download { Download }
+import ./units { Millis }
+import ./video { Segment }
+
+pub type Kind = speed | buffer | hybrid
+pub type Percent = Int where 1 <= it <= 1000
+pub type Window = Int where 1 <= it <= 1000
+
+pub data Policy {
+  kind: Kind,
+  safety: Percent = 85,   // The share of the estimated speed that it counts on.
+  window: Window = 5,     // How many downloads the estimate is taken from.
+  low: Millis = 5000,     // Up to this much buffer, the buffer suggests the lowest quality.
+  high: Millis = 20_000,  // From this much, it suggests the highest.
+} where low < high
+
+pub data View {
+  segment: read Segment,  // The one to fetch.
+  level: Millis,          // The buffered time.
+  history: [Download],    // Those that have ended, oldest first.
+}
+
+pub type Reason =
+  | no_estimate
+  | fits_speed
+  | nothing_fits
+  | buffer_level
+  | higher_suggestion(by_speed: Size, by_buffer: Size)
+
+pub data Decision { quality: Size, reason: Reason }
+
+pub fn Policy.choose(self, view: View) -> Decision {
+  claim result.quality < view.segment.sizes.size
+
+  by_buffer = @quality_for_level(view.level, view.segment.sizes.size - 1)
+  if @kind is :buffer {
+    return Decision { quality: by_buffer, reason: :buffer_level }
+  }
+
+  estimate = @estimate(view.history) else return Decision { quality: 0, reason: :no_estimate }
+  speed = estimate * @safety / 100
+  by_speed = quality_for_speed(view.segment, speed)
+  if @kind is :speed {
+    quality = by_speed else return Decision { quality: 0, reason: :nothing_fits }
+    return Decision { quality, reason: :fits_speed }
+  }
+
+  // The hybrid is as bold as the bolder of the two, but never bets more than half of its buffer.
+  wanted = max(by_speed else 0, by_buffer)
+  Decision {
+    quality: best_in_time(view.segment.sizes[..wanted + 1], speed, view.level / 2) else 0,
+    reason: :higher_suggestion(by_speed: by_speed else 0, by_buffer: by_buffer),
+  }
+}
+
+// The speed over the latest downloads, in bits per second. Dividing all their bytes by all their
+// time lets one slow download pull the estimate down at once.
+pub fn Policy.estimate(self, history: [Download]) -> Int? {
+  recent = history.last_items(@window)
+  elapsed = recent.sum(download => download.elapsed)
+  if elapsed == 0 { return none }
+  recent.sum(download => download.received()) * 8000 / elapsed
+}
+
+// The qualities are spread evenly between `low` and `high`.
+fn Policy.quality_for_level(self, level: Millis, highest: Size) -> Size {
+  claim result <= highest
+  claim if level <= @low { result == 0 }
+  claim if level >= @high { result == highest }
+
+  (level.clamp(@low, @high) - @low) * highest / (@high - @low)
+}
+
+// The highest quality that would download at least as fast as it plays.
+fn quality_for_speed(segment: Segment, speed: Int) -> Size? {
+  best_in_time(segment.sizes, speed, segment.length())
+}
+
+// The highest of these qualities that would arrive within `time` at this speed.
+fn best_in_time(sizes: [units.SegmentBytes], speed: Int, time: Int) -> Size? {
+  claim if result is some(quality) {
+    quality < sizes.size and sizes[quality] * 8000 <= speed * time
+  }
+
+  claim every quality, size in sizes {
+    if size * 8000 <= speed * time { result is some(best) and best >= quality }
+  }
+
+  sizes.find_last_where(size => arrives_in_time(size, speed, time))
+}
+
+fn arrives_in_time(bytes: Size, speed: Int, time: Int) -> Bool {
+  i128(bytes) * 8000 <= i128(speed) * time
+}
