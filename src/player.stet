@@ -1,0 +1,130 @@
+// Advances downloads and playback together. A Player never holds the trace. It's handed one
+// stretch at a time, and all of its decisions are made in `react`, which isn't told the speed.
+import ./buffer { Buffer }
+import ./download { Download }
+import ./network { Stretch }
+import ./policy { Decision, Policy, View }
+import ./units { Millis, Span, Speed }
+import ./video { Video }
+
+pub data Settings {
+  min_buffer: Span,  // Playback starts or resumes when this much is buffered.
+  max_buffer: Span,  // Nothing is requested while more than this is buffered.
+} where min_buffer <= max_buffer
+
+// In each phase but `playing`, the player is waiting for its buffer to fill.
+pub type Phase = starting | playing | stalled
+
+// A request that the policy made, and what it knew then.
+pub data Choice { at: Millis, segment: Size, level: Millis, estimate: Int?, decision: Decision }
+
+pub data Stall {
+  at: Millis,
+  length: Millis = 0,
+  late: Download,  // As it was when the buffer ran out.
+  choices_before: Size,
+}
+
+pub type Player {
+  pub readonly policy: Policy,
+  settings: Settings,
+  pub readonly buffer: Buffer,
+  pub readonly now: Millis = 0,
+  pub readonly phase: Phase = :starting,
+  pub readonly choices: List<Choice> = [],
+  pub readonly history: List<Download> = [],  // How each choice turned out, once that's known.
+  pub readonly startup: Millis = 0,
+  pub readonly time_at_quality: List<Millis>,
+  pub readonly stalls: List<Stall> = [],
+  on_screen: Size? = none,
+  pub readonly switches: Size = 0,
+}
+  // Every millisecond is accounted for.
+  claim @now == @startup + @time_at_quality.sum() + @stalls.sum(stall => stall.length)
+
+pub fn Player.new(movie: Frozen<Video>, rule: Policy, settings: Settings) -> Player {
+  Player {
+    policy: rule,
+    settings,
+    buffer: Buffer(movie),
+    time_at_quality: List.filled(movie.qualities.size, 0),
+  }
+}
+
+pub fn Player.is_over(self) -> Bool { @buffer.is_finished() }
+
+// Lives through a stretch of the trace, or as much of it as the viewing lasts.
+pub fn Player.elapse(edit self, stretch: Stretch) {
+  end = @now + stretch.duration
+  while @now < end and not @is_over() {
+    @react()
+    @advance(stretch.speed, @time_to_next_event(stretch.speed, end - @now))
+  }
+}
+
+// Makes the decisions that are due now.
+fn Player.react(edit self) {
+  @update_phase()
+  if @wants_more() and @buffer.level() <= @settings.max_buffer { @request(@policy.choose(@view())) }
+}
+
+fn Player.update_phase(edit self) {
+  if @phase is not :playing {
+    if @buffer.level() >= @settings.min_buffer or @buffer.has_the_rest() { @phase = :playing }
+  } else if @buffer.is_empty() {
+    late = @buffer.download else panic("a segment is requested before the buffer runs out")
+    @stalls.push(Stall { at: @now, late, choices_before: @choices.size })
+    @phase = :stalled
+  }
+}
+
+fn Player.wants_more(self) -> Bool { @buffer.download is none and not @buffer.has_the_rest() }
+
+fn Player.view(self) -> View {
+  View {
+    segment: @buffer.video.segments[@buffer.next_segment()],
+    level: @buffer.level(),
+    history: @history,
+  }
+}
+
+fn Player.request(edit self, decision: Decision) {
+  @choices.push(Choice {
+    at: @now,
+    segment: @buffer.next_segment(),
+    level: @buffer.level(),
+    estimate: @policy.estimate(@history),
+    decision,
+  })
+
+  @buffer.request(decision.quality)
+}
+
+// How far time can jump before something may need a reaction, up to `limit`.
+fn Player.time_to_next_event(self, speed: Speed, limit: Span) -> Span {
+  var time: Int = limit
+  if @buffer.download?.time_left(speed) is some(left) { time = min(time, left) }
+  if @phase is :playing {
+    time = min(time, @buffer.left_in_segment())
+    if @wants_more() { time = min(time, @buffer.level() - @settings.max_buffer) }
+  }
+
+  time
+}
+
+fn Player.advance(edit self, speed: Speed, duration: Span) {
+  // Playback goes first, so that it can't use a segment that arrives at the end of this time.
+  match @phase {
+    :starting => @startup += duration
+    :stalled => @stalls[@stalls.size - 1].length += duration
+    :playing => {
+      quality = @buffer.play(duration)
+      @time_at_quality[quality] += duration
+      if @on_screen is some(previous) and previous != quality { @switches += 1 }
+      @on_screen = quality
+    }
+  }
+
+  if @buffer.receive(speed, duration) is some(arrived) { @history.push(arrived) }
+  @now += duration
+}

@@ -1,0 +1,59 @@
+// Five segments of two seconds, at 100 and 400 kbps.
+fn start(rule: Policy, min_buffer: Int = 2000, max_buffer: Int = 30_000) -> Player {
+  movie = video.parse("duration,low,high\n{"2,25000,100000\n".repeat(5)}")
+  Player(Frozen.of(movie), rule, Settings { min_buffer, max_buffer })
+}
+
+fn Player.pass(edit self, millis: Int, kbps: Int) {
+  @elapse(Stretch { duration: millis, speed: kbps * 1000 })
+}
+
+const by_speed = Policy { kind: :speed }
+
+test "a fast network starts low, switches up once and never stalls" {
+  var player = start(by_speed)
+  player.pass(60_000, 800)
+  expect player.is_over() and player.now == 10_250
+  expect player.startup == 250 and player.stalls == [] and player.switches == 1
+  expect player.time_at_quality == [2000, 8000]
+  expect player.choices.map(choice => choice.at) == [0, 250, 1250, 2250, 3250]
+}
+
+test "a full buffer holds the next request back" {
+  var player = start(by_speed, max_buffer: 2000)
+  player.pass(60_000, 800)
+  expect player.choices.map(choice => choice.at) == [0, 250, 2250, 4250, 6250]
+}
+
+test "a tunnel stalls playback until the minimum is buffered again" {
+  var player = start(by_speed, min_buffer: 4000)
+  player.pass(1250, 800)
+  player.pass(10_000, 0)
+  player.pass(60_000, 800)
+
+  // The third segment arrives at 12.25 s, and the fourth, in low quality, at 12.5 s.
+  expect player.stalls.map(stall => (stall.at, stall.length, stall.late.segment))
+    == [(5250, 7250, 2)]
+  expect player.switches == 2
+}
+
+test "a segment that arrives just as it's needed isn't a stall, but a millisecond later is" {
+  delay = each(0, 1)
+  var player = start(by_speed)
+  player.pass(2000, 100)
+  if delay > 0 { player.pass(delay, 0) }
+  player.pass(60_000, 100)
+  expect player.stalls.map(stall => stall.length) == List.filled(delay, 1)
+}
+
+test "a video that's shorter than the minimum buffer still plays" {
+  var player = start(by_speed, min_buffer: 30_000)
+  player.pass(60_000, 800)
+  expect player.is_over() and player.startup == 4250
+}
+
+test "a dead network never starts" {
+  var player = start(by_speed)
+  player.pass(units.max_millis, 0)
+  expect player.phase == :starting and player.startup == units.max_millis and player.stalls == []
+}
