@@ -1,4 +1,5 @@
 # buffer-trials
 
-Compares a video player's quality policies over recorded network speeds. So far it reads a video's
-segment sizes.
+Compares a video player's quality policies over recorded network speeds.
+
+    buffer-trials VIDEO TRACE...

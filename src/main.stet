@@ -1,17 +1,27 @@
 // The command line. This is the only module that reads files or prints.
 import cli
 import io
+import printf
 import system
+import ./network
+import ./player { Player, Settings }
+import ./policy { Policy }
+import ./report
 import ./sheet
-import ./units
 import ./video
 
 // Compares a video player's quality policies over recorded network speeds.
 data Options {
-  video: cli.File,  // CSV of segments: duration, and then the bytes at each quality
-}
+  video: cli.File,               // CSV of segments: duration, and then the bytes at each quality
+  traces: Traces,                // CSV of speeds: duration,kbps
+  min_buffer: BufferTime = 4s,   // playback starts or resumes when this much is buffered
+  max_buffer: BufferTime = 30s,  // nothing is requested while more than this is buffered
+} where min_buffer <= max_buffer, "--min-buffer is above --max-buffer"
 
-Options is cli.Cli { video as "VIDEO" }
+type Traces = List<cli.File> where it.size > 0
+type BufferTime = Duration where 1ms <= it <= 1_000_000s, "has to be from 1ms to 1000000s"
+
+Options is cli.Cli { video as "VIDEO", traces as "TRACE" }
 
 type BadInput { message: Text }
 
@@ -23,9 +33,25 @@ fn load<T: Owned>(file: cli.File, parse: fn(Str) -> T fails sheet.Mistake) -> T 
 }
 
 fn run(options: Options) -> Text {
-  movie = load(options.video, video.parse)
-  ladder = movie.qualities.map(quality => "{quality.name} ({units.kbps(quality.bitrate)})")
-  "{units.seconds(movie.length())} at {ladder.join(", ")}\n"
+  movie = Frozen.of(load(options.video, video.parse))
+  policies = policy.Kind.all.map(kind => Policy { kind })
+  settings = Settings { min_buffer: options.min_buffer.ms(), max_buffer: options.max_buffer.ms() }
+
+  // Nothing is printed until every file has been read, so a mistake can't leave half a report.
+  var output = report.describe_video(movie.value)
+  for file in options.traces {
+    stretches = load(file, network.parse)
+    trials = policies.map(rule => {
+      var trial = Player(movie, rule, settings)
+      for stretch in stretches { trial.elapse(stretch) }
+      trial
+    })
+
+    output.add("\nTrace: {printf.replace_control_chars(file.text())}\n")
+    output.add("\n{report.viewing_table(trials)}\n{report.bytes_table(trials)}")
+  }
+
+  output
 }
 
 fn main() -> u8 {

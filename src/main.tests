@@ -1,27 +1,55 @@
 // These tests run the real main on a simulated machine.
 import server/scenarios { CommandResult, run_command, write_file }
 
-const video_file = "duration,low,high\n2,25000,100000\n2,25000,100000\n2,25000,100000\n"
-
+// Five segments of two seconds, at 100 and 400 kbps.
 fn with_tool(scene: fn()) {
-  scenarios.run(main, autostart: false, files: [("video.csv", video_file)], scene)
+  scenarios.run(main, autostart: false, files: [], () => {
+    write_file("video.csv", "duration,low,high\n{"2,25000,100000\n".repeat(5)}")
+    write_file("tunnel.csv", "duration,kbps\n1.25,800\n10,0\n60,800\n")
+    write_file("short.csv", "duration,kbps\n0.1,800\n")
+    scene()
+  })
 }
 
 fn refusal(message: Str) -> CommandResult {
   CommandResult { exit_code: 2, stderr: "buffer-trials: {message}\n" }
 }
 
-test "the video is described" with scenarios {
+// The rows of the report that begin with `start`, without their padding.
+fn rows(command: Str, start: Str) -> List<Text> {
+  lines = run_command(command).stdout.lines().map(line => line.words().list().join(" "))
+  lines.filter(line => line.starts_with(start))
+}
+
+test "each policy is tried on the trace" with scenarios {
   with_tool(() => {
-    expect run_command("video.csv").stdout == "6.000 s at low (100 kbps), high (400 kbps)\n"
+    expect rows("video.csv tunnel.csv", "speed ")
+      == ["speed 1.250 s 1 7.250 s 2 220 kbps 10.000 s video", "speed 275,000 275,000 0"]
+    expect rows("video.csv tunnel.csv", "buffer ")
+      == ["buffer 0.500 s 0 0.000 s 0 100 kbps 10.000 s video", "buffer 125,000 125,000 0"]
   })
 }
 
-test "a file that can't be used is named" with scenarios {
+test "a trace that ends before playback starts says so" with scenarios {
   with_tool(() => {
-    write_file("bad.csv", "duration,low\n0,5\n")
-    expect run_command("bad.csv")
+    expect rows("video.csv short.csv", "speed ")
+      == ["speed >0.100 s 0 0.000 s 0 - 0.000 s trace", "speed 10,000 0 10,000"]
+  })
+}
+
+test "a file that can't be used is named, and nothing else is printed" with scenarios {
+  with_tool(() => {
+    write_file("bad.csv", "duration,kbps\n0,5\n")
+    expect run_command("video.csv tunnel.csv bad.csv")
       == refusal("bad.csv:2: the duration has to be at least 0.001 seconds")
-    expect run_command("gone.csv") == refusal("gone.csv: no such file or folder")
+    expect run_command("gone.csv tunnel.csv") == refusal("gone.csv: no such file or folder")
+  })
+}
+
+test "buffer sizes that can't work are refused" with scenarios {
+  with_tool(() => {
+    option = each("--min-buffer 31s", "--min-buffer 0s", "--max-buffer 1000001s")
+    result = run_command("video.csv tunnel.csv {option}")
+    expect result.exit_code == 2 and result.stderr.contains(option.cut(' ').0)
   })
 }

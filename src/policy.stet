@@ -16,6 +16,8 @@ pub data Policy {
   high: Millis = 20_000,  // From this much, it suggests the highest.
 } where low < high
 
+pub fn Policy.name(self) -> Text { @kind.name }
+
 pub data View {
   segment: read Segment,  // The one to fetch.
   level: Millis,          // The buffered time.

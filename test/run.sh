@@ -3,5 +3,6 @@
 set -eu
 
 printf 'duration,low\n2,25000\n' > video.csv
-"$PROGRAM" video.csv | grep -qF 'low (100 kbps)'
+printf 'duration,kbps\n10,800\n' > trace.csv
+"$PROGRAM" video.csv trace.csv | grep -q '^speed  *0.250 s '
 "$PROGRAM" --help | grep -q usage

@@ -1,0 +1,73 @@
+// The tables that compare policies.
+import unicode
+import ./player { Player }
+import ./units { kbps, seconds }
+import ./video { Video }
+
+pub fn describe_video(movie: Video) -> Text {
+  var rows: List<List<Text>> = [["quality", "average"]]
+  for quality in movie.qualities { rows.push([quality.name, kbps(quality.bitrate)]) }
+  segments = movie.segments.size.with_noun("segment", "segments")
+  "Video: {seconds(movie.length())} in {segments}\n\n{lay_out(rows)}"
+}
+
+// What the viewer saw in each trial.
+pub fn viewing_table(trials: [Player]) -> Text {
+  var rows: List<List<Text>> = [
+    ["policy", "startup", "stalls", "stalled", "switches", "bitrate", "watched", "ended by"],
+  ]
+  for trial in trials {
+    rows.push([
+      trial.policy.name(),
+      "{if trial.phase is :starting { ">" } else { "" }}{seconds(trial.startup)}",
+      "{trial.stalls.size}",
+      seconds(trial.stalls.sum(stall => stall.length)),
+      "{trial.switches}",
+      bitrate(trial.buffer.video.value, trial.time_at_quality),
+      seconds(trial.time_at_quality.sum()),
+      if trial.is_over() { "video" } else { "trace" },
+    ])
+  }
+
+  lay_out(rows)
+}
+
+// Where each trial's bytes went.
+pub fn bytes_table(trials: [Player]) -> Text {
+  var rows: List<List<Text>> = [["policy", "downloaded", "= played", "+ buffered"]]
+  for trial in trials {
+    ledger = trial.buffer.ledger()
+    rows.push([
+      trial.policy.name(),
+      ledger.downloaded.with_commas(),
+      ledger.played.with_commas(),
+      ledger.buffered.with_commas(),
+    ])
+  }
+
+  lay_out(rows)
+}
+
+// The qualities' average bitrates, weighted by their time on screen.
+fn bitrate(movie: Video, time_at_quality: [units.Millis]) -> Text {
+  watched = time_at_quality.sum()
+  if watched == 0 { return "-" }
+  var total: i128 = 0
+  for at, quality in movie.qualities { total += i128(quality.bitrate) * time_at_quality[at] }
+  kbps(Int(total / watched))
+}
+
+// The first column names the row, and the rest are figures.
+fn lay_out(rows: [List<Text>]) -> Text {
+  unicode.format_table(rows, List.filled_by(rows[0].size, at => if at == 0 {
+    :left
+  } else {
+    :right
+  }))
+}
+
+test "the bitrate is weighted by time on screen" {
+  movie = video.parse("duration,low,high\n2,25000,100000")
+  expect bitrate(movie, [3000, 1000]) == "175 kbps"
+  expect bitrate(movie, [0, 0]) == "-"
+}
