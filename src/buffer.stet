@@ -8,9 +8,10 @@ import ./video { Video }
 pub type Ledger {
   pub readonly downloaded: Int,
   pub readonly played: Int,
-  pub readonly buffered: Int,
+  pub readonly skipped: Int,
+  pub readonly buffered: Int,  // This includes a download that's under way.
 }
-  claim @downloaded == @played + @buffered
+  claim @downloaded == @played + @skipped + @buffered
 
 // A segment that has arrived. Its bytes count as played as soon as any of it has been shown.
 type Held { download: Download, is_shown: Bool = false }
@@ -33,8 +34,10 @@ pub type Buffer {
   pub readonly download: Download? = none,
   downloaded: Int = 0,
   played: Int = 0,
+  skipped: Int = 0,
 }
-  claim @downloaded == @played + @held.items().sum(held => held.unplayed()) + @in_flight()
+  claim @downloaded
+    == @played + @skipped + @held.items().sum(held => held.unplayed()) + @in_flight()
 
   // It holds whole segments only, from the playhead on and with no gaps, and fetches the next.
   claim every at in 0..@held.size {
@@ -69,7 +72,7 @@ pub fn Buffer.left_in_segment(self) -> Span { @video.segments[@segment].end - @p
 
 pub fn Buffer.ledger(self) -> Ledger {
   buffered = @held.map(held => held.unplayed()).sum() + @in_flight()
-  Ledger { downloaded: @downloaded, played: @played, buffered }
+  Ledger { downloaded: @downloaded, played: @played, skipped: @skipped, buffered }
 }
 
 pub fn Buffer.request(edit self, quality: Size) {
@@ -120,4 +123,26 @@ pub fn Buffer.play(edit self, duration: Span) -> Size {
   }
 
   quality
+}
+
+// Moves the playhead, and skips whatever doesn't lead on from there. Returns the download if this
+// cuts it off.
+pub fn Buffer.seek(edit self, position: Millis) -> Download? {
+  require position < @video.value.length()
+  claim @position == position and @downloaded == old @downloaded and @played == old @played
+
+  target = @video.value.segment_at(position)
+  is_within_reach = @segment <= target <= @next_segment()
+  for _ in 0..if is_within_reach { target - @segment } else { @held.size } {
+    proof sum_without(@held.items(), 0, held => held.unplayed())
+    @skipped += @held[0].unplayed()
+    @held.pop_front()
+  }
+
+  @segment = target
+  @position = position
+  if is_within_reach { return none }
+  cut_off = try @download.take()
+  @skipped += cut_off.received()
+  cut_off
 }

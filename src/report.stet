@@ -34,13 +34,14 @@ pub fn viewing_table(trials: [Player]) -> Text {
 
 // Where each trial's bytes went.
 pub fn bytes_table(trials: [Player]) -> Text {
-  var rows: List<List<Text>> = [["policy", "downloaded", "= played", "+ buffered"]]
+  var rows: List<List<Text>> = [["policy", "downloaded", "= played", "+ skipped", "+ buffered"]]
   for trial in trials {
     ledger = trial.buffer.ledger()
     rows.push([
       trial.policy.name(),
       ledger.downloaded.with_commas(),
       ledger.played.with_commas(),
+      ledger.skipped.with_commas(),
       ledger.buffered.with_commas(),
     ])
   }

@@ -22,6 +22,14 @@ pub type Video { pub readonly qualities: List<Quality>, pub readonly segments: L
 
 pub fn Video.length(self) -> Millis { @segments[@segments.size - 1].end }
 
+// The segment that this position is in.
+pub fn Video.segment_at(self, position: Millis) -> Size {
+  require position < @length()
+  claim result < @segments.size and @segments[result].start <= position < @segments[result].end
+
+  @segments.partition_point(segment => segment.end <= position)
+}
+
 // Reads a header such as "duration,360p,720p", and then a row for each segment.
 pub fn parse(text: Str) -> Video {
   file = sheet.parse(text)
@@ -84,6 +92,7 @@ test "segments follow each other, and qualities are put in order" {
     Segment { start: 2000, end: 2500, sizes: [250, 200] },
   ]
   expect video.length() == 2500
+  expect [0, 1999, 2000, 2499].map(position => video.segment_at(position)) == [0, 0, 1, 1]
   expect video.segments[1].bitrate(0) == 4000
 }
 
