@@ -4,16 +4,19 @@ import io
 import printf
 import system
 import ./network
-import ./player { Player, Settings }
+import ./player { Settings }
 import ./policy { Policy }
 import ./report
 import ./sheet
+import ./timeline
 import ./video
+import ./viewer
 
 // Compares a video player's quality policies over recorded network speeds.
 data Options {
   video: cli.File,               // CSV of segments: duration, and then the bytes at each quality
   traces: Traces,                // CSV of speeds: duration,kbps
+  viewer: cli.File?,             // CSV of actions: time,action,position
   min_buffer: BufferTime = 4s,   // playback starts or resumes when this much is buffered
   max_buffer: BufferTime = 30s,  // nothing is requested while more than this is buffered
 } where min_buffer <= max_buffer, "--min-buffer is above --max-buffer"
@@ -34,19 +37,20 @@ fn load<T: Owned>(file: cli.File, parse: fn(Str) -> T fails sheet.Mistake) -> T 
 
 fn run(options: Options) -> Text {
   movie = Frozen.of(load(options.video, video.parse))
+  actions = if options.viewer is some(file) {
+    load(file, text => viewer.parse(text, movie.value.length()))
+  } else {
+    []
+  }
+
   policies = policy.Kind.all.map(kind => Policy { kind })
   settings = Settings { min_buffer: options.min_buffer.ms(), max_buffer: options.max_buffer.ms() }
 
   // Nothing is printed until every file has been read, so a mistake can't leave half a report.
   var output = report.describe_video(movie.value)
   for file in options.traces {
-    stretches = load(file, network.parse)
-    trials = policies.map(rule => {
-      var trial = Player(movie, rule, settings)
-      for stretch in stretches { trial.elapse(stretch) }
-      trial
-    })
-
+    events = timeline.merge(load(file, network.parse), actions)
+    trials = policies.map(rule => player.run(movie, rule, settings, events))
     output.add("\nTrace: {printf.replace_control_chars(file.text())}\n")
     output.add("\n{report.viewing_table(trials)}\n{report.bytes_table(trials)}")
   }

@@ -1,11 +1,13 @@
 // Advances downloads and playback together. A Player never holds the trace. It's handed one
-// stretch at a time, and all of its decisions are made in `react`, which isn't told the speed.
+// event at a time, and all of its decisions are made in `react`, which isn't told the speed.
 import ./buffer { Buffer }
 import ./download { Download }
 import ./network { Stretch }
 import ./policy { Decision, Policy, View }
+import ./timeline { Event }
 import ./units { Millis, Span, Speed }
 import ./video { Video }
+import ./viewer { Action }
 
 pub data Settings {
   min_buffer: Span,  // Playback starts or resumes when this much is buffered.
@@ -13,7 +15,7 @@ pub data Settings {
 } where min_buffer <= max_buffer
 
 // In each phase but `playing`, the player is waiting for its buffer to fill.
-pub type Phase = starting | playing | stalled
+pub type Phase = starting | playing | seeking | stalled
 
 // A request that the policy made, and what it knew then.
 pub data Choice { at: Millis, segment: Size, level: Millis, estimate: Int?, decision: Decision }
@@ -31,18 +33,23 @@ pub type Player {
   pub readonly buffer: Buffer,
   pub readonly now: Millis = 0,
   pub readonly phase: Phase = :starting,
+  is_paused: Bool = false,
+  pub readonly has_quit: Bool = false,
   pub readonly choices: List<Choice> = [],
   pub readonly history: List<Download> = [],  // How each choice turned out, once that's known.
   pub readonly startup: Millis = 0,
+  pub readonly seek_wait: Millis = 0,
+  pub readonly paused: Millis = 0,
   pub readonly time_at_quality: List<Millis>,
   pub readonly stalls: List<Stall> = [],
   on_screen: Size? = none,
   pub readonly switches: Size = 0,
 }
   // Every millisecond is accounted for.
-  claim @now == @startup + @time_at_quality.sum() + @stalls.sum(stall => stall.length)
+  claim @now
+    == @startup + @seek_wait + @paused + @time_at_quality.sum() + @stalls.sum(stall => stall.length)
 
-pub fn Player.new(movie: Frozen<Video>, rule: Policy, settings: Settings) -> Player {
+fn Player.new(movie: Frozen<Video>, rule: Policy, settings: Settings) -> Player {
   Player {
     policy: rule,
     settings,
@@ -51,10 +58,38 @@ pub fn Player.new(movie: Frozen<Video>, rule: Policy, settings: Settings) -> Pla
   }
 }
 
-pub fn Player.is_over(self) -> Bool { @buffer.is_finished() }
+pub fn run(movie: Frozen<Video>, rule: Policy, settings: Settings, events: [Event]) -> Player {
+  var player = Player(movie, rule, settings)
+  for event in events { player.handle(event) }
+  player
+}
+
+fn Player.handle(edit self, event: Event) {
+  if @is_over() { return }
+  match event {
+    :elapse(stretch) => @elapse(stretch)
+    :act(action) => @act(action)
+  }
+}
+
+pub fn Player.is_over(self) -> Bool { @has_quit or @buffer.is_finished() }
+
+fn Player.is_draining(self) -> Bool { @phase is :playing and not @is_paused }
+
+fn Player.act(edit self, action: Action) {
+  match action {
+    :pause => @is_paused = true
+    :resume => @is_paused = false
+    :quit => @has_quit = true
+    :seek(position) => {
+      if @buffer.seek(position) is some(cut_off) { @history.push(cut_off) }
+      if @phase is not :starting { @phase = :seeking }
+    }
+  }
+}
 
 // Lives through a stretch of the trace, or as much of it as the viewing lasts.
-pub fn Player.elapse(edit self, stretch: Stretch) {
+fn Player.elapse(edit self, stretch: Stretch) {
   end = @now + stretch.duration
   while @now < end and not @is_over() {
     @react()
@@ -71,7 +106,7 @@ fn Player.react(edit self) {
 fn Player.update_phase(edit self) {
   if @phase is not :playing {
     if @buffer.level() >= @settings.min_buffer or @buffer.has_the_rest() { @phase = :playing }
-  } else if @buffer.is_empty() {
+  } else if @buffer.is_empty() and not @is_paused {
     late = @buffer.download else panic("a segment is requested before the buffer runs out")
     @stalls.push(Stall { at: @now, late, choices_before: @choices.size })
     @phase = :stalled
@@ -104,7 +139,7 @@ fn Player.request(edit self, decision: Decision) {
 fn Player.time_to_next_event(self, speed: Speed, limit: Span) -> Span {
   var time: Int = limit
   if @buffer.download?.time_left(speed) is some(left) { time = min(time, left) }
-  if @phase is :playing {
+  if @is_draining() {
     time = min(time, @buffer.left_in_segment())
     if @wants_more() { time = min(time, @buffer.level() - @settings.max_buffer) }
   }
@@ -115,7 +150,9 @@ fn Player.time_to_next_event(self, speed: Speed, limit: Span) -> Span {
 fn Player.advance(edit self, speed: Speed, duration: Span) {
   // Playback goes first, so that it can't use a segment that arrives at the end of this time.
   match @phase {
+    _ if @is_paused => @paused += duration
     :starting => @startup += duration
+    :seeking => @seek_wait += duration
     :stalled => @stalls[@stalls.size - 1].length += duration
     :playing => {
       quality = @buffer.play(duration)

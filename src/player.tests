@@ -5,7 +5,7 @@ fn start(rule: Policy, min_buffer: Int = 2000, max_buffer: Int = 30_000) -> Play
 }
 
 fn Player.pass(edit self, millis: Int, kbps: Int) {
-  @elapse(Stretch { duration: millis, speed: kbps * 1000 })
+  @handle(:elapse(Stretch { duration: millis, speed: kbps * 1000 }))
 }
 
 const by_speed = Policy { kind: :speed }
@@ -56,4 +56,44 @@ test "a dead network never starts" {
   var player = start(by_speed)
   player.pass(units.max_millis, 0)
   expect player.phase == :starting and player.startup == units.max_millis and player.stalls == []
+}
+
+test "the wait after a seek isn't a stall" {
+  var player = start(by_speed)
+  player.pass(1000, 800)
+  player.act(:seek(8000))
+  player.pass(60_000, 800)
+  expect player.seek_wait == 1000 and player.stalls == [] and player.now == 4000
+  expect player.buffer.ledger().skipped == 75_000 and player.switches == 1
+}
+
+test "a quality that's skipped over isn't a switch" {
+  var player = start(by_speed)
+  player.pass(1250, 800)
+  player.act(:quit)
+  player.pass(60_000, 800)
+  expect player.now == 1250 and player.switches == 0
+  expect player.buffer.ledger().buffered == 100_000
+}
+
+test "a pause fills the buffer, and isn't part of a stall" {
+  var player = start(by_speed)
+  player.pass(250, 800)
+  player.pass(3000, 0)
+  player.act(:pause)
+  player.pass(5000, 800)
+  expect player.buffer.level() == 8000
+  player.act(:resume)
+  player.pass(60_000, 0)
+  expect player.stalls.map(stall => stall.length) == [1000] and player.paused == 5000
+  expect player.is_over()
+}
+
+test "seeking away ends a stall" {
+  var player = start(by_speed)
+  player.pass(250, 800)
+  player.pass(3000, 0)
+  player.act(:seek(0))
+  player.pass(4000, 0)
+  expect player.stalls.map(stall => stall.length) == [1000] and player.seek_wait == 4000
 }

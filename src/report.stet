@@ -14,7 +14,10 @@ pub fn describe_video(movie: Video) -> Text {
 // What the viewer saw in each trial.
 pub fn viewing_table(trials: [Player]) -> Text {
   var rows: List<List<Text>> = [
-    ["policy", "startup", "stalls", "stalled", "switches", "bitrate", "watched", "ended by"],
+    [
+      "policy", "startup", "stalls", "stalled", "seek wait", "switches", "bitrate", "watched",
+      "ended by",
+    ],
   ]
   for trial in trials {
     rows.push([
@@ -22,10 +25,11 @@ pub fn viewing_table(trials: [Player]) -> Text {
       "{if trial.phase is :starting { ">" } else { "" }}{seconds(trial.startup)}",
       "{trial.stalls.size}",
       seconds(trial.stalls.sum(stall => stall.length)),
+      seconds(trial.seek_wait),
       "{trial.switches}",
       bitrate(trial.buffer.video.value, trial.time_at_quality),
       seconds(trial.time_at_quality.sum()),
-      if trial.is_over() { "video" } else { "trace" },
+      if trial.has_quit { "viewer" } else if trial.is_over() { "video" } else { "trace" },
     ])
   }
 
