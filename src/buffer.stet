@@ -8,10 +8,11 @@ import ./video { Video }
 pub type Ledger {
   pub readonly downloaded: Int,
   pub readonly played: Int,
+  pub readonly abandoned: Int,
   pub readonly skipped: Int,
   pub readonly buffered: Int,  // This includes a download that's under way.
 }
-  claim @downloaded == @played + @skipped + @buffered
+  claim @downloaded == @played + @abandoned + @skipped + @buffered
 
 // A segment that has arrived. Its bytes count as played as soon as any of it has been shown.
 type Held { download: Download, is_shown: Bool = false }
@@ -34,10 +35,11 @@ pub type Buffer {
   pub readonly download: Download? = none,
   downloaded: Int = 0,
   played: Int = 0,
+  abandoned: Int = 0,
   skipped: Int = 0,
 }
   claim @downloaded
-    == @played + @skipped + @held.items().sum(held => held.unplayed()) + @in_flight()
+    == @played + @abandoned + @skipped + @held.items().sum(held => held.unplayed()) + @in_flight()
 
   // It holds whole segments only, from the playhead on and with no gaps, and fetches the next.
   claim every at in 0..@held.size {
@@ -72,7 +74,13 @@ pub fn Buffer.left_in_segment(self) -> Span { @video.segments[@segment].end - @p
 
 pub fn Buffer.ledger(self) -> Ledger {
   buffered = @held.map(held => held.unplayed()).sum() + @in_flight()
-  Ledger { downloaded: @downloaded, played: @played, skipped: @skipped, buffered }
+  Ledger {
+    downloaded: @downloaded,
+    played: @played,
+    abandoned: @abandoned,
+    skipped: @skipped,
+    buffered,
+  }
 }
 
 pub fn Buffer.request(edit self, quality: Size) {
@@ -98,6 +106,12 @@ pub fn Buffer.receive(edit self, speed: Speed, duration: Span) -> Download? {
 
   @download = none
   @held.push_back(Held { download: request })
+  request
+}
+
+pub fn Buffer.abandon(edit self) -> Download {
+  request = @download.take() else panic("there's no download to abandon")
+  @abandoned += request.received()
   request
 }
 

@@ -14,6 +14,11 @@ pub type Download {
 }
   claim @millibits <= @size * millibits_per_byte
 
+pub type Outcome = arrived | abandoned | cut_off_by_seek
+
+// A download that has ended.
+pub data Attempt { download: Download, outcome: Outcome }
+
 pub fn Download.new(segment: Size, quality: Size, size: SegmentBytes) -> Download {
   Download { segment, quality, size }
 }

@@ -43,7 +43,7 @@ fn run(options: Options) -> Text {
     []
   }
 
-  policies = policy.Kind.all.map(kind => Policy { kind })
+  policies = policy.Kind.all.flat_map(kind => [Policy { kind }, Policy { kind, abandons: true }])
   settings = Settings { min_buffer: options.min_buffer.ms(), max_buffer: options.max_buffer.ms() }
 
   // Nothing is printed until every file has been read, so a mistake can't leave half a report.

@@ -23,11 +23,13 @@ fn rows(command: Str, start: Str) -> List<Text> {
 
 test "each policy is tried on the trace" with scenarios {
   with_tool(() => {
-    expect rows("video.csv tunnel.csv", "speed ")
-      == ["speed 1.250 s 1 7.250 s 0.000 s 2 220 kbps 10.000 s video", "speed 275,000 275,000 0 0"]
+    expect rows("video.csv tunnel.csv", "speed ") == [
+      "speed 1.250 s 1 7.250 s 0.000 s 2 220 kbps 10.000 s video",
+      "speed 275,000 275,000 0 0 0 0.0%",
+    ]
     expect rows("video.csv tunnel.csv", "buffer ") == [
       "buffer 0.500 s 0 0.000 s 0.000 s 0 100 kbps 10.000 s video",
-      "buffer 125,000 125,000 0 0",
+      "buffer 125,000 125,000 0 0 0 0.0%",
     ]
   })
 }
@@ -38,7 +40,7 @@ test "the viewer's actions are followed" with scenarios {
     write_file("viewer.csv", "time,action,position\n2,seek,8\n13,quit,\n")
     expect rows("video.csv tunnel.csv --viewer viewer.csv", "speed ") == [
       "speed 1.250 s 0 0.000 s 10.250 s 1 250 kbps 1.500 s viewer",
-      "speed 225,000 125,000 100,000 0",
+      "speed 225,000 125,000 0 100,000 0 44.4%",
     ]
   })
 }
@@ -46,7 +48,7 @@ test "the viewer's actions are followed" with scenarios {
 test "a trace that ends before playback starts says so" with scenarios {
   with_tool(() => {
     expect rows("video.csv short.csv", "speed ")
-      == ["speed >0.100 s 0 0.000 s 0.000 s 0 - 0.000 s trace", "speed 10,000 0 0 10,000"]
+      == ["speed >0.100 s 0 0.000 s 0.000 s 0 - 0.000 s trace", "speed 10,000 0 0 0 10,000 0.0%"]
   })
 }
 

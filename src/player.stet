@@ -1,7 +1,7 @@
 // Advances downloads and playback together. A Player never holds the trace. It's handed one
 // event at a time, and all of its decisions are made in `react`, which isn't told the speed.
 import ./buffer { Buffer }
-import ./download { Download }
+import ./download { Attempt, Download }
 import ./network { Stretch }
 import ./policy { Decision, Policy, View }
 import ./timeline { Event }
@@ -36,7 +36,8 @@ pub type Player {
   is_paused: Bool = false,
   pub readonly has_quit: Bool = false,
   pub readonly choices: List<Choice> = [],
-  pub readonly history: List<Download> = [],  // How each choice turned out, once that's known.
+  pub readonly history: List<Attempt> = [],  // How each choice turned out, once that's known.
+  received_at_check: Size = 0,               // What the download had when it was last reconsidered.
   pub readonly startup: Millis = 0,
   pub readonly seek_wait: Millis = 0,
   pub readonly paused: Millis = 0,
@@ -82,7 +83,10 @@ fn Player.act(edit self, action: Action) {
     :resume => @is_paused = false
     :quit => @has_quit = true
     :seek(position) => {
-      if @buffer.seek(position) is some(cut_off) { @history.push(cut_off) }
+      if @buffer.seek(position) is some(cut_off) {
+        @history.push(Attempt { download: cut_off, outcome: :cut_off_by_seek })
+      }
+
       if @phase is not :starting { @phase = :seeking }
     }
   }
@@ -100,6 +104,7 @@ fn Player.elapse(edit self, stretch: Stretch) {
 // Makes the decisions that are due now.
 fn Player.react(edit self) {
   @update_phase()
+  @reconsider()
   if @wants_more() and @buffer.level() <= @settings.max_buffer { @request(@policy.choose(@view())) }
 }
 
@@ -113,12 +118,24 @@ fn Player.update_phase(edit self) {
   }
 }
 
+fn Player.reconsider(edit self) {
+  current = @buffer.download else return
+  if not @policy.abandons or current.elapsed % policy.check_interval != 0 { return }
+
+  speed = (current.received() - @received_at_check) * 8000 / policy.check_interval
+  @received_at_check = current.received()
+  decision = @policy.reconsider(@view(), current, speed) else return
+  @history.push(Attempt { download: @buffer.abandon(), outcome: :abandoned })
+  @request(decision)
+}
+
 fn Player.wants_more(self) -> Bool { @buffer.download is none and not @buffer.has_the_rest() }
 
 fn Player.view(self) -> View {
   View {
     segment: @buffer.video.segments[@buffer.next_segment()],
     level: @buffer.level(),
+    is_draining: @is_draining(),
     history: @history,
   }
 }
@@ -133,12 +150,19 @@ fn Player.request(edit self, decision: Decision) {
   })
 
   @buffer.request(decision.quality)
+  @received_at_check = 0
 }
 
 // How far time can jump before something may need a reaction, up to `limit`.
 fn Player.time_to_next_event(self, speed: Speed, limit: Span) -> Span {
   var time: Int = limit
-  if @buffer.download?.time_left(speed) is some(left) { time = min(time, left) }
+  if @buffer.download is some(current) {
+    if current.time_left(speed) is some(left) { time = min(time, left) }
+    if @policy.abandons {
+      time = min(time, policy.check_interval - current.elapsed % policy.check_interval)
+    }
+  }
+
   if @is_draining() {
     time = min(time, @buffer.left_in_segment())
     if @wants_more() { time = min(time, @buffer.level() - @settings.max_buffer) }
@@ -162,6 +186,9 @@ fn Player.advance(edit self, speed: Speed, duration: Span) {
     }
   }
 
-  if @buffer.receive(speed, duration) is some(arrived) { @history.push(arrived) }
+  if @buffer.receive(speed, duration) is some(arrived) {
+    @history.push(Attempt { download: arrived, outcome: :arrived })
+  }
+
   @now += duration
 }

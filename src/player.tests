@@ -97,3 +97,14 @@ test "seeking away ends a stall" {
   player.pass(4000, 0)
   expect player.stalls.map(stall => stall.length) == [1000] and player.seek_wait == 4000
 }
+
+test "abandoning a slow download can prevent a stall" {
+  abandons = each(false, true)
+  var player = start(Policy { ..by_speed, abandons })
+  player.pass(1250, 800)
+  player.pass(60_000, 160)
+
+  // The third segment would take 5 s in high quality, with 3 s buffered.
+  expect player.stalls.is_empty() == abandons
+  expect player.buffer.ledger().abandoned == if abandons { 20_000 } else { 0 }
+}

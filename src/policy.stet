@@ -1,6 +1,6 @@
 // The rules that choose a quality. They're given a View and nothing else, and a View has no place
 // for anything that hasn't happened yet.
-import ./download { Download }
+import ./download { Attempt, Download }
 import ./units { Millis }
 import ./video { Segment }
 
@@ -10,18 +10,22 @@ pub type Window = Int where 1 <= it <= 1000
 
 pub data Policy {
   kind: Kind,
+  abandons: Bool = false,
   safety: Percent = 85,   // The share of the estimated speed that it counts on.
   window: Window = 5,     // How many downloads the estimate is taken from.
   low: Millis = 5000,     // Up to this much buffer, the buffer suggests the lowest quality.
   high: Millis = 20_000,  // From this much, it suggests the highest.
 } where low < high
 
-pub fn Policy.name(self) -> Text { @kind.name }
+pub fn Policy.name(self) -> Text {
+  if @abandons { "{@kind.name},abandon" } else { @kind.name }
+}
 
 pub data View {
   segment: read Segment,  // The one to fetch.
   level: Millis,          // The buffered time.
-  history: [Download],    // Those that have ended, oldest first.
+  is_draining: Bool,      // Whether playback is using it up.
+  history: [Attempt],     // Oldest first.
 }
 
 pub type Reason =
@@ -30,6 +34,7 @@ pub type Reason =
   | nothing_fits
   | buffer_level
   | higher_suggestion(by_speed: Size, by_buffer: Size)
+  | replacement(speed: Int)  // Of a download that had slowed to this speed.
 
 pub data Decision { quality: Size, reason: Reason }
 
@@ -57,13 +62,42 @@ pub fn Policy.choose(self, view: View) -> Decision {
   }
 }
 
+// A download is reconsidered each time that it has run for this many milliseconds.
+pub const check_interval = 1000
+
+// Returns what to fetch instead, if this download should be abandoned. `speed` is what it has had
+// since the last check, since its average would hide a tunnel that has just begun.
+pub fn Policy.reconsider(self, view: View, current: Download, speed: Int) -> Decision? {
+  claim if not @abandons { result is none }
+
+  // The quality only goes down, so a segment can't be abandoned forever, and giving up never leaves
+  // more to fetch than carrying on.
+  claim if result is some(instead) {
+    instead.quality < current.quality
+      and view.segment.sizes[instead.quality] < current.size - current.received()
+  }
+
+  // A download that's on course to arrive before the buffer runs out is left alone.
+  claim if (current.size - current.received()) * 8000 <= speed * view.level { result is none }
+
+  // A player that's waiting or paused has no stall to prevent, so it allows a segment's length.
+  deadline = if view.is_draining { view.level } else { max(view.level, view.segment.length()) }
+  remaining = current.size - current.received()
+  if not @abandons or arrives_in_time(remaining, speed, deadline) { return none }
+
+  lower = view.segment.sizes[..current.quality]
+  quality = try (best_in_time(lower, speed, deadline) else lower.find_min_by(size => size))
+  if lower[quality] >= remaining { return none }
+  Decision { quality, reason: :replacement(speed) }
+}
+
 // The speed over the latest downloads, in bits per second. Dividing all their bytes by all their
 // time lets one slow download pull the estimate down at once.
-pub fn Policy.estimate(self, history: [Download]) -> Int? {
+pub fn Policy.estimate(self, history: [Attempt]) -> Int? {
   recent = history.last_items(@window)
-  elapsed = recent.sum(download => download.elapsed)
+  elapsed = recent.sum(attempt => attempt.download.elapsed)
   if elapsed == 0 { return none }
-  recent.sum(download => download.received()) * 8000 / elapsed
+  recent.sum(attempt => attempt.download.received()) * 8000 / elapsed
 }
 
 // The qualities are spread evenly between `low` and `high`.

@@ -38,15 +38,19 @@ pub fn viewing_table(trials: [Player]) -> Text {
 
 // Where each trial's bytes went.
 pub fn bytes_table(trials: [Player]) -> Text {
-  var rows: List<List<Text>> = [["policy", "downloaded", "= played", "+ skipped", "+ buffered"]]
+  var rows: List<List<Text>> = [
+    ["policy", "downloaded", "= played", "+ abandoned", "+ skipped", "+ buffered", "wasted"],
+  ]
   for trial in trials {
     ledger = trial.buffer.ledger()
     rows.push([
       trial.policy.name(),
       ledger.downloaded.with_commas(),
       ledger.played.with_commas(),
+      ledger.abandoned.with_commas(),
       ledger.skipped.with_commas(),
       ledger.buffered.with_commas(),
+      percent(ledger.abandoned + ledger.skipped, ledger.downloaded),
     ])
   }
 
@@ -60,6 +64,11 @@ fn bitrate(movie: Video, time_at_quality: [units.Millis]) -> Text {
   var total: i128 = 0
   for at, quality in movie.qualities { total += i128(quality.bitrate) * time_at_quality[at] }
   kbps(Int(total / watched))
+}
+
+fn percent(part: i128, whole: i128) -> Text {
+  tenths = part.mul_div(1000, whole, :half_up) else return "-"
+  "{tenths / 10}.{tenths % 10}%"
 }
 
 // The first column names the row, and the rest are figures.
@@ -76,3 +85,5 @@ test "the bitrate is weighted by time on screen" {
   expect bitrate(movie, [3000, 1000]) == "175 kbps"
   expect bitrate(movie, [0, 0]) == "-"
 }
+
+expect percent(2, 3) == "66.7%" and percent(0, 0) == "-"
