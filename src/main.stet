@@ -6,6 +6,7 @@ import system
 import ./network
 import ./player { Settings }
 import ./policy { Policy }
+import ./policy_text
 import ./report
 import ./sheet
 import ./timeline
@@ -14,17 +15,20 @@ import ./viewer
 
 // Compares a video player's quality policies over recorded network speeds.
 data Options {
-  video: cli.File,               // CSV of segments: duration, and then the bytes at each quality
-  traces: Traces,                // CSV of speeds: duration,kbps
-  viewer: cli.File?,             // CSV of actions: time,action,position
-  min_buffer: BufferTime = 4s,   // playback starts or resumes when this much is buffered
+  video: cli.File,  // CSV of segments: duration, and then the bytes at each quality
+  traces: Traces,  // CSV of speeds: duration,kbps
+  viewer: cli.File?,  // CSV of actions: time,action,position
+  policies: List<Text>,  // speed, buffer or hybrid, and settings, as in hybrid,abandon,safety=70
+  min_buffer: BufferTime = 4s,  // playback starts or resumes when this much is buffered
   max_buffer: BufferTime = 30s,  // nothing is requested while more than this is buffered
 } where min_buffer <= max_buffer, "--min-buffer is above --max-buffer"
 
 type Traces = List<cli.File> where it.size > 0
 type BufferTime = Duration where 1ms <= it <= 1_000_000s, "has to be from 1ms to 1000000s"
 
-Options is cli.Cli { video as "VIDEO", traces as "TRACE" }
+Options is cli.Cli {
+  video as "VIDEO", traces as "TRACE", policies as "-p --policy POLICY"
+}
 
 type BadInput { message: Text }
 
@@ -35,6 +39,17 @@ fn load<T: Owned>(file: cli.File, parse: fn(Str) -> T fails sheet.Mistake) -> T 
   }
 }
 
+// If none are named, each kind is tried with and without abandoning.
+fn read_policies(names: [Text]) -> List<Policy> {
+  if names.is_empty() {
+    return policy.Kind.all.flat_map(kind => [Policy { kind }, Policy { kind, abandons: true }])
+  }
+
+  names.map(name => {
+    policy_text.parse(name) catch e { fail BadInput { message: "--policy {name}: {e.message}" } }
+  })
+}
+
 fn run(options: Options) -> Text {
   movie = Frozen.of(load(options.video, video.parse))
   actions = if options.viewer is some(file) {
@@ -43,7 +58,7 @@ fn run(options: Options) -> Text {
     []
   }
 
-  policies = policy.Kind.all.flat_map(kind => [Policy { kind }, Policy { kind, abandons: true }])
+  policies = read_policies(options.policies)
   settings = Settings { min_buffer: options.min_buffer.ms(), max_buffer: options.max_buffer.ms() }
 
   // Nothing is printed until every file has been read, so a mistake can't leave half a report.

@@ -68,3 +68,14 @@ test "buffer sizes that can't work are refused" with scenarios {
     expect result.exit_code == 2 and result.stderr.contains(option.cut(' ').0)
   })
 }
+
+test "only the policies that are named are tried, with their settings" with scenarios {
+  with_tool(() => {
+    expect rows("video.csv tunnel.csv -p speed,safety=40", "speed") == [
+      "speed,safety=40 0.500 s 0 0.000 s 0.000 s 0 100 kbps 10.000 s video",
+      "speed,safety=40 125,000 125,000 0 0 0 0.0%",
+    ]
+    expect run_command("video.csv tunnel.csv --policy speed,low=3")
+      == refusal("--policy speed,low=3: the speed policy has no setting \"low=3\"")
+  })
+}

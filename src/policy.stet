@@ -17,10 +17,6 @@ pub data Policy {
   high: Millis = 20_000,  // From this much, it suggests the highest.
 } where low < high
 
-pub fn Policy.name(self) -> Text {
-  if @abandons { "{@kind.name},abandon" } else { @kind.name }
-}
-
 pub data View {
   segment: read Segment,  // The one to fetch.
   level: Millis,          // The buffered time.

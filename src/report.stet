@@ -1,6 +1,7 @@
 // The tables that compare policies.
 import unicode
 import ./player { Player }
+import ./policy_text
 import ./units { kbps, seconds }
 import ./video { Video }
 
@@ -21,7 +22,7 @@ pub fn viewing_table(trials: [Player]) -> Text {
   ]
   for trial in trials {
     rows.push([
-      trial.policy.name(),
+      policy_text.name(trial.policy),
       "{if trial.phase is :starting { ">" } else { "" }}{seconds(trial.startup)}",
       "{trial.stalls.size}",
       seconds(trial.stalls.sum(stall => stall.length)),
@@ -44,7 +45,7 @@ pub fn bytes_table(trials: [Player]) -> Text {
   for trial in trials {
     ledger = trial.buffer.ledger()
     rows.push([
-      trial.policy.name(),
+      policy_text.name(trial.policy),
       ledger.downloaded.with_commas(),
       ledger.played.with_commas(),
       ledger.abandoned.with_commas(),

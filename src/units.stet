@@ -16,6 +16,8 @@ pub fn read_thousandths(text: Str) -> Int? {
   (number * 1000.0).round().to_int()
 }
 
+pub fn read_seconds(text: Str) -> Millis? { Millis.of(try read_thousandths(text)) }
+
 pub fn seconds(millis: Int) -> Text {
   require millis >= 0
 

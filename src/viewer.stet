@@ -16,7 +16,8 @@ pub fn parse(text: Str, video_length: Millis) -> List<TimedAction> {
 
   var actions = List<TimedAction>()
   for row in file.rows {
-    at = read_time(row.cells[0]) else fail row.mistake("the time has to be 0 to 1,000,000 seconds")
+    at = units.read_seconds(row.cells[0])
+      else fail row.mistake("the time has to be 0 to 1,000,000 seconds")
     if actions.last() is some(previous) and at < previous.at {
       fail row.mistake("the time is earlier than in the row above")
     }
@@ -41,11 +42,12 @@ fn read_action(row: sheet.Row, video_length: Millis) -> Action {
 }
 
 fn read_position(row: sheet.Row, video_length: Millis) -> Millis {
-  if read_time(row.cells[2]) is some(position) and position < video_length { return position }
+  if units.read_seconds(row.cells[2]) is some(position) and position < video_length {
+    return position
+  }
+
   fail row.mistake("a seek needs a position before the video's end, {units.seconds(video_length)}")
 }
-
-fn read_time(text: Str) -> Millis? { Millis.of(try units.read_thousandths(text)) }
 
 expect parse("time,action,position\n1,pause,\n1,seek,9.999\n2.5,resume,\n9,quit,", 10_000) == [
   TimedAction { at: 1000, action: :pause },
