@@ -3,6 +3,7 @@ import cli
 import io
 import printf
 import system
+import ./explain
 import ./network
 import ./player { Settings }
 import ./policy { Policy }
@@ -21,9 +22,12 @@ data Options {
   policies: List<Text>,  // speed, buffer or hybrid, and settings, as in hybrid,abandon,safety=70
   min_buffer: BufferTime = 4s,  // playback starts or resumes when this much is buffered
   max_buffer: BufferTime = 30s,  // nothing is requested while more than this is buffered
+  lead_up: LeadUp = 4,  // how many choices to show before each stall
+  summary: Bool,  // leave out the explanations of stalls
 } where min_buffer <= max_buffer, "--min-buffer is above --max-buffer"
 
 type Traces = List<cli.File> where it.size > 0
+type LeadUp = Int where it >= 1
 type BufferTime = Duration where 1ms <= it <= 1_000_000s, "has to be from 1ms to 1000000s"
 
 Options is cli.Cli {
@@ -68,6 +72,8 @@ fn run(options: Options) -> Text {
     trials = policies.map(rule => player.run(movie, rule, settings, events))
     output.add("\nTrace: {printf.replace_control_chars(file.text())}\n")
     output.add("\n{report.viewing_table(trials)}\n{report.bytes_table(trials)}")
+    if options.summary { continue }
+    for trial in trials { output.add(explain.stalls(trial, actions, options.lead_up)) }
   }
 
   output

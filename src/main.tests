@@ -79,3 +79,13 @@ test "only the policies that are named are tried, with their settings" with scen
       == refusal("--policy speed,low=3: the speed policy has no setting \"low=3\"")
   })
 }
+
+test "stalls are explained, in as much detail as is asked for" with scenarios {
+  with_tool(() => {
+    command = "video.csv tunnel.csv -p speed"
+    expect rows(command, "Stall") == ["Stall 1 of 1 with speed: at 5.250 s for 7.250 s"]
+    expect rows(command, "why:").size == 3
+    expect rows("{command} --lead-up 1", "why:").size == 1
+    expect rows("{command} --summary", "Stall") == []
+  })
+}

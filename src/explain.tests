@@ -1,0 +1,71 @@
+import ./network
+import ./timeline
+
+// Five segments of two seconds, at 100 and 400 kbps.
+fn explained(rule: Str, speeds: Str, deeds: Str = "", lead_up: Int = 1) -> Text {
+  movie = video.parse("duration,low,high\n{"2,25000,100000\n".repeat(5)}")
+  actions = viewer.parse("time,action,position\n{deeds}", movie.length())
+  events = timeline.merge(network.parse("duration,kbps\n{speeds}"), actions)
+  settings = player.Settings { min_buffer: 2000, max_buffer: 30_000 }
+  stalls(player.run(Frozen.of(movie), policy_text.parse(rule), settings, events), actions, lead_up)
+}
+
+test "a stall that a lower quality would have avoided" {
+  expect explained("speed", "1.25,800\n5,160\n60,800", lead_up: 9) == """
+
+    Stall 1 of 1 with speed: at 4.250 s for 2.000 s
+      0.000 s  asks for segment 1 in low (100 kbps), with 0.000 s buffered
+                 why: no speed has been measured yet
+                 result: arrived after 0.250 s, at 800 kbps
+      0.250 s  asks for segment 2 in high (400 kbps), with 2.000 s buffered
+                 why: it's the best that fits in 85% of the estimated 800 kbps
+                 result: arrived after 1.000 s, at 800 kbps
+      1.250 s  asks for segment 3 in high (400 kbps), with 3.000 s buffered
+                 why: it's the best that fits in 85% of the estimated 800 kbps
+                 result: arrived after 5.000 s, at 160 kbps
+      4.250 s  the buffer runs out, with 60,000 of 100,000 bytes received
+      From 1.250 s until the stall, the network averaged 160 kbps.
+      Asking then for segment 3 in low, and keeping to it, would have been in time.
+
+    """
+}
+
+test "a tunnel that nothing would have got through, with every try at the late segment" {
+  expect explained("speed,abandon", "1.25,800\n9,0", "2,pause,\n3,resume,\n6,pause,") == """
+
+    Stall 1 of 1 with speed,abandon: at 5.250 s for 0.750 s, until the trial ended
+      1.250 s  asks for segment 3 in high (400 kbps), with 3.000 s buffered
+                 why: it's the best that fits in 85% of the estimated 800 kbps
+                 result: abandoned after 1.000 s, with 0 of 100,000 bytes received
+      2.000 s  the viewer pauses
+      2.250 s  asks for segment 3 in low (100 kbps), with 2.250 s buffered
+                 why: the download before it was at 0 kbps, and would have been late
+                 result: still downloading when the trial ended
+      3.000 s  the viewer resumes
+      5.250 s  the buffer runs out, with 0 of 25,000 bytes received
+      From 1.250 s until the stall, the network averaged 0 kbps.
+      No quality of segment 3 would have arrived in time.
+
+    """
+}
+
+test "hindsight counts the bytes of a download that was abandoned" {
+  // High is given up with 30,000 bytes to go, in a lull. Low then gets 24,000 of its 25,000.
+  text = explained("speed,abandon", "1.25,800\n1,560\n1,0\n1,192\n9,0")
+  expect text.contains("abandoned after 2.000 s, with 70,000 of 100,000 bytes received")
+  expect text.contains("From 1.250 s until the stall, the network averaged 251 kbps.")
+  expect text.contains("Asking then for segment 3 in low")
+}
+
+test "the buffer's and the hybrid's reasons are given" {
+  by_buffer = explained("buffer,low=1,high=4", "1,800\n60,0", lead_up: 9)
+  expect by_buffer.contains("why: the buffer is at most 1.000 s\n")
+  expect by_buffer.contains("why: the buffer is 33% of the way from 1.000 s to 4.000 s\n")
+  expect by_buffer.contains("why: the buffer is at least 4.000 s\n")
+
+  hybrid = explained("hybrid", "1,800\n60,0", lead_up: 9)
+  expect hybrid.contains("800 kbps suggests high, and the buffer low, but a higher quality would")
+  expect hybrid.contains("800 kbps suggests high, and the buffer low\n")
+}
+
+expect explained("speed", "60,800") == ""
