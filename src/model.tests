@@ -1,0 +1,215 @@
+// A slow, plain player that ticks through every millisecond and keeps a list of all its requests.
+// It shares no logic with the real one, which jumps from event to event.
+import ./worlds { World }
+
+type Fate = loading | waiting | played | abandoned | skipped
+type Fetch { at: Int, segment: Int, quality: Int, size: Int, bits: Int, ticks: Int, fate: Fate }
+type Wait = startup | seek | stall
+
+type Model {
+  world: read World,
+  fetches: List<Fetch> = [],
+  ready: List<Int> = [],  // The fetches that are in the buffer, in the order of the video.
+  position: Int = 0,
+  wait: Wait? = :startup,
+  is_paused: Bool = false,
+  bytes_a_second_ago: Int = 0,
+  ticks: List<Tick> = [],
+  stalls: List<(Int, Int)> = [],
+}
+
+type Tick = paused | waited(Wait) | showed(Int)
+
+// `bits` counts thousandths.
+fn Fetch.bytes(self) -> Int { @bits / 8000 }
+
+fn Model.segment_at(self, position: Int) -> Int? {
+  @world.video.segments.find_where(segment => segment.start <= position < segment.end)
+}
+
+fn Model.end_of(self, fetch: Int) -> Int { @world.video.segments[@fetches[fetch].segment].end }
+
+fn Model.level(self) -> Int {
+  if @ready.last() is some(last) { @end_of(last) - @position } else { 0 }
+}
+
+fn Model.needed(self) -> Int? { @segment_at(@position + @level()) }
+
+fn Model.is_loading(self) -> Bool { @fetches.last()?.fate == :loading }
+
+fn Model.seek(edit self, position: Int) {
+  target = @segment_at(position)
+  keeps = @ready.any(fetch => @fetches[fetch].segment == target) or @needed() == target
+  for fetch in copy @ready {
+    if keeps and @end_of(fetch) > position { continue }
+    @ready.retain(other => other != fetch)
+    if @fetches[fetch].fate is :waiting { @fetches[fetch].fate = :skipped }
+  }
+
+  if @is_loading() and not keeps { @fetches[@fetches.size - 1].fate = :skipped }
+  @position = position
+  if @wait != :startup { @wait = :seek }
+}
+
+fn highest_in_time(sizes: [Int], below: Int, speed: Int, time: Int) -> Int? {
+  for quality in reverse 0..below {
+    if sizes[quality] * 8000 <= speed * time { return quality }
+  }
+
+  none
+}
+
+fn Model.sizes(self, segment: Int) -> List<Int> {
+  @world.video.segments[segment].sizes.map(size => Int(size))
+}
+
+fn Model.length(self, segment: Int) -> Int {
+  @world.video.segments[segment].end - @world.video.segments[segment].start
+}
+
+fn Model.pick(self, segment: Int) -> Int {
+  rule = @world.policy
+  by_buffer = [1, 2].count(step => (@level() - rule.low) * 2 >= (rule.high - rule.low) * step)
+  if rule.kind is :buffer { return by_buffer }
+  if @fetches.is_empty() { return 0 }
+
+  recent = @fetches.last_items(rule.window)
+  speed =
+    recent.sum(past => past.bytes()) * 8000 / recent.sum(past => past.ticks) * rule.safety / 100
+  by_speed = highest_in_time(@sizes(segment), 3, speed, @length(segment)) else 0
+  if rule.kind is :speed { return by_speed }
+  highest_in_time(@sizes(segment), max(by_speed, by_buffer) + 1, speed, @level() / 2) else 0
+}
+
+fn Model.fetch(edit self, segment: Int, quality: Int) {
+  size = @sizes(segment)[quality]
+  @fetches.push(Fetch {
+    at: @ticks.size,
+    segment,
+    quality,
+    size,
+    bits: 0,
+    ticks: 0,
+    fate: :loading,
+  })
+
+  @bytes_a_second_ago = 0
+}
+
+fn Model.maybe_abandon(edit self) {
+  current = @fetches[@fetches.size - 1]
+  if current.ticks % 1000 != 0 { return }
+  speed = (current.bytes() - @bytes_a_second_ago) * 8
+  @bytes_a_second_ago = current.bytes()
+
+  left = current.size - current.bytes()
+  is_idle = @is_paused or @wait is not none
+  deadline = max(@level(), if is_idle { @length(current.segment) } else { 0 })
+  if current.quality == 0 or left * 8000 <= speed * deadline { return }
+
+  sizes = @sizes(current.segment)
+  smallest = if current.quality == 2 and sizes[1] < sizes[0] { 1 } else { 0 }
+  quality = highest_in_time(sizes, current.quality, speed, deadline) else smallest
+  if sizes[quality] >= left { return }
+  @fetches[@fetches.size - 1].fate = :abandoned
+  @fetch(current.segment, quality)
+}
+
+fn Model.tick(edit self, speed: Int) {
+  if @wait is none and @level() == 0 and not @is_paused {
+    @wait = :stall
+    @stalls.push((@ticks.size, 0))
+  }
+
+  if @level() >= @world.settings.min_buffer or @needed() is none { @wait = none }
+  if @is_loading() {
+    if @world.policy.abandons { @maybe_abandon() }
+  } else if @needed() is some(segment) and @level() <= @world.settings.max_buffer {
+    @fetch(segment, @pick(segment))
+  }
+
+  if @is_paused {
+    @ticks.push(:paused)
+  } else if @wait is some(reason) {
+    @ticks.push(:waited(reason))
+    if reason is :stall { @stalls[@stalls.size - 1].1 += 1 }
+  } else {
+    @fetches[@ready[0]].fate = :played
+    @ticks.push(:showed(@fetches[@ready[0]].quality))
+    @position += 1
+    if @position == @end_of(@ready[0]) { _ = @ready.remove(0) }
+  }
+
+  if not @is_loading() { return }
+  last = @fetches.size - 1
+  edit current = @fetches[last]
+  current.ticks += 1
+  current.bits = min(current.bits + speed, current.size * 8000)
+  if current.bytes() == current.size {
+    current.fate = :waiting
+    @ready.push(last)
+  }
+}
+
+fn Model.run(edit self) {
+  for now, speed in @world.speeds() {
+    if @segment_at(@position) is none { return }
+    for timed in @world.actions {
+      if timed.at != now { continue }
+      match timed.action {
+        :seek(position) => @seek(position)
+        :pause => @is_paused = true
+        :resume => @is_paused = false
+        :quit => return
+      }
+    }
+
+    @tick(speed)
+  }
+}
+
+fn Model.time_in(self, kind: Tick) -> Int { @ticks.count(tick => tick == kind) }
+
+fn Model.bytes(self, fate: Fate) -> Int {
+  @fetches.filter(fetch => fetch.fate == fate).sum(fetch => fetch.bytes())
+}
+
+fn Model.switches(self) -> Int {
+  var shown = @ticks.filter(tick => tick is :showed(_))
+  shown.dedup()
+  max(shown.size - 1, 0)
+}
+
+test "the player agrees with one that ticks through every millisecond" (seed: u64) {
+  world = worlds.generate(seed)
+  trial = world.run()
+  var model = Model { world }
+  model.run()
+
+  expect trial.choices.map(
+    choice => (Int(choice.at), Int(choice.segment), Int(choice.decision.quality))
+  ) == model.fetches.map(fetch => (fetch.at, fetch.segment, fetch.quality))
+  expect trial.now == model.ticks.size
+  expect trial.startup == model.time_in(:waited(:startup))
+  expect trial.seek_wait == model.time_in(:waited(:seek))
+  expect trial.paused == model.time_in(:paused)
+  expect trial.stalls.map(stall => (Int(stall.at), Int(stall.length))) == model.stalls
+  for quality, time in trial.time_at_quality { expect time == model.time_in(:showed(quality)) }
+  expect trial.switches == model.switches()
+
+  ledger = trial.buffer.ledger()
+  expect ledger.downloaded == model.fetches.sum(fetch => fetch.bytes())
+  expect ledger.played == model.bytes(:played)
+  expect ledger.abandoned == model.bytes(:abandoned)
+  expect ledger.skipped == model.bytes(:skipped)
+  expect ledger.buffered == model.bytes(:waiting) + model.bytes(:loading)
+}
+
+test "the random worlds reach every way of losing time or bytes" {
+  trials = List.filled_by(200, seed => worlds.generate(u64(seed)).run())
+  expect trials.count(trial => trial.stalls.size > 0) >= 20
+  expect trials.count(trial => trial.seek_wait > 0) >= 20
+  expect trials.count(trial => trial.buffer.is_finished()) >= 20
+  expect trials.count(trial => trial.buffer.ledger().abandoned > 0) >= 10
+  expect trials.count(trial => trial.buffer.ledger().skipped > 0) >= 20
+}
