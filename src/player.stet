@@ -61,8 +61,43 @@ fn Player.new(movie: Frozen<Video>, rule: Policy, settings: Settings) -> Player 
 
 pub fn run(movie: Frozen<Video>, rule: Policy, settings: Settings, events: [Event]) -> Player {
   var player = Player(movie, rule, settings)
-  for event in events { player.handle(event) }
+  player.follow(events)
   player
+}
+
+// `choices` begins with `earlier`, and none of the rest were made before the time `from`.
+spec fn continues(choices: [Choice], earlier: [Choice], from: Int) -> Bool {
+  earlier.size <= choices.size and every index, choice in choices {
+    if index < earlier.size { choice == earlier[index] } else { choice.at >= from }
+  }
+}
+
+// The choices so far and those that are due now. Only claims use this. What matters is that it's
+// worked out from the player alone, with no events to look at.
+fn Player.choices_by_now(self) -> List<Choice> {
+  var player = copy self
+  player.react()
+  player.choices
+}
+
+fn Player.follow(edit self, events: [Event]) {
+  // A policy sees only the past. The choices up to and including this millisecond are the same
+  // whatever speed comes next, however long it lasts and whatever happens after that.
+  spec time_passes = events.first() is some(:elapse(_)) and not (old self).is_over()
+  claim continues(@choices, old @choices, old @now)
+  claim if time_passes {
+    continues(@choices, (old self).choices_by_now(), old @now + 1)
+  }
+
+  for done, event in events {
+    invariant @now >= old @now and continues(@choices, old @choices, old @now)
+    invariant if done == 0 { identical(self, old self) }
+    invariant if done > 0 and time_passes {
+      @now > old @now and continues(@choices, (old self).choices_by_now(), old @now + 1)
+    }
+
+    @handle(event)
+  }
 }
 
 fn Player.handle(edit self, event: Event) {
@@ -94,8 +129,16 @@ fn Player.act(edit self, action: Action) {
 
 // Lives through a stretch of the trace, or as much of it as the viewing lasts.
 fn Player.elapse(edit self, stretch: Stretch) {
+  require not @is_over()
+  claim @now > old @now and continues(@choices, old @choices, old @now)
+  claim continues(@choices, (old self).choices_by_now(), old @now + 1)
+
   end = @now + stretch.duration
   while @now < end and not @is_over() {
+    invariant @now >= old @now and continues(@choices, old @choices, old @now)
+    invariant identical(self, old self)
+      or (@now > old @now and continues(@choices, (old self).choices_by_now(), old @now + 1))
+
     @react()
     @advance(stretch.speed, @time_to_next_event(stretch.speed, end - @now))
   }
@@ -103,6 +146,8 @@ fn Player.elapse(edit self, stretch: Stretch) {
 
 // Makes the decisions that are due now.
 fn Player.react(edit self) {
+  claim @now == old @now and continues(@choices, old @choices, @now)
+
   @update_phase()
   @reconsider()
   if @wants_more() and @buffer.level() <= @settings.max_buffer { @request(@policy.choose(@view())) }

@@ -1,3 +1,5 @@
+import ./worlds { World }
+
 // Five segments of two seconds, at 100 and 400 kbps.
 fn start(rule: Policy, min_buffer: Int = 2000, max_buffer: Int = 30_000) -> Player {
   movie = video.parse("duration,low,high\n{"2,25000,100000\n".repeat(5)}")
@@ -107,4 +109,30 @@ test "abandoning a slow download can prevent a stall" {
   // The third segment would take 5 s in high quality, with 3 s buffered.
   expect player.stalls.is_empty() == abandons
   expect player.buffer.ledger().abandoned == if abandons { 20_000 } else { 0 }
+}
+
+// The same world until the time `cut`. From then on its speeds are `other`'s, and after that so are
+// its viewer's actions.
+fn World.with_future_of(self, other: World, cut: Int) -> World {
+  past = @speeds().first_items(cut).map(speed => Stretch { duration: 1, speed })
+  later = other.actions.filter(timed => {
+    timed.at > cut and not (timed.action is :seek(position) and position >= @video.length())
+  })
+
+  World {
+    ..self,
+    stretches: past + other.stretches,
+    actions: @actions.filter(timed => timed.at <= cut) + later,
+  }
+}
+
+test "changing the future never changes a choice" (seed: u64, other_seed: u64) {
+  world = worlds.generate(seed)
+  choices = world.run().choices
+
+  // The future changes in the very millisecond of each choice, where a peek would show.
+  for cut in choices.map(choice => choice.at) {
+    changed = world.with_future_of(worlds.generate(other_seed), cut).run().choices
+    expect changed.filter(choice => choice.at <= cut) == choices.filter(choice => choice.at <= cut)
+  }
 }
