@@ -1,5 +1,6 @@
 import ./network
 import ./timeline
+import ./worlds
 
 // Five segments of two seconds, at 100 and 400 kbps.
 fn explained(rule: Str, speeds: Str, deeds: Str = "", lead_up: Int = 1) -> Text {
@@ -69,3 +70,22 @@ test "the buffer's and the hybrid's reasons are given" {
 }
 
 expect explained("speed", "60,800") == ""
+
+test "hindsight agrees with adding up the trace" (seed: u64, lead_up: u8) {
+  world = worlds.generate(seed)
+  trial = world.run()
+  speeds = world.speeds()
+  for stall in trial.stalls {
+    view = hindsight(trial, stall)
+    first = trial.choices[view.first_request]
+    expect first.segment == stall.late.segment and first.decision.reason is not :replacement(_)
+
+    capacity = speeds[first.at..stall.at].sum()
+    expect view.millibits == capacity
+    expect view.in_time
+      == world.video.segments[first.segment].sizes.find_last_where(size => size * 8000 <= capacity)
+  }
+
+  text = stalls(trial, world.actions, Int(lead_up) + 1)
+  expect text.count("the buffer runs out") == trial.stalls.size
+}
