@@ -217,7 +217,14 @@ fn Player.time_to_next_event(self, speed: Speed, limit: Span) -> Span {
 }
 
 fn Player.advance(edit self, speed: Speed, duration: Span) {
-  // Playback goes first, so that it can't use a segment that arrives at the end of this time.
+  // Playback uses only what had arrived before this time began, so it has to go first.
+  claim if @buffer.position != old @buffer.position {
+    not (old @buffer).is_empty() and duration <= (old @buffer).left_in_segment()
+  }
+
+  claim @time_at_quality.sum() - (old @time_at_quality).sum()
+    == @buffer.position - old @buffer.position
+
   match @phase {
     _ if @is_paused => @paused += duration
     :starting => @startup += duration
