@@ -14,6 +14,8 @@ pub type Ledger {
 }
   claim @downloaded == @played + @abandoned + @skipped + @buffered
 
+pub fn Ledger.wasted(self) -> Int { @abandoned + @skipped }
+
 // A segment that has arrived. Its bytes count as played as soon as any of it has been shown.
 type Held { download: Download, is_shown: Bool = false }
 

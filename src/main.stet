@@ -67,13 +67,19 @@ fn run(options: Options) -> Text {
 
   // Nothing is printed until every file has been read, so a mistake can't leave half a report.
   var output = report.describe_video(movie.value)
+  var totals = policies.map(rule => report.Totals(movie.value, rule))
   for file in options.traces {
     events = timeline.merge(load(file, network.parse), actions)
     trials = policies.map(rule => player.run(movie, rule, settings, events))
+    for at, trial in trials { totals[at].add(trial) }
     output.add("\nTrace: {printf.replace_control_chars(file.text())}\n")
     output.add("\n{report.viewing_table(trials)}\n{report.bytes_table(trials)}")
     if options.summary { continue }
     for trial in trials { output.add(explain.stalls(trial, actions, options.lead_up)) }
+  }
+
+  if options.traces.size > 1 {
+    output.add("\nAll {options.traces.size} traces\n\n{report.totals_table(movie.value, totals)}")
   }
 
   output

@@ -89,3 +89,13 @@ test "stalls are explained, in as much detail as is asked for" with scenarios {
     expect rows("{command} --summary", "Stall") == []
   })
 }
+
+test "several traces are added up at the end" with scenarios {
+  with_tool(() => {
+    write_file("viewer.csv", "time,action,position\n2,seek,8\n13,quit,\n")
+    expect rows("video.csv tunnel.csv tunnel.csv short.csv", "speed ").last()
+      == "speed >0.866 s 2 14.500 s 0.000 s 4 220 kbps 20.000 s 0.0%"
+    expect rows("video.csv tunnel.csv tunnel.csv --viewer viewer.csv", "speed ").last()
+      == "speed 1.250 s 0 0.000 s 20.500 s 2 250 kbps 3.000 s 44.4%"
+  })
+}

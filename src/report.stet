@@ -1,6 +1,7 @@
 // The tables that compare policies.
 import unicode
 import ./player { Player }
+import ./policy { Policy }
 import ./policy_text
 import ./units { kbps, seconds }
 import ./video { Video }
@@ -23,12 +24,12 @@ pub fn viewing_table(trials: [Player]) -> Text {
   for trial in trials {
     rows.push([
       policy_text.name(trial.policy),
-      "{if trial.phase is :starting { ">" } else { "" }}{seconds(trial.startup)}",
+      startup(trial.startup, trial.phase is :starting),
       "{trial.stalls.size}",
       seconds(trial.stalls.sum(stall => stall.length)),
       seconds(trial.seek_wait),
       "{trial.switches}",
-      bitrate(trial.buffer.video.value, trial.time_at_quality),
+      bitrate(trial.buffer.video.value, trial.time_at_quality.map(time => Int(time))),
       seconds(trial.time_at_quality.sum()),
       if trial.has_quit { "viewer" } else if trial.is_over() { "video" } else { "trace" },
     ])
@@ -51,15 +52,77 @@ pub fn bytes_table(trials: [Player]) -> Text {
       ledger.abandoned.with_commas(),
       ledger.skipped.with_commas(),
       ledger.buffered.with_commas(),
-      percent(ledger.abandoned + ledger.skipped, ledger.downloaded),
+      percent(ledger.wasted(), ledger.downloaded),
     ])
   }
 
   lay_out(rows)
 }
 
+// One policy's trials on several traces, added up.
+pub type Totals {
+  policy: Policy,
+  trials: Int = 0,
+  startup: Int = 0,
+  has_unfinished_startup: Bool = false,
+  stalls: Int = 0,
+  stalled: Int = 0,
+  seek_wait: Int = 0,
+  switches: Int = 0,
+  time_at_quality: List<Int>,
+  downloaded: i128 = 0,
+  wasted: i128 = 0,
+}
+
+pub fn Totals.new(movie: Video, rule: Policy) -> Totals {
+  Totals { policy: rule, time_at_quality: List.filled(movie.qualities.size, 0) }
+}
+
+pub fn Totals.add(edit self, trial: Player) {
+  ledger = trial.buffer.ledger()
+  @trials += 1
+  @startup += trial.startup
+  if trial.phase is :starting { @has_unfinished_startup = true }
+  @stalls += trial.stalls.size
+  @stalled += trial.stalls.sum(stall => stall.length)
+  @seek_wait += trial.seek_wait
+  @switches += trial.switches
+  for quality, time in trial.time_at_quality { @time_at_quality[quality] += time }
+  @downloaded += ledger.downloaded
+  @wasted += ledger.wasted()
+}
+
+pub fn totals_table(movie: Video, all_totals: [Totals]) -> Text {
+  var rows: List<List<Text>> = [
+    [
+      "policy", "mean startup", "stalls", "stalled", "seek wait", "switches", "bitrate", "watched",
+      "wasted",
+    ],
+  ]
+  for totals in all_totals {
+    rows.push([
+      policy_text.name(totals.policy),
+      startup(totals.startup / totals.trials, totals.has_unfinished_startup),
+      "{totals.stalls}",
+      seconds(totals.stalled),
+      seconds(totals.seek_wait),
+      "{totals.switches}",
+      bitrate(movie, totals.time_at_quality),
+      seconds(totals.time_at_quality.sum()),
+      percent(totals.wasted, totals.downloaded),
+    ])
+  }
+
+  lay_out(rows)
+}
+
+// If a trial ended while it was still starting, the delay is only known to be longer than that.
+fn startup(millis: Int, is_unfinished: Bool) -> Text {
+  if is_unfinished { ">{seconds(millis)}" } else { seconds(millis) }
+}
+
 // The qualities' average bitrates, weighted by their time on screen.
-fn bitrate(movie: Video, time_at_quality: [units.Millis]) -> Text {
+fn bitrate(movie: Video, time_at_quality: [Int]) -> Text {
   watched = time_at_quality.sum()
   if watched == 0 { return "-" }
   var total: i128 = 0
