@@ -38,18 +38,12 @@ fn best_within(sizes: [SegmentBytes], millibits: i128) -> Size? {
   sizes.find_last_where(size => size * download.millibits_per_byte <= millibits)
 }
 
-// Shows at least `lead_up` choices before each stall, if there were that many.
-pub fn stalls(trial: Player, actions: [TimedAction], lead_up: Int) -> Text {
-  var text = ""
-  for number, stall in trial.stalls {
-    view = hindsight(trial, stall)
-    first = min(max(stall.choices_before - lead_up, 0), view.first_request)
-    text.add("\n{heading(trial, number)}\n")
-    text.add(story(trial, stall, first, actions))
-    text.add(verdict(trial, stall, view))
-  }
-
-  text
+// Shows the last `lead_up` choices before the stall, or more if they were all for the late segment.
+pub fn one_stall(trial: Player, number: Size, actions: [TimedAction], lead_up: Int) -> Text {
+  stall = trial.stalls[number]
+  view = hindsight(trial, stall)
+  first = min(max(stall.choices_before - lead_up, 0), view.first_request)
+  "\n{heading(trial, number)}\n{story(trial, stall, first, actions)}{verdict(trial, stall, view)}"
 }
 
 fn heading(trial: Player, number: Size) -> Text {

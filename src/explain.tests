@@ -2,6 +2,10 @@ import ./network
 import ./timeline
 import ./worlds
 
+fn stalls(trial: Player, actions: [TimedAction], lead_up: Int) -> Text {
+  List.filled_by(trial.stalls.size, number => one_stall(trial, number, actions, lead_up)).join("")
+}
+
 // Five segments of two seconds, at 100 and 400 kbps.
 fn explained(rule: Str, speeds: Str, deeds: Str = "", lead_up: Int = 1) -> Text {
   movie = video.parse("duration,low,high\n{"2,25000,100000\n".repeat(5)}")

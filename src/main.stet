@@ -1,16 +1,13 @@
 // The command line. This is the only module that reads files or prints.
 import cli
 import io
-import printf
 import system
-import ./explain
 import ./network
 import ./player { Settings }
 import ./policy { Policy }
 import ./policy_text
-import ./report
 import ./sheet
-import ./timeline
+import ./study { Study, Trace }
 import ./video
 import ./viewer
 
@@ -54,44 +51,35 @@ fn read_policies(names: [Text]) -> List<Policy> {
   })
 }
 
-fn run(options: Options) -> Text {
-  movie = Frozen.of(load(options.video, video.parse))
+// Every file is read before anything is printed, so a mistake can't leave half a report.
+fn read_study(options: Options) -> Study {
+  movie = load(options.video, video.parse)
   actions = if options.viewer is some(file) {
-    load(file, text => viewer.parse(text, movie.value.length()))
+    load(file, text => viewer.parse(text, movie.length()))
   } else {
     []
   }
 
-  policies = read_policies(options.policies)
-  settings = Settings { min_buffer: options.min_buffer.ms(), max_buffer: options.max_buffer.ms() }
-
-  // Nothing is printed until every file has been read, so a mistake can't leave half a report.
-  var output = report.describe_video(movie.value)
-  var totals = policies.map(rule => report.Totals(movie.value, rule))
-  for file in options.traces {
-    events = timeline.merge(load(file, network.parse), actions)
-    trials = policies.map(rule => player.run(movie, rule, settings, events))
-    for at, trial in trials { totals[at].add(trial) }
-    output.add("\nTrace: {printf.replace_control_chars(file.text())}\n")
-    output.add("\n{report.viewing_table(trials)}\n{report.bytes_table(trials)}")
-    if options.summary { continue }
-    for trial in trials { output.add(explain.stalls(trial, actions, options.lead_up)) }
+  Study {
+    video: Frozen.of(movie),
+    traces: options.traces.map(file => Trace {
+      name: file.text(),
+      stretches: load(file, network.parse),
+    }),
+    actions,
+    policies: read_policies(options.policies),
+    settings: Settings { min_buffer: options.min_buffer.ms(), max_buffer: options.max_buffer.ms() },
+    lead_up: if options.summary { none } else { options.lead_up },
   }
-
-  if options.traces.size > 1 {
-    output.add("\nAll {options.traces.size} traces\n\n{report.totals_table(movie.value, totals)}")
-  }
-
-  output
 }
 
 fn main() -> u8 {
   options = cli.read<Options>("buffer-trials") catch e { return cli.report(e) }
-  output = run(options) catch e {
+  inputs = read_study(options) catch e {
     return io.report(2, "buffer-trials: {system.unquoted_line(e.message)}")
   }
 
-  io.with_stdout(add => add(output)) catch e {
+  io.with_stdout(add => inputs.write_report(add)) catch e {
     return io.report(3, "buffer-trials: the output is incomplete: {e}")
   }
 

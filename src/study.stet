@@ -1,0 +1,46 @@
+// Tries every policy on every trace, and puts the report together.
+import io
+import printf
+import ./explain
+import ./network { Stretch }
+import ./player { Settings }
+import ./policy { Policy }
+import ./report
+import ./timeline
+import ./video { Video }
+import ./viewer { TimedAction }
+
+pub data Trace { name: Text, stretches: List<Stretch> }
+
+pub data Study {
+  video: Frozen<Video>,
+  traces: List<Trace>,
+  actions: List<TimedAction>,
+  policies: List<Policy>,
+  settings: Settings,
+  lead_up: Int?,  // How many choices to show before a stall, or none for no explanations.
+}
+
+// Passes the report to `add` a piece at a time, since the explanations can be very long.
+pub fn Study.write_report(self, add: fn([u8]) fails io.Error) {
+  add(report.describe_video(@video.value))
+  var totals = @policies.map(rule => report.Totals(@video.value, rule))
+  for recording in @traces {
+    events = timeline.merge(recording.stretches, @actions)
+    trials = @policies.map(rule => player.run(@video, rule, @settings, events))
+    for at, trial in trials { totals[at].add(trial) }
+
+    add("\nTrace: {printf.replace_control_chars(recording.name)}\n")
+    add("\n{report.viewing_table(trials)}\n{report.bytes_table(trials)}")
+    lead_up = @lead_up else continue
+    for trial in trials {
+      for number in 0..trial.stalls.size {
+        add(explain.one_stall(trial, number, @actions, lead_up))
+      }
+    }
+  }
+
+  if @traces.size > 1 {
+    add("\nAll {@traces.size} traces\n\n{report.totals_table(@video.value, totals)}")
+  }
+}
