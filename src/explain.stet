@@ -119,7 +119,7 @@ fn reason(movie: Video, rule: Policy, choice: Choice) -> Text {
       if choice.decision.quality == max(by_speed, by_buffer) { return both }
       "{both}, but a higher quality would take over half of the buffer"
     }
-    :replacement(speed) => "the download before it was at {kbps(speed)}, and would have been late"
+    :replacement(speed) => "the last try was on course to be late, at {kbps(speed)} just now"
   }
 }
 

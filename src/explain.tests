@@ -44,7 +44,7 @@ test "a tunnel that nothing would have got through, with every try at the late s
                  result: abandoned after 1.000 s, with 0 of 100,000 bytes received
       2.000 s  the viewer pauses
       2.250 s  asks for segment 3 in low (100 kbps), with 2.250 s buffered
-                 why: the download before it was at 0 kbps, and would have been late
+                 why: the last try was on course to be late, at 0 kbps just now
                  result: still downloading when the trial ended
       3.000 s  the viewer resumes
       5.250 s  the buffer runs out, with 0 of 25,000 bytes received
