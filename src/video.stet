@@ -61,6 +61,11 @@ fn quality_names(header: sheet.Row) -> List<Text> {
     fail header.mistake("expected a header such as duration,360p,720p")
   }
 
+  // A trace would otherwise pass for a video with one quality, if VIDEO were left out.
+  if header.cells == ["duration", "kbps"] {
+    fail header.mistake("this is a trace, and the video has to come first")
+  }
+
   names = copy header.cells[1..]
   if names.has("") or Set.of(names).size < names.size {
     fail header.mistake("each quality needs a name of its own")
@@ -102,4 +107,8 @@ test "a mistake is reported with its line" {
 
   row = each("0,5", "0.0004,5", "-1,5", "x,5", "1,0", "1,1.5", "1,1000000000001", "1000000,5")
   expect parse("duration,low\n1,5\n{row}") fails sheet.Mistake { line: 3, .. }
+}
+
+test "a trace isn't taken for a video" {
+  expect parse("duration,kbps\n5,800") fails sheet.Mistake { line: 1, .. }
 }
