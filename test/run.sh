@@ -1,8 +1,57 @@
 #!/bin/sh
-# Runs the built program, $PROGRAM, on real files.
+# Runs the built program, $PROGRAM, on the examples and on inputs at its limits.
 set -eu
+examples=$(dirname "$0")/../examples
 
-printf 'duration,low\n2,25000\n' > video.csv
-printf 'duration,kbps\n10,800\n' > trace.csv
-"$PROGRAM" video.csv trace.csv | grep -q '^speed  *0.250 s '
-"$PROGRAM" --help | grep -q usage
+expect_row() {
+  tr -s ' ' < out | grep -qxF -- "$1" || { echo "expected '$1' in:"; head -40 out; exit 1; }
+}
+
+# Checks that `out` has this many rows of bytes, and that each adds up as it's printed.
+expect_balanced() {
+  tr -d , < out | awk -v rows="$1" '
+    /^policy +downloaded/ { inside = 1; next }
+    NF == 0 { inside = 0 }
+    inside { seen++; if ($2 != $3 + $4 + $5 + $6) { print "unbalanced: " $0; bad = 1 } }
+    END { exit bad || seen != rows }'
+}
+
+echo "the examples"
+"$PROGRAM" "$examples/film.csv" "$examples/tunnel.csv" "$examples/cafe.csv" \
+  --viewer "$examples/viewer.csv" > out
+expect_row 'speed 0.200 s 2 35.681 s 2.639 s 7 3,275 kbps 166.480 s viewer'
+expect_row 'Stall 1 of 1 with speed,abandon: at 180.639 s for 10.118 s'
+expect_balanced 12
+
+echo "a full disk isn't success"
+if [ -w /dev/full ]; then
+  code=0
+  "$PROGRAM" "$examples/film.csv" "$examples/tunnel.csv" > /dev/full 2> err || code=$?
+  [ "$code" = 3 ]
+fi
+
+echo "the largest sizes, in the shortest segments, at the highest and lowest speeds"
+awk 'BEGIN { print "duration,low,high"; while (n++ < 2000) print "0.001,999999999999,1000000000000" }' \
+  > video.csv
+printf 'duration,kbps\n100000,100000000\n450000,0.001\n450000,0\n' > trace.csv
+"$PROGRAM" video.csv trace.csv trace.csv --min-buffer 1ms --max-buffer 1000000s \
+  -p hybrid,abandon,window=1000,safety=1000 -p buffer,low=0,high=0.001 > out
+# One low and 1,249 high segments arrive at full speed, and then 450,000 bits.
+expect_row 'buffer,low=0,high=0.001 1,250,000,000,056,249 1,249,999,999,999,999 0 0 56,250 0.0%'
+expect_balanced 4
+
+echo "the longest viewing: a million seconds of trace, half a million segments, and 10,000 seeks"
+awk 'BEGIN {
+  print "duration,a,b,c,d"
+  while (n++ < 500000) print "2," 100000 + n % 977 ",275000,625000," 1250000 + n % 9973
+}' > video.csv
+awk 'BEGIN { print "duration,kbps"; while (n++ < 1000000) print "1," (n % 97 < 40 ? 0 : n % 4999) }' \
+  > trace.csv
+awk 'BEGIN { print "time,action,position"; while (n++ < 10000) print n * 100 ",seek," n * 7919 % 900000 }' \
+  > viewer.csv
+"$PROGRAM" video.csv trace.csv --viewer viewer.csv > out
+expect_balanced 6
+[ "$(grep -c ' s  *trace$' out)" = 6 ]
+stalls=$(awk '/ s +trace$/ { total += $4 } END { print total }' out)
+[ "$stalls" -gt 10000 ]
+[ "$(grep -c '^Stall ' out)" = "$stalls" ]
