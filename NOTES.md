@@ -15,3 +15,25 @@
 4. No waiting is hidden: every millisecond is startup, playing, paused, a seek's wait or a stall.
 5. Abandoning a download always leaves less to fetch than carrying on would.
 6. When the report says that another quality would have arrived in time, it would have.
+
+## Other rules
+- Times are rounded to the millisecond, and speeds to the bit per second, as they're read.
+- To keep the arithmetic exact in 64 bits, a video or a trace lasts at most 1,000,000 seconds, a
+  segment has at most 10^12 bytes, a speed is at most 10^8 kbps, and `safety` and `window` are at
+  most 1,000. Anything more is refused.
+- Qualities are ranked by their average bitrate, whatever the order of their columns.
+- A request has no latency, and a download ends on a whole millisecond.
+- Within a millisecond, a segment arrives first, then the viewer acts, and then the policy chooses.
+  So a segment that arrives just as it's needed isn't a stall.
+- The first segment is fetched in the lowest quality. Downloads that were abandoned or cut off count
+  toward the speed estimate, and time with nothing to download doesn't.
+- While the player is waiting or paused, a download isn't abandoned if it should end within one
+  segment's length.
+- A seek keeps the buffer if it lands in a buffered segment or the next one. Nothing is kept behind
+  the playhead's segment, so going further back downloads again. A seek ends a stall.
+- Actions that are out of order, or a seek to the video's end or beyond, are refused. Actions after
+  the trial has ended are ignored, and so are a second pause and a resume with no pause.
+- A setting that a policy wouldn't use is refused, and so is a video whose only quality is "kbps",
+  which is taken for a trace.
+- Explanations number the segments from 1, and show every try at the late segment before the stall,
+  even if that's more than `--lead-up`. Their hindsight is about that one segment only.

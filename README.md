@@ -1,5 +1,88 @@
 # buffer-trials
 
-Compares a video player's quality policies over recorded network speeds.
+Drains and refills a video player's buffer over recorded network speeds. It compares quality
+policies by startup delay, stalls, switches and wasted bytes, and explains each stall.
 
-    buffer-trials VIDEO TRACE...
+    stet build && cp tmp/main tmp/buffer-trials
+    tmp/buffer-trials examples/film.csv examples/tunnel.csv --viewer examples/viewer.csv \
+      -p speed -p speed,abandon --lead-up 2
+
+Part of what that prints:
+
+    policy         startup  stalls   stalled  seek wait  switches     bitrate    watched  ended by
+    speed          0.200 s       2  35.681 s    2.639 s         7  3,275 kbps  166.480 s    viewer
+    speed,abandon  0.200 s       1  10.118 s    2.639 s         7  2,643 kbps  192.043 s    viewer
+
+    policy         downloaded    = played  + abandoned  + skipped  + buffered  wasted
+    speed          81,395,618  63,291,747            0  8,849,443   9,254,428   10.9%
+    speed,abandon  68,554,434  58,111,728    1,012,444  8,849,443     580,819   14.4%
+
+    Stall 1 of 2 with speed: at 70.639 s for 20.157 s
+      47.352 s  asks for segment 27 in 1080p (3,092 kbps), with 19.287 s buffered
+                  why: it's the best that fits in 85% of the estimated 7,081 kbps
+                  result: arrived after 3.909 s, at 3,164 kbps
+      51.261 s  asks for segment 28 in 1080p (4,625 kbps), with 19.378 s buffered
+                  why: it's the best that fits in 85% of the estimated 5,883 kbps
+                  result: arrived after 39.535 s, at 468 kbps
+      70.639 s  the buffer runs out, with 1,069,117 of 2,312,446 bytes received
+      From 51.261 s until the stall, the network averaged 441 kbps.
+      Asking then for segment 28 in 480p, and keeping to it, would have been in time.
+
+With several traces it ends with totals for each policy. `--summary` leaves out the explanations.
+
+    tmp/buffer-trials examples/film.csv examples/tunnel.csv examples/cafe.csv --summary
+
+It exits with 2 for a mistake in an option or a file, and with 3 if its output was lost.
+
+## The inputs
+Each is a CSV file, with times in seconds. The ones in examples/ are made up.
+
+| File | Header | Each row |
+|-|-|-|
+| VIDEO | `duration,240p,720p`, with your own qualities | a segment's length, and its bytes at each quality |
+| TRACE | `duration,kbps` | a speed, and how long it lasts. 0 is an outage |
+| `--viewer` | `time,action,position` | `20,seek,60`, `115,pause,`, `125,resume,` or `215,quit,` |
+
+An action's time is on the trace's clock, and a seek's position is in the video. A trial stops when
+the video ends, the viewer quits or the trace runs out, and "ended by" says which.
+
+## The policies
+With no `-p`, all three are tried, each with and without `abandon`.
+
+| Policy | Chooses | Settings and defaults |
+|-|-|-|
+| `speed` | the best quality whose next segment would download as fast as it plays, at `safety` percent of the speed over the last `window` downloads | `safety=85`, `window=5` |
+| `buffer` | the lowest quality with up to `low` seconds buffered, the highest from `high`, and even steps between | `low=5`, `high=20` |
+| `hybrid` | the higher of those two, and then steps down until the download should take at most half of the buffer | all four |
+
+Settings follow commas, as in `-p hybrid,abandon,safety=70,high=25`. With `abandon`, a download is
+checked every second. If at that second's speed it would outlast the buffer, it's replaced by the
+best lower quality that wouldn't, or else the smallest, provided that this leaves less to fetch.
+
+The player fetches one segment at a time, whenever no more than `--max-buffer` (30s) is buffered, so
+keep `high` below that. It starts or resumes when it has `--min-buffer` (4s), or the rest of the video.
+
+## The figures
+- A **stall** begins when the buffer runs out during playback. The first wait is **startup**, and one
+  after a seek is **seek wait**. Paused time is in none of them. `>` marks a startup that never ended.
+- A **switch** is a change of quality on screen. **Bitrate** is the mean of the qualities' average
+  bitrates, weighted by their time on screen.
+- A segment's bytes are **played** once any of it is shown. They're **abandoned** if the policy gave
+  up on them, **skipped** if a seek dropped them unseen, and **buffered** if they were waiting or
+  downloading at the end. **Wasted** is the share that was abandoned or skipped.
+
+## What's proved, and what's tested
+Proved for every input, unless the program panics:
+- The choices up to any millisecond are the same whatever the player is told about the network or
+  the viewer after that.
+- The buffer holds only segments whose every byte has arrived, and only those are shown. A download
+  gets no more than the speed that it's given can carry.
+- Downloaded bytes equal played, abandoned, skipped and buffered bytes exactly.
+- Startup, playing, pauses, seek waits and stalls add up to the trial's length.
+- What a policy picks to replace a download is a lower quality, and leaves less to fetch.
+
+Only tested: reading the files, merging a trace with the actions, which quality each policy picks,
+which figure a byte or a millisecond is counted under, the explanations and the printing. Random
+viewings are compared with a separate player that ticks through every millisecond, and each "would
+have been in time" with a sum of the trace. A script runs a million seconds of trace against half a
+million segments, which takes a few seconds and about 500 MB.
