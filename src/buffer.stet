@@ -150,7 +150,6 @@ pub fn Buffer.seek(edit self, position: Millis) -> Download? {
   target = @video.value.segment_at(position)
   is_within_reach = @segment <= target <= @next_segment()
   for _ in 0..if is_within_reach { target - @segment } else { @held.size } {
-    proof sum_without(@held.items(), 0, held => held.unplayed())
     @skipped += @held[0].unplayed()
     @held.pop_front()
   }
