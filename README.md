@@ -73,16 +73,17 @@ keep `high` below that. It starts or resumes when it has `--min-buffer` (4s), or
 
 ## What's proved, and what's tested
 Proved for every input, unless the program panics:
-- The choices up to any millisecond are the same whatever the player is told about the network or
-  the viewer after that.
+- Once the player has been told the speeds and actions up to some millisecond, its choices up to and
+  including that one are the same whatever it's told next.
 - The buffer holds only segments whose every byte has arrived, and only those are shown. A download
   gets no more than the speed that it's given can carry.
 - Downloaded bytes equal played, abandoned, skipped and buffered bytes exactly.
 - Startup, playing, pauses, seek waits and stalls add up to the trial's length.
 - What a policy picks to replace a download is a lower quality, and leaves less to fetch.
 
-Only tested: reading the files, merging a trace with the actions, which quality each policy picks,
-which figure a byte or a millisecond is counted under, the explanations and the printing. Random
-viewings are compared with a separate player that ticks through every millisecond, and each "would
-have been in time" with a sum of the trace. A script runs a million seconds of trace against half a
-million segments, which takes a few seconds and about 500 MB.
+Only tested: reading the files, merging a trace with the actions, that splitting a trace's row
+changes nothing, which quality each policy picks and when it abandons, which figure a byte or a
+millisecond is counted under, the explanations and the printing. Random viewings are rerun with a
+different future, and compared with a separate player that ticks through every millisecond. Each
+"would have been in time" is compared with a sum of the trace. A script runs a million seconds of
+trace against half a million segments, which takes a few seconds and about 500 MB.
