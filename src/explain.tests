@@ -73,6 +73,30 @@ test "the buffer's and the hybrid's reasons are given" {
   expect hybrid.contains("800 kbps suggests high, and the buffer low\n")
 }
 
+test "the hybrid names the quality that the buffer suggests" {
+  // At 200 kbps the speed only ever suggests low, and 3 s of buffer suggests high.
+  text = explained("hybrid,low=1,high=3", "2,200\n60,0", lead_up: 9)
+  expect text.lines().filter(line => line.contains("suggests")).map(line => line.trim()) == [
+    "why: 85% of the estimated 200 kbps suggests low, and the buffer low",
+    "why: 85% of the estimated 200 kbps suggests low, and the buffer high, but a higher quality "
+      + "would take over half of the buffer",
+  ]
+}
+
+test "only the last stall lasts until the trial ends" {
+  text = explained("buffer", "0.25,800\n3,0\n0.25,800\n9,0")
+  expect text.lines().filter(line => line.starts_with("Stall")) == [
+    "Stall 1 of 2 with buffer: at 2.250 s for 1.250 s",
+    "Stall 2 of 2 with buffer: at 5.500 s for 7.000 s, until the trial ended",
+  ]
+}
+
+test "a download that a seek cut off isn't said to have arrived" {
+  text = explained("speed", "0.25,800\n9,0", "3,seek,8")
+  expect text.lines().filter(line => line.contains("result:")).map(line => line.trim())
+    == ["result: cut off by a seek after 2.750 s"]
+}
+
 expect explained("speed", "60,800") == ""
 
 test "hindsight agrees with adding up the trace" (seed: u64, lead_up: u8) {

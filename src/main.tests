@@ -99,3 +99,44 @@ test "several traces are added up at the end" with scenarios {
       == "speed 1.250 s 0 0.000 s 20.500 s 2 250 kbps 3.000 s 44.4%"
   })
 }
+
+test "abandoned bytes are wasted, on each trace and in the totals" with scenarios {
+  with_tool(() => {
+    // The third segment is given up after a second at 160 kbps, which is 20,000 bytes.
+    write_file("slow.csv", "duration,kbps\n1.25,800\n60,160\n")
+    expect rows("video.csv slow.csv slow.csv -p speed,abandon", "speed,abandon ").last_items(2) == [
+      "speed,abandon 220,000 200,000 20,000 0 0 9.1%",
+      "speed,abandon 1.250 s 0 0.000 s 0.000 s 4 160 kbps 20.000 s 9.1%",
+    ]
+  })
+}
+
+test "the buffer is as large as the options say, or else from 4 to 30 seconds" with scenarios {
+  with_tool(() => {
+    // A segment lasts a millisecond and takes one to fetch, and the viewer never plays any. So the
+    // startup is the minimum, and the bytes are one more than the maximum.
+    write_file("fine.csv", "duration,only\n{"0.001,1\n".repeat(100)}")
+    write_file("steady.csv", "duration,kbps\n60,8\n")
+    write_file("paused.csv", "time,action,position\n0,pause,\n")
+    command = "fine.csv steady.csv -p speed --min-buffer 7ms --max-buffer 40ms"
+    expect rows(command, "speed ")[0].starts_with("speed 0.007 s ")
+    expect rows("{command} --viewer paused.csv", "speed ")[1] == "speed 41 0 0 0 41 0.0%"
+
+    // With 30 s buffered it asks for more, and with 30.001 s it doesn't.
+    write_file("edges.csv", "duration,only\n3.999,1\n0.001,1\n26,1\n0.001,1\n9,1\n")
+    expect rows("edges.csv steady.csv", "speed ")[0].starts_with("speed 0.002 s ")
+    expect rows("edges.csv steady.csv --viewer paused.csv", "speed ")[1] == "speed 4 0 0 0 4 0.0%"
+  })
+}
+
+test "an explanation shows what the viewer did before the stall" with scenarios {
+  with_tool(() => {
+    write_file("viewer.csv", "time,action,position\n2,pause,\n3,resume,\n4,seek,0\n9,quit,\n")
+    lines = rows("video.csv tunnel.csv -p speed --viewer viewer.csv", "")
+    expect lines.filter(line => line.contains("the viewer")) == [
+      "2.000 s the viewer pauses",
+      "3.000 s the viewer resumes",
+      "4.000 s the viewer seeks to 0.000 s",
+    ]
+  })
+}
