@@ -21,7 +21,8 @@
 - To keep the arithmetic exact in 64 bits, a video or a trace lasts at most 1,000,000 seconds, a
   segment has at most 10^12 bytes, a speed is at most 10^8 kbps, and `safety` and `window` are at
   most 1,000. Anything more is refused.
-- Qualities are ranked by their average bitrate, whatever the order of their columns.
+- Qualities are ranked by their average bitrate, whatever the order of their columns. Only an exact
+  tie is left in that order.
 - A request has no latency, and a download ends on a whole millisecond.
 - Within a millisecond, a segment arrives first, then the viewer acts, and then the policy chooses.
   So a segment that arrives just as it's needed isn't a stall.

@@ -45,11 +45,13 @@ pub fn parse(text: Str) -> Video {
     fail file.header.mistake("there are no segments below the header")
   }
 
-  // The file's columns may be in any order.
-  bitrates = List.filled_by(names.size, column => average_bitrate(segments, column, length))
-  columns = List.filled_by(names.size, column => column).sorted_by(column => bitrates[column])
+  // The columns may be in any order. They're ranked by their bytes, since a bitrate is rounded.
+  totals = List.filled_by(names.size, column => total_bytes(segments, column))
+  columns = List.filled_by(names.size, column => column).sorted_by(column => totals[column])
   Video {
-    qualities: columns.map(column => Quality { name: names[column], bitrate: bitrates[column] }),
+    qualities: columns.map(column => {
+      Quality { name: names[column], bitrate: Int(totals[column] * 8000 / length) }
+    }),
     segments: segments.map(segment => {
       Segment { ..segment, sizes: columns.map(column => segment.sizes[column]) }
     }),
@@ -82,10 +84,10 @@ fn read_sizes(row: sheet.Row) -> List<SegmentBytes> {
 
 fn read_size(text: Str) -> SegmentBytes? { SegmentBytes.of(try text.to_int()) }
 
-fn average_bitrate(segments: [Segment], quality: Size, length: Millis) -> Int {
+fn total_bytes(segments: [Segment], quality: Size) -> i128 {
   var bytes: i128 = 0
   for segment in segments { bytes += segment.sizes[quality] }
-  Int(bytes * 8000 / length)
+  bytes
 }
 
 test "segments follow each other, and qualities are put in order" {
@@ -99,6 +101,16 @@ test "segments follow each other, and qualities are put in order" {
   expect video.length() == 2500
   expect [0, 1999, 2000, 2499].map(position => video.segment_at(position)) == [0, 0, 1, 1]
   expect video.segments[1].bitrate(0) == 4000
+}
+
+test "qualities whose bitrates differ by less than a bit per second are still put in order" {
+  video = parse(each("duration,high,low\n100,12510,12500", "duration,low,high\n100,12500,12510"))
+  expect video.qualities.map(quality => quality.name) == ["low", "high"]
+  expect video.segments[0].sizes == [12_500, 12_510]
+}
+
+test "qualities that tie keep the order of their columns" {
+  expect parse("duration,b,a\n1,5,7\n1,7,5").qualities.map(quality => quality.name) == ["b", "a"]
 }
 
 test "a mistake is reported with its line" {
