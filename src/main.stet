@@ -51,6 +51,8 @@ fn read_policies(names: [Text]) -> List<Policy> {
   })
 }
 
+fn nearest_millis(time: BufferTime) -> Int { (time + 500us).ms() }
+
 // Every file is read before anything is printed, so a mistake can't leave half a report.
 fn read_study(options: Options) -> Study {
   movie = load(options.video, video.parse)
@@ -68,7 +70,10 @@ fn read_study(options: Options) -> Study {
     }),
     actions,
     policies: read_policies(options.policies),
-    settings: Settings { min_buffer: options.min_buffer.ms(), max_buffer: options.max_buffer.ms() },
+    settings: Settings {
+      min_buffer: nearest_millis(options.min_buffer),
+      max_buffer: nearest_millis(options.max_buffer),
+    },
     lead_up: if options.summary { none } else { options.lead_up },
   }
 }

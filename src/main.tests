@@ -140,3 +140,18 @@ test "an explanation shows what the viewer did before the stall" with scenarios 
     ]
   })
 }
+
+test "the buffer's sizes are rounded to the millisecond, like the times in a file" with scenarios {
+  with_tool(() => {
+    // One segment is enough for 2 s, and 2.001 s takes two.
+    command = "video.csv tunnel.csv -p speed --min-buffer"
+    expect rows("{command} 2.0004s", "speed ")[0].starts_with("speed 0.250 s ")
+    expect rows("{command} 2.0006s", "speed ")[0].starts_with("speed 1.250 s ")
+
+    // The viewer never plays anything, so a second segment is only fetched if 2 s is allowed.
+    write_file("paused.csv", "time,action,position\n0,pause,\n")
+    paused = "{command} 1s --viewer paused.csv --max-buffer"
+    expect rows("{paused} 1.9994s", "speed ")[1] == "speed 25,000 0 0 0 25,000 0.0%"
+    expect rows("{paused} 1.9996s", "speed ")[1] == "speed 125,000 0 0 0 125,000 0.0%"
+  })
+}
