@@ -110,8 +110,9 @@ test "hindsight agrees with adding up the trace" (seed: u64, lead_up: u8) {
 
     capacity = speeds[first.at..stall.at].sum()
     expect view.millibits == capacity
-    expect view.in_time
-      == world.video.segments[first.segment].sizes.find_last_where(size => size * 8000 <= capacity)
+    expect view.in_time == trial.buffer.video.segments[first.segment].sizes.find_last_where(
+      size => size * 8000 <= capacity
+    )
   }
 
   text = stalls(trial, world.actions, Int(lead_up) + 1)

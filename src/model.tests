@@ -1,6 +1,6 @@
 // A slow, plain player that ticks through every millisecond and keeps a list of all its requests.
-// It shares no logic with the real one, which jumps from event to event.
-import ./worlds { World }
+// It shares no logic with the real one, which jumps from event to event, nor with the parser.
+import ./worlds { Column, World }
 
 type Fate = loading | waiting | played | abandoned | skipped
 type Fetch { at: Int, segment: Int, quality: Int, size: Int, bits: Int, ticks: Int, fate: Fate }
@@ -8,6 +8,8 @@ type Wait = startup | seek | stall
 
 type Model {
   world: read World,
+  ladder: List<Column>,  // The lowest quality first.
+  ends: List<Int>,       // Of the segments.
   fetches: List<Fetch> = [],
   ready: List<Int> = [],  // The fetches that are in the buffer, in the order of the video.
   position: Int = 0,
@@ -23,11 +25,9 @@ type Tick = paused | waited(Wait) | showed(Int)
 // `bits` counts thousandths.
 fn Fetch.bytes(self) -> Int { @bits / 8000 }
 
-fn Model.segment_at(self, position: Int) -> Int? {
-  @world.video.segments.find_where(segment => segment.start <= position < segment.end)
-}
+fn Model.segment_at(self, position: Int) -> Int? { @ends.find_where(end => position < end) }
 
-fn Model.end_of(self, fetch: Int) -> Int { @world.video.segments[@fetches[fetch].segment].end }
+fn Model.end_of(self, fetch: Int) -> Int { @ends[@fetches[fetch].segment] }
 
 fn Model.level(self) -> Int {
   if @ready.last() is some(last) { @end_of(last) - @position } else { 0 }
@@ -59,24 +59,21 @@ fn highest_in_time(sizes: [Int], below: Int, speed: Int, time: Int) -> Int? {
   none
 }
 
-fn Model.sizes(self, segment: Int) -> List<Int> {
-  @world.video.segments[segment].sizes.map(size => Int(size))
-}
-
-fn Model.length(self, segment: Int) -> Int {
-  @world.video.segments[segment].end - @world.video.segments[segment].start
-}
+fn Model.sizes(self, segment: Int) -> List<Int> { @ladder.map(column => column.sizes[segment]) }
 
 fn Model.pick(self, segment: Int) -> Int {
   rule = @world.policy
-  by_buffer = [1, 2].count(step => (@level() - rule.low) * 2 >= (rule.high - rule.low) * step)
+  steps = @ladder.size - 1
+  by_buffer = List
+    .filled_by(steps, below => below + 1)
+    .count(step => (@level() - rule.low) * steps >= (rule.high - rule.low) * step)
   if rule.kind is :buffer { return by_buffer }
   if @fetches.is_empty() { return 0 }
 
   recent = @fetches.last_items(rule.window)
   speed =
     recent.sum(past => past.bytes()) * 8000 / recent.sum(past => past.ticks) * rule.safety / 100
-  by_speed = highest_in_time(@sizes(segment), 3, speed, @length(segment)) else 0
+  by_speed = highest_in_time(@sizes(segment), @ladder.size, speed, @world.lengths[segment]) else 0
   if rule.kind is :speed { return by_speed }
   highest_in_time(@sizes(segment), max(by_speed, by_buffer) + 1, speed, @level() / 2) else 0
 }
@@ -104,11 +101,15 @@ fn Model.maybe_abandon(edit self) {
 
   left = current.size - current.bytes()
   is_idle = @is_paused or @wait is not none
-  deadline = max(@level(), if is_idle { @length(current.segment) } else { 0 })
+  deadline = max(@level(), if is_idle { @world.lengths[current.segment] } else { 0 })
   if current.quality == 0 or left * 8000 <= speed * deadline { return }
 
   sizes = @sizes(current.segment)
-  smallest = if current.quality == 2 and sizes[1] < sizes[0] { 1 } else { 0 }
+  var smallest = 0
+  for lower in 0..current.quality {
+    if sizes[lower] < sizes[smallest] { smallest = lower }
+  }
+
   quality = highest_in_time(sizes, current.quality, speed, deadline) else smallest
   if sizes[quality] >= left { return }
   @fetches[@fetches.size - 1].fate = :abandoned
@@ -168,6 +169,17 @@ fn Model.run(edit self) {
   }
 }
 
+fn play(world: World) -> Model {
+  var model = Model {
+    world,
+    ladder: world.columns.sorted_by(column => column.sizes.sum()),
+    ends: List.filled_by(world.lengths.size, segment => world.lengths[..segment + 1].sum()),
+  }
+
+  model.run()
+  model
+}
+
 fn Model.time_in(self, kind: Tick) -> Int { @ticks.count(tick => tick == kind) }
 
 fn Model.bytes(self, fate: Fate) -> Int {
@@ -183,8 +195,7 @@ fn Model.switches(self) -> Int {
 test "the player agrees with one that ticks through every millisecond" (seed: u64) {
   world = worlds.generate(seed)
   trial = world.run()
-  var model = Model { world }
-  model.run()
+  model = play(world)
 
   expect trial.choices.map(
     choice => (Int(choice.at), Int(choice.segment), Int(choice.decision.quality))
@@ -205,11 +216,15 @@ test "the player agrees with one that ticks through every millisecond" (seed: u6
   expect ledger.buffered == model.bytes(:waiting) + model.bytes(:loading)
 }
 
-test "the random worlds reach every way of losing time or bytes" {
+test "the random worlds reach every quality, and every way of losing time or bytes" {
   trials = List.filled_by(200, seed => worlds.generate(u64(seed)).run())
   expect trials.count(trial => trial.stalls.size > 0) >= 20
   expect trials.count(trial => trial.seek_wait > 0) >= 20
   expect trials.count(trial => trial.buffer.is_finished()) >= 20
   expect trials.count(trial => trial.buffer.ledger().abandoned > 0) >= 10
   expect trials.count(trial => trial.buffer.ledger().skipped > 0) >= 20
+  for quality in 0..5 {
+    expect trials.count(trial => trial.time_at_quality.size == quality + 1) >= 10
+    expect trials.count(trial => (trial.time_at_quality.get(quality) else 0) > 0) >= 10
+  }
 }

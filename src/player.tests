@@ -116,7 +116,7 @@ test "abandoning a slow download can prevent a stall" {
 fn World.with_future_of(self, other: World, cut: Int) -> World {
   past = @speeds().first_items(cut).map(speed => Stretch { duration: 1, speed })
   later = other.actions.filter(timed => {
-    timed.at > cut and not (timed.action is :seek(position) and position >= @video.length())
+    timed.at > cut and not (timed.action is :seek(position) and position >= @lengths.sum())
   })
 
   World {

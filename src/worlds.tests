@@ -8,16 +8,35 @@ import ./timeline
 import ./video { Video }
 import ./viewer { Action, TimedAction }
 
+// A quality as the video's file has it, with a size for each segment.
+pub data Column { name: Text, sizes: List<Int> }
+
 pub data World {
-  video: Video,
+  lengths: List<Int>,     // Of the segments.
+  columns: List<Column>,  // In no particular order.
   stretches: List<Stretch>,
   actions: List<TimedAction>,
   policy: Policy,
   settings: Settings,
 }
 
+// Writes 1500 as 1.500.
+pub fn thousandths(count: Int) -> Text { "{count / 1000}.{(count % 1000).zero_pad(3)}" }
+
+pub fn World.video_file(self) -> Text {
+  var text = "duration,{@columns.map(column => copy column.name).join(",")}\n"
+  for segment, length in @lengths {
+    sizes = @columns.map(column => "{column.sizes[segment]}")
+    text.add("{thousandths(length)},{sizes.join(",")}\n")
+  }
+
+  text
+}
+
+pub fn World.video(self) -> Video { video.parse(@video_file()) }
+
 pub fn World.run(self) -> Player {
-  player.run(Frozen.of(@video), @policy, @settings, timeline.merge(@stretches, @actions))
+  player.run(Frozen.of(@video()), @policy, @settings, timeline.merge(@stretches, @actions))
 }
 
 // The speed in each millisecond of the trace.
@@ -36,22 +55,17 @@ fn Dice.amount(edit self, most: Int, step: Int) -> Int {
 
 pub fn generate(seed: u64) -> World {
   var dice = Dice { rng: random.new(seed), is_round: seed % 2 == 0 }
-  var manifest = "duration,a,b,c\n"
-  for _ in 0..1 + dice.below(14) {
-    sizes = [2, 6, 16].map(most => "{dice.amount(most, 1000)}")
-    manifest.add("{F64(dice.amount(6, 250)) / 1000.0},{sizes.join(",")}\n")
-  }
-
-  movie = video.parse(manifest)
-  low = dice.amount(4, 250)
+  lengths = List.filled_by(1 + dice.below(14), _ => dice.amount(6, 250))
+  low = if dice.below(5) == 0 { 0 } else { dice.amount(4, 250) }
   min_buffer = dice.amount(8, 250)
   World {
-    video: movie,
+    lengths,
+    columns: random_columns(edit dice, lengths.size),
     stretches: List.filled_by(1 + dice.below(12), _ => Stretch {
       duration: dice.amount(12, 250),
       speed: [0, 1, 4, 16][dice.below(4)] * dice.amount(2, 8000),
     }),
-    actions: random_actions(edit dice, movie.length()),
+    actions: random_actions(edit dice, lengths.sum()),
     policy: Policy {
       kind: Kind.all[dice.below(3)],
       abandons: dice.below(2) == 0,
@@ -62,6 +76,16 @@ pub fn generate(seed: u64) -> World {
     },
     settings: Settings { min_buffer, max_buffer: min_buffer + dice.below(4) * 1000 },
   }
+}
+
+// From one to five qualities, whose sizes overlap, so a higher one is sometimes the smaller.
+fn random_columns(edit dice: Dice, segments: Size) -> List<Column> {
+  var largest: List<Int> = [2, 4, 6, 16, 24]
+  dice.rng.shuffle(edit largest)
+  largest.first_items([1, 2, 3, 3, 4, 4, 5, 5][dice.below(8)]).map(most => Column {
+    name: "q{most}",
+    sizes: List.filled_by(segments, _ => dice.amount(most, 1000)),
+  })
 }
 
 fn random_actions(edit dice: Dice, video_length: Int) -> List<TimedAction> {
