@@ -1,5 +1,7 @@
 // These tests run the real main on a simulated machine.
 import server/scenarios { CommandResult, run_command, write_file }
+import ./model_report
+import ./worlds { Session }
 
 // Five segments of two seconds, at 100 and 400 kbps.
 fn with_tool(scene: fn()) {
@@ -153,5 +155,28 @@ test "the buffer's sizes are rounded to the millisecond, like the times in a fil
     paused = "{command} 1s --viewer paused.csv --max-buffer"
     expect rows("{paused} 1.9994s", "speed ")[1] == "speed 25,000 0 0 0 25,000 0.0%"
     expect rows("{paused} 1.9996s", "speed ")[1] == "speed 125,000 0 0 0 125,000 0.0%"
+  })
+}
+
+// Writes the session's files, and returns its command line.
+fn set_up(session: Session) -> Text {
+  write_file("video.csv", session.world.video_file())
+  write_file("viewer.csv", session.world.viewer_file())
+  var command = "video.csv --viewer viewer.csv --summary"
+  for number, stretches in session.traces {
+    write_file("trace{number}.csv", worlds.trace_file(stretches))
+    command.add(" trace{number}.csv")
+  }
+
+  for rule in session.policies { command.add(" -p {worlds.policy_option(rule)}") }
+  settings = session.world.settings
+  "{command} --min-buffer {settings.min_buffer}ms --max-buffer {settings.max_buffer}ms"
+}
+
+test "the report is just what the slow player would print" (seed: u64) with scenarios {
+  session = worlds.generate_session(seed)
+  scenarios.run(main, autostart: false, files: [], () => {
+    expect run_command(set_up(session))
+      == CommandResult { exit_code: 0, stdout: model_report.report(session) }
   })
 }

@@ -2,11 +2,11 @@
 // It shares no logic with the real one, which jumps from event to event, nor with the parser.
 import ./worlds { Column, World }
 
-type Fate = loading | waiting | played | abandoned | skipped
-type Fetch { at: Int, segment: Int, quality: Int, size: Int, bits: Int, ticks: Int, fate: Fate }
-type Wait = startup | seek | stall
+pub type Fate = loading | waiting | played | abandoned | skipped
+pub data Fetch { at: Int, segment: Int, quality: Int, size: Int, bits: Int, ticks: Int, fate: Fate }
+pub type Wait = startup | seek | stall
 
-type Model {
+pub data Model {
   world: read World,
   ladder: List<Column>,  // The lowest quality first.
   ends: List<Int>,       // Of the segments.
@@ -15,15 +15,16 @@ type Model {
   position: Int = 0,
   wait: Wait? = :startup,
   is_paused: Bool = false,
+  has_quit: Bool = false,
   bytes_a_second_ago: Int = 0,
   ticks: List<Tick> = [],
   stalls: List<(Int, Int)> = [],
 }
 
-type Tick = paused | waited(Wait) | showed(Int)
+pub type Tick = paused | waited(Wait) | showed(Int)
 
 // `bits` counts thousandths.
-fn Fetch.bytes(self) -> Int { @bits / 8000 }
+pub fn Fetch.bytes(self) -> Int { @bits / 8000 }
 
 fn Model.segment_at(self, position: Int) -> Int? { @ends.find_where(end => position < end) }
 
@@ -156,20 +157,21 @@ fn Model.run(edit self) {
   for now, speed in @world.speeds() {
     if @segment_at(@position) is none { return }
     for timed in @world.actions {
-      if timed.at != now { continue }
+      if timed.at != now or @has_quit { continue }
       match timed.action {
         :seek(position) => @seek(position)
         :pause => @is_paused = true
         :resume => @is_paused = false
-        :quit => return
+        :quit => @has_quit = true
       }
     }
 
+    if @has_quit { return }
     @tick(speed)
   }
 }
 
-fn play(world: World) -> Model {
+pub fn play(world: World) -> Model {
   var model = Model {
     world,
     ladder: world.columns.sorted_by(column => column.sizes.sum()),
@@ -180,13 +182,13 @@ fn play(world: World) -> Model {
   model
 }
 
-fn Model.time_in(self, kind: Tick) -> Int { @ticks.count(tick => tick == kind) }
+pub fn Model.time_in(self, kind: Tick) -> Int { @ticks.count(tick => tick == kind) }
 
-fn Model.bytes(self, fate: Fate) -> Int {
+pub fn Model.bytes(self, fate: Fate) -> Int {
   @fetches.filter(fetch => fetch.fate == fate).sum(fetch => fetch.bytes())
 }
 
-fn Model.switches(self) -> Int {
+pub fn Model.switches(self) -> Int {
   var shown = @ticks.filter(tick => tick is :showed(_))
   shown.dedup()
   max(shown.size - 1, 0)

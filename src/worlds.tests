@@ -44,6 +44,67 @@ pub fn World.speeds(self) -> List<Int> {
   @stretches.flat_map(stretch => List.filled(stretch.duration, Int(stretch.speed)))
 }
 
+// What one run of the command is given. Its worlds differ only in their traces and policies.
+pub data Session {
+  world: World,
+  traces: List<List<Stretch>>,
+  policies: List<Policy>,  // If there are none, the command is left to choose.
+}
+
+pub fn trace_file(stretches: [Stretch]) -> Text {
+  rows = stretches.map(stretch => "{thousandths(stretch.duration)},{thousandths(stretch.speed)}\n")
+  "duration,kbps\n{rows.join("")}"
+}
+
+pub fn World.viewer_file(self) -> Text {
+  rows = @actions.map(timed => {
+    cells = match timed.action {
+      :seek(position) => "seek,{thousandths(position)}"
+      :pause => "pause,"
+      :resume => "resume,"
+      :quit => "quit,"
+    }
+
+    "{thousandths(timed.at)},{cells}\n"
+  })
+
+  "time,action,position\n{rows.join("")}"
+}
+
+// As README.md has it written, without the settings that are unused or have their defaults.
+pub fn policy_option(rule: Policy) -> Text {
+  var words: List<Text> = [rule.kind.name]
+  if rule.abandons { words.push("abandon") }
+  if rule.kind is not :buffer {
+    if rule.safety != 85 { words.push("safety={rule.safety}") }
+    if rule.window != 5 { words.push("window={rule.window}") }
+  }
+
+  if rule.kind is not :speed {
+    if rule.low != 5000 {
+      words.push("low={thousandths(rule.low).without_trailing_zeros()}")
+    }
+
+    if rule.high != 20_000 {
+      words.push("high={thousandths(rule.high).without_trailing_zeros()}")
+    }
+  }
+
+  words.join(",")
+}
+
+pub fn generate_session(seed: u64) -> Session {
+  var rng = random.new(seed)
+
+  // They're all round, or none of them is.
+  others = List.filled_by(3, _ => generate(u64(rng.below(1 << 40) * 2) + seed % 2))
+  Session {
+    world: generate(seed),
+    traces: others[..1 + rng.below(3)].map(other => copy other.stretches),
+    policies: others[..[0, 1, 1, 2, 2, 2, 2, 3][rng.below(8)]].map(other => other.policy),
+  }
+}
+
 type Dice { rng: random.Rng, is_round: Bool }
 
 fn Dice.below(edit self, limit: Int) -> Int { @rng.below(limit) }
