@@ -162,13 +162,15 @@ test "the buffer's sizes are rounded to the millisecond, like the times in a fil
 fn set_up(session: Session) -> Text {
   write_file("video.csv", session.world.video_file())
   write_file("viewer.csv", session.world.viewer_file())
-  var command = "video.csv --viewer viewer.csv --summary"
+  var command = "video.csv --viewer viewer.csv"
   for number, stretches in session.traces {
     write_file("trace{number}.csv", worlds.trace_file(stretches))
     command.add(" trace{number}.csv")
   }
 
   for rule in session.policies { command.add(" -p {worlds.policy_option(rule)}") }
+  if session.lead_up is some(count) { command.add(" --lead-up {count}") }
+  if session.is_summary { command.add(" --summary") }
   settings = session.world.settings
   "{command} --min-buffer {settings.min_buffer}ms --max-buffer {settings.max_buffer}ms"
 }

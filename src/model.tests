@@ -3,7 +3,29 @@
 import ./worlds { Column, World }
 
 pub type Fate = loading | waiting | played | abandoned | skipped
-pub data Fetch { at: Int, segment: Int, quality: Int, size: Int, bits: Int, ticks: Int, fate: Fate }
+
+pub data Fetch {
+  at: Int,
+  segment: Int,
+  quality: Int,
+  size: Int,
+  level: Int,
+  basis: Basis,
+  bits: Int = 0,
+  ticks: Int = 0,
+  fate: Fate = :loading,
+}
+
+// What a fetch's quality was chosen from.
+pub type Basis =
+  | level_alone
+  | nothing_measured
+  | measured(estimate: Int, by_speed: Int?, by_buffer: Int)
+  | slowed_to(speed: Int)
+
+// `received` is what the last of those fetches had when the stall began.
+pub data Stop { at: Int, length: Int = 0, fetches_before: Int, received: Int }
+
 pub type Wait = startup | seek | stall
 
 pub data Model {
@@ -18,7 +40,7 @@ pub data Model {
   has_quit: Bool = false,
   bytes_a_second_ago: Int = 0,
   ticks: List<Tick> = [],
-  stalls: List<(Int, Int)> = [],
+  stalls: List<Stop> = [],
 }
 
 pub type Tick = paused | waited(Wait) | showed(Int)
@@ -60,37 +82,31 @@ fn highest_in_time(sizes: [Int], below: Int, speed: Int, time: Int) -> Int? {
   none
 }
 
-fn Model.sizes(self, segment: Int) -> List<Int> { @ladder.map(column => column.sizes[segment]) }
+pub fn Model.sizes(self, segment: Int) -> List<Int> { @ladder.map(column => column.sizes[segment]) }
 
-fn Model.pick(self, segment: Int) -> Int {
+fn Model.pick(self, segment: Int) -> (Int, Basis) {
   rule = @world.policy
   steps = @ladder.size - 1
   by_buffer = List
     .filled_by(steps, below => below + 1)
     .count(step => (@level() - rule.low) * steps >= (rule.high - rule.low) * step)
-  if rule.kind is :buffer { return by_buffer }
-  if @fetches.is_empty() { return 0 }
+  if rule.kind is :buffer { return (by_buffer, :level_alone) }
+  if @fetches.is_empty() { return (0, :nothing_measured) }
 
   recent = @fetches.last_items(rule.window)
-  speed =
-    recent.sum(past => past.bytes()) * 8000 / recent.sum(past => past.ticks) * rule.safety / 100
-  by_speed = highest_in_time(@sizes(segment), @ladder.size, speed, @world.lengths[segment]) else 0
-  if rule.kind is :speed { return by_speed }
-  highest_in_time(@sizes(segment), max(by_speed, by_buffer) + 1, speed, @level() / 2) else 0
+  estimate = recent.sum(past => past.bytes()) * 8000 / recent.sum(past => past.ticks)
+  speed = estimate * rule.safety / 100
+  by_speed = highest_in_time(@sizes(segment), @ladder.size, speed, @world.lengths[segment])
+  basis = Basis.measured(estimate, by_speed, by_buffer)
+  if rule.kind is :speed { return (by_speed else 0, basis) }
+
+  wanted = max(by_speed else 0, by_buffer)
+  (highest_in_time(@sizes(segment), wanted + 1, speed, @level() / 2) else 0, basis)
 }
 
-fn Model.fetch(edit self, segment: Int, quality: Int) {
+fn Model.fetch(edit self, segment: Int, quality: Int, basis: Basis) {
   size = @sizes(segment)[quality]
-  @fetches.push(Fetch {
-    at: @ticks.size,
-    segment,
-    quality,
-    size,
-    bits: 0,
-    ticks: 0,
-    fate: :loading,
-  })
-
+  @fetches.push(Fetch { at: @ticks.size, segment, quality, size, level: @level(), basis })
   @bytes_a_second_ago = 0
 }
 
@@ -114,27 +130,29 @@ fn Model.maybe_abandon(edit self) {
   quality = highest_in_time(sizes, current.quality, speed, deadline) else smallest
   if sizes[quality] >= left { return }
   @fetches[@fetches.size - 1].fate = :abandoned
-  @fetch(current.segment, quality)
+  @fetch(current.segment, quality, :slowed_to(speed))
 }
 
 fn Model.tick(edit self, speed: Int) {
   if @wait is none and @level() == 0 and not @is_paused {
     @wait = :stall
-    @stalls.push((@ticks.size, 0))
+    received = @fetches[@fetches.size - 1].bytes()
+    @stalls.push(Stop { at: @ticks.size, fetches_before: @fetches.size, received })
   }
 
   if @level() >= @world.settings.min_buffer or @needed() is none { @wait = none }
   if @is_loading() {
     if @world.policy.abandons { @maybe_abandon() }
   } else if @needed() is some(segment) and @level() <= @world.settings.max_buffer {
-    @fetch(segment, @pick(segment))
+    (quality, basis) = @pick(segment)
+    @fetch(segment, quality, basis)
   }
 
   if @is_paused {
     @ticks.push(:paused)
   } else if @wait is some(reason) {
     @ticks.push(:waited(reason))
-    if reason is :stall { @stalls[@stalls.size - 1].1 += 1 }
+    if reason is :stall { @stalls[@stalls.size - 1].length += 1 }
   } else {
     @fetches[@ready[0]].fate = :played
     @ticks.push(:showed(@fetches[@ready[0]].quality))
@@ -206,7 +224,8 @@ test "the player agrees with one that ticks through every millisecond" (seed: u6
   expect trial.startup == model.time_in(:waited(:startup))
   expect trial.seek_wait == model.time_in(:waited(:seek))
   expect trial.paused == model.time_in(:paused)
-  expect trial.stalls.map(stall => (Int(stall.at), Int(stall.length))) == model.stalls
+  expect trial.stalls.map(stall => (Int(stall.at), Int(stall.length)))
+    == model.stalls.map(stop => (stop.at, stop.length))
   for quality, time in trial.time_at_quality { expect time == model.time_in(:showed(quality)) }
   expect trial.switches == model.switches()
 

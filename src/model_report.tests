@@ -1,7 +1,8 @@
 // The whole report, worked out from the slow player's ticks and fetches. It uses none of the
 // program's code, not even to print a number, so that a slip there can't be made here too.
-import ./model { Model }
+import ./model { Fetch, Model, Stop }
 import ./policy { Kind, Policy }
+import ./viewer { Action }
 import ./worlds { Column, Session, World, policy_option, thousandths }
 
 pub fn report(session: Session) -> Text {
@@ -15,6 +16,10 @@ pub fn report(session: Session) -> Text {
   var text = describe_video(by_trace[0][0])
   for number, trials in by_trace {
     text.add("\nTrace: trace{number}.csv\n\n{viewing_table(trials)}\n{bytes_table(trials)}")
+    if session.is_summary { continue }
+    for trial in trials {
+      for stall in 0..trial.stalls.size { text.add(explain(trial, stall, session.lead_up else 4)) }
+    }
   }
 
   if by_trace.size > 1 {
@@ -105,6 +110,114 @@ fn wasted(trials: [Model]) -> Text {
   "{tenths / 10}.{tenths % 10}%"
 }
 
+fn explain(trial: Model, number: Int, lead_up: Int) -> Text {
+  stall = trial.stalls[number]
+  var first_try = stall.fetches_before - 1
+  while trial.fetches[first_try].basis is :slowed_to(_) { first_try -= 1 }
+  shown =
+    trial.fetches[..stall.fetches_before].last_items(max(lead_up, stall.fetches_before - first_try))
+
+  // It's unfinished if the viewer saw nothing and waited for nothing else from then on.
+  is_unfinished =
+    trial.wait == :stall and trial.ticks[stall.at..].all(tick => tick is :paused | :waited(:stall))
+  var text = "\nStall {number + 1} of {trial.stalls.size} with {policy_option(trial.world.policy)}"
+  text.add(": at {seconds(stall.at)} for {seconds(stall.length)}")
+  text.add(if is_unfinished { ", until the trial ended\n" } else { "\n" })
+  text + story(trial, stall, shown) + verdict(trial, stall, trial.fetches[first_try])
+}
+
+fn story(trial: Model, stall: Stop, shown: [Fetch]) -> Text {
+  var lines = List<(Text, Text)>()
+  for now in shown[0].at..=stall.at {
+    for timed in trial.world.actions {
+      if timed.at == now {
+        lines.push((seconds(now), "the viewer {deed(timed.action)}"))
+      }
+    }
+
+    fetch = shown.first_where(other => other.at == now) else continue
+    needs = kbps((fetch.size * 8000).ceil_div(trial.world.lengths[fetch.segment]))
+    what = "segment {fetch.segment + 1} in {trial.ladder[fetch.quality].name} ({needs})"
+    lines.push((seconds(now), "asks for {what}, with {seconds(fetch.level)} buffered"))
+    lines.push(("", "  why: {why(trial, fetch)}"))
+    lines.push(("", "  result: {outcome(fetch)}"))
+  }
+
+  end = seconds(stall.at)
+  lines.push((end, "the buffer runs out, with {progress(stall.received, shown[shown.size - 1])}"))
+  lines.map(((time, line)) => "  {time.pad_start(end.size)}  {line}\n").join("")
+}
+
+fn deed(action: Action) -> Text {
+  match action {
+    :seek(position) => "seeks to {seconds(position)}"
+    :pause => "pauses"
+    :resume => "resumes"
+    :quit => panic("nothing stalls after the viewer quits")
+  }
+}
+
+fn why(trial: Model, fetch: Fetch) -> Text {
+  rule = trial.world.policy
+  match fetch.basis {
+    :nothing_measured => "no speed has been measured yet"
+    :slowed_to(speed) => "the last try was on course to be late, at {kbps(speed)} just now"
+    :level_alone if fetch.level <= rule.low => "the buffer is at most {seconds(rule.low)}"
+    :level_alone if fetch.level >= rule.high => "the buffer is at least {seconds(rule.high)}"
+    :level_alone => {
+      share = 100 * (fetch.level - rule.low) / (rule.high - rule.low)
+      "the buffer is {share}% of the way from {seconds(rule.low)} to {seconds(rule.high)}"
+    }
+    :measured(estimate, by_speed, by_buffer) => {
+      speed = "{rule.safety}% of the estimated {kbps(estimate)}"
+      if rule.kind is :speed {
+        return "{if by_speed is none { "nothing" } else { "it's the best that" }} fits in {speed}"
+      }
+
+      var text = "{speed} suggests {trial.ladder[by_speed else 0].name}"
+      text.add(", and the buffer {trial.ladder[by_buffer].name}")
+      if fetch.quality < (by_speed else 0) or fetch.quality < by_buffer {
+        text.add(", but a higher quality would take over half of the buffer")
+      }
+
+      text
+    }
+  }
+}
+
+fn outcome(fetch: Fetch) -> Text {
+  after = "after {seconds(fetch.ticks)}"
+  if fetch.bytes() == fetch.size {
+    return "arrived {after}, at {kbps(fetch.bits / fetch.ticks)}"
+  }
+
+  match fetch.fate {
+    :abandoned => "abandoned {after}, with {progress(fetch.bytes(), fetch)}"
+    :skipped => "cut off by a seek {after}"
+    :loading => "still downloading when the trial ended"
+    :waiting | :played => panic("only a whole segment is kept")
+  }
+}
+
+fn progress(received: Int, fetch: Fetch) -> Text {
+  "{received.with_commas()} of {fetch.size.with_commas()} bytes received"
+}
+
+// This adds up the trace, where the program adds up what its downloads received.
+fn verdict(trial: Model, stall: Stop, first_try: Fetch) -> Text {
+  speeds = copy trial.world.speeds()[first_try.at..stall.at]
+  segment = "segment {first_try.segment + 1}"
+  best = trial.ladder.last_where(column => column.sizes[first_try.segment] * 8000 <= speeds.sum())
+  advice = if best is some(column) {
+    "Asking then for {segment} in {column.name}, and keeping to it, would have been in time."
+  } else {
+    "No quality of {segment} would have arrived in time."
+  }
+
+  average = kbps(speeds.sum() / speeds.size)
+  "  From {seconds(first_try.at)} until the stall, the network averaged {average}.\n  {advice}\n"
+}
+
 fn average_bitrate(trial: Model, column: Column) -> Int {
   column.sizes.sum() * 8000 / trial.world.lengths.sum()
 }
@@ -129,4 +242,38 @@ fn lay_out(header: Str, lines: [Text]) -> Text {
   }
 
   text
+}
+
+test "the random sessions reach every kind of line in a report" {
+  reports = List.filled_by(300, seed => report(worlds.generate_session(u64(seed))))
+  phrases: List<Str> = [
+    "All 2 traces",
+    "All 3 traces",
+    "  >",
+    "  -",
+    "viewer\n",
+    "video\n",
+    "trace\n",
+    "Stall 2 of",
+    "until the trial ended",
+    "viewer seeks",
+    "viewer pauses",
+    "viewer resumes",
+    "no speed has",
+    "the last try",
+    "is at most",
+    "is at least",
+    "of the way from",
+    "the best that fits",
+    "nothing fits",
+    "suggests",
+    "over half of the buffer",
+    "arrived after",
+    "abandoned after",
+    "cut off by a seek",
+    "still downloading",
+    "Asking then",
+    "No quality",
+  ]
+  expect phrases.filter(phrase => reports.count(text => text.contains(phrase)) < 5) == []
 }

@@ -44,11 +44,13 @@ pub fn World.speeds(self) -> List<Int> {
   @stretches.flat_map(stretch => List.filled(stretch.duration, Int(stretch.speed)))
 }
 
-// What one run of the command is given. Its worlds differ only in their traces and policies.
+// What one run of the command is given. The traces and policies take the place of the world's own.
 pub data Session {
   world: World,
   traces: List<List<Stretch>>,
   policies: List<Policy>,  // If there are none, the command is left to choose.
+  lead_up: Int?,           // None leaves the option out.
+  is_summary: Bool,
 }
 
 pub fn trace_file(stretches: [Stretch]) -> Text {
@@ -102,6 +104,8 @@ pub fn generate_session(seed: u64) -> Session {
     world: generate(seed),
     traces: others[..1 + rng.below(3)].map(other => copy other.stretches),
     policies: others[..[0, 1, 1, 2, 2, 2, 2, 3][rng.below(8)]].map(other => other.policy),
+    lead_up: if rng.below(4) == 0 { none } else { 1 + rng.below(8) },
+    is_summary: rng.below(8) == 0,
   }
 }
 
