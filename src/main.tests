@@ -182,3 +182,67 @@ test "the report is just what the slow player would print" (seed: u64) with scen
       == CommandResult { exit_code: 0, stdout: model_report.report(session) }
   })
 }
+
+test "each limit is accepted, and anything more is refused" with scenarios {
+  with_tool(() => {
+    write_file("most.csv", "duration,only\n999999,1000000000000\n1,1\n")
+    write_file("fastest.csv", "duration,kbps\n999999,100000000\n1,0\n")
+    write_file("latest.csv", "time,action,position\n1000000,seek,999999.999\n")
+    command = "most.csv fastest.csv --viewer latest.csv --max-buffer 1000000s --min-buffer 1ms"
+    expect rows("{command} -p hybrid,safety=1000,window=1000,high=1000000", "hybrid")[1]
+      == "hybrid,safety=1000,window=1000,high=1000000 1,000,000,000,001 1,000,000,000,000 0 0 1 0.0%"
+
+    too_long = "3: the durations add up to more than 1,000,000 seconds"
+    cases: List<(Str, Str, Str)> = [
+      ("most.csv", "duration,only\n999999,1\n1.001,1", too_long),
+      ("fastest.csv", "duration,kbps\n999999,1\n1.001,1", too_long),
+      ("fastest.csv", "duration,kbps\n1,100000000.001", "2: the speed has to be 0 to 10^8 kbps"),
+      (
+        "most.csv",
+        "duration,only\n1,1000000000001",
+        "2: a size has to be a whole number of bytes, 1 to 10^12",
+      ),
+      (
+        "latest.csv",
+        "time,action,position\n1000000.001,quit,",
+        "2: the time has to be 0 to 1,000,000 seconds",
+      ),
+      (
+        "latest.csv",
+        "time,action,position\n1,seek,1000000",
+        "2: a seek needs a position before the video's end, 1000000.000 s",
+      ),
+    ]
+    (file, text, message) = cases[each(0..cases.size)]
+    write_file(file, text)
+    expect run_command(command) == refusal("{file}:{message}")
+  })
+}
+
+test "a seek is checked against the video that was given" with scenarios {
+  with_tool(() => {
+    write_file("viewer.csv", "time,action,position\n1,seek,9.999\n2,seek,10\n")
+    expect run_command("video.csv tunnel.csv --viewer viewer.csv")
+      == refusal("viewer.csv:3: a seek needs a position before the video's end, 10.000 s")
+  })
+}
+
+test "a command with no trace, or with no lead-up, is refused" with scenarios {
+  with_tool(() => {
+    (command, named) =
+      each(("video.csv", "TRACE"), ("video.csv tunnel.csv --lead-up 0", "--lead-up"))
+    result = run_command(command)
+    expect result.exit_code == 2 and result.stdout == "" and result.stderr.contains(named)
+  })
+}
+
+test "a name can't send a control character to the terminal" with scenarios {
+  with_tool(() => {
+    write_file("odd.csv", "duration,lo\u{1b}w,hi\u{1b}gh\n{"2,25000,100000\n".repeat(5)}")
+    write_file("sl\u{1b}ow.csv", "duration,kbps\n1.25,800\n60,160\n")
+    report = run_command("odd.csv sl\u{1b}ow.csv").stdout
+    expect report.contains("Trace: sl\u{fffd}ow.csv\n")
+    expect report.contains("Asking then for segment 3 in lo\u{fffd}w,")
+    expect not report.contains("\u{1b}")
+  })
+}

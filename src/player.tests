@@ -136,3 +136,15 @@ test "changing the future never changes a choice" (seed: u64, other_seed: u64) {
     expect changed.filter(choice => choice.at <= cut) == choices.filter(choice => choice.at <= cut)
   }
 }
+
+test "splitting a trace's rows changes nothing at all" (seed: u64, part: u8) {
+  world = worlds.generate(seed)
+  var stretches = List<Stretch>()
+  for stretch in world.stretches {
+    first = stretch.duration * part / 256
+    if first > 0 { stretches.push(Stretch { ..stretch, duration: first }) }
+    stretches.push(Stretch { ..stretch, duration: stretch.duration - first })
+  }
+
+  expect World { ..world, stretches }.run() == world.run()
+}

@@ -65,10 +65,28 @@ test "a policy's name reads back as that policy" (rule: Policy) {
 }
 
 test "a setting that would be ignored or can't work is refused" {
-  expect parse(each("", "fast", "speed,", "speed,low=1", "buffer,safety=50")) fails BadPolicy { .. }
+  text = each(
+    "",
+    "fast",
+    "speed,",
+    "speed,low=1",
+    "speed,high=25",
+    "buffer,safety=50",
+    "buffer,window=2",
+  )
+  expect parse(text) fails BadPolicy { .. }
 }
 
 test "a value that's out of range is refused" {
-  setting = each("safety=0", "safety=x", "window=1001", "low=20", "high=-1", "abandon=no")
+  setting = each(
+    "safety=0",
+    "safety=1001",
+    "safety=x",
+    "window=0",
+    "window=1001",
+    "low=20",
+    "high=-1",
+    "abandon=no",
+  )
   expect parse("hybrid,{setting}") fails BadPolicy { .. }
 }
