@@ -14,7 +14,12 @@ pub type Ledger {
 }
   claim @downloaded == @played + @abandoned + @skipped + @buffered
 
-pub fn Ledger.wasted(self) -> Int { @abandoned + @skipped }
+pub fn Ledger.wasted(self) -> Int {
+  // It's every byte that wasn't shown and never can be.
+  claim result == @downloaded - @played - @buffered
+
+  @abandoned + @skipped
+}
 
 // A segment that has arrived. Its bytes count as played as soon as any of it has been shown.
 type Held { download: Download, is_shown: Bool = false }
@@ -35,10 +40,10 @@ pub type Buffer {
   pub readonly segment: Size = 0,  // The one that `position` is in.
   held: Deque<Held> = Deque(),
   pub readonly download: Download? = none,
-  downloaded: Int = 0,
-  played: Int = 0,
-  abandoned: Int = 0,
-  skipped: Int = 0,
+  pub readonly downloaded: Int = 0,
+  pub readonly played: Int = 0,
+  pub readonly abandoned: Int = 0,
+  pub readonly skipped: Int = 0,
 }
   claim @downloaded
     == @played + @abandoned + @skipped + @held.items().sum(held => held.unplayed()) + @in_flight()
@@ -75,6 +80,9 @@ pub fn Buffer.level(self) -> Millis {
 pub fn Buffer.left_in_segment(self) -> Span { @video.segments[@segment].end - @position }
 
 pub fn Buffer.ledger(self) -> Ledger {
+  claim result.downloaded == @downloaded and result.played == @played
+  claim result.abandoned == @abandoned and result.skipped == @skipped
+
   buffered = @held.map(held => held.unplayed()).sum() + @in_flight()
   Ledger {
     downloaded: @downloaded,
@@ -87,6 +95,7 @@ pub fn Buffer.ledger(self) -> Ledger {
 
 pub fn Buffer.request(edit self, quality: Size) {
   require @download is none
+  claim identical(self, Buffer { ..old self, download: @download })
 
   segment = @next_segment()
   @download = Download(segment, quality, @video.segments[segment].sizes[quality])
@@ -96,6 +105,9 @@ pub fn Buffer.request(edit self, quality: Size) {
 pub fn Buffer.receive(edit self, speed: Speed, duration: Span) -> Download? {
   // Bytes are counted as the network carries them, give or take one that's partly there.
   claim 0 <= @downloaded - old @downloaded <= (speed * duration).ceil_div(8000)
+
+  // They start out as buffered.
+  claim @played == old @played and @abandoned == old @abandoned and @skipped == old @skipped
 
   var request = try @download
   before = request.received()
@@ -112,6 +124,10 @@ pub fn Buffer.receive(edit self, speed: Speed, duration: Span) -> Download? {
 }
 
 pub fn Buffer.abandon(edit self) -> Download {
+  // What had arrived of it is abandoned, and nothing else moves.
+  claim old @download == result and @abandoned == old @abandoned + result.received()
+  claim identical(self, Buffer { ..old self, download: none, abandoned: @abandoned })
+
   request = @download.take() else panic("there's no download to abandon")
   @abandoned += request.received()
   request
@@ -127,6 +143,11 @@ pub fn Buffer.play(edit self, duration: Span) -> Size {
   claim @position == old @position + duration
   claim shown.start <= old @position and @position <= shown.end
   claim arrived == shown.sizes[result]
+
+  // Its bytes are played the first time that any of it is shown, and nothing is wasted.
+  claim @played == old @played + if (old @held)[0].is_shown { 0 } else { arrived }
+  claim if @segment == old @segment { @held[0].is_shown }
+  claim @downloaded == old @downloaded and @abandoned == old @abandoned and @skipped == old @skipped
 
   quality = @held[0].download.quality
   @played += @held[0].unplayed()
@@ -146,6 +167,14 @@ pub fn Buffer.play(edit self, duration: Span) -> Size {
 pub fn Buffer.seek(edit self, position: Millis) -> Download? {
   require position < @video.value.length()
   claim @position == position and @downloaded == old @downloaded and @played == old @played
+
+  // What it drops is skipped, and it only drops what's behind the playhead or can't be reached.
+  claim @abandoned == old @abandoned
+  claim if old @segment <= @segment <= (old self).next_segment() {
+    result is none and @download == old @download and @next_segment() == (old self).next_segment()
+  } else {
+    result == old @download and @download is none and @is_empty()
+  }
 
   target = @video.value.segment_at(position)
   is_within_reach = @segment <= target <= @next_segment()
