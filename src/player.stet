@@ -50,6 +50,9 @@ pub type Player {
   claim @now
     == @startup + @seek_wait + @paused + @time_at_quality.sum() + @stalls.sum(stall => stall.length)
 
+  // Until the startup is over, it's all of the time that wasn't paused.
+  claim if @phase is :starting { @now == @startup + @paused }
+
 fn Player.new(movie: Frozen<Video>, rule: Policy, settings: Settings) -> Player {
   Player {
     policy: rule,
@@ -113,6 +116,12 @@ pub fn Player.is_over(self) -> Bool { @has_quit or @buffer.is_finished() }
 fn Player.is_draining(self) -> Bool { @phase is :playing and not @is_paused }
 
 fn Player.act(edit self, action: Action) {
+  // The viewer alone pauses or ends a trial early, and only a seek changes the kind of wait.
+  claim @is_paused == (action is :pause or (old @is_paused and action is not :resume))
+  claim @has_quit == (action is :quit or old @has_quit)
+  claim @phase
+    == if action is :seek(_) and old @phase is not :starting { :seeking } else { old @phase }
+
   match action {
     :pause => @is_paused = true
     :resume => @is_paused = false
@@ -127,17 +136,34 @@ fn Player.act(edit self, action: Action) {
   }
 }
 
+// While the viewer does nothing, a pause counts all of the time or none, and the startup and a
+// seek's wait end for good once anything is shown. Any other time without a picture is a stall.
+spec fn counts_waits(before: Player, after: Player) -> Bool {
+  is_waiting = after.phase is :starting | :seeking
+  after.is_paused == before.is_paused
+    and after.has_quit == before.has_quit
+    and after.paused == before.paused + if before.is_paused { after.now - before.now } else { 0 }
+    and (before.phase is :starting or after.startup == before.startup)
+    and (before.phase is :seeking or after.seek_wait == before.seek_wait)
+    and if is_waiting {
+      after.phase == before.phase and after.buffer.position == before.buffer.position
+    }
+}
+
 // Lives through a stretch of the trace, or as much of it as the viewing lasts.
 fn Player.elapse(edit self, stretch: Stretch) {
   require not @is_over()
   claim @now > old @now and continues(@choices, old @choices, old @now)
   claim continues(@choices, (old self).choices_by_now(), old @now + 1)
+  claim @now == old @now + stretch.duration or (@now < old @now + stretch.duration and @is_over())
+  claim counts_waits(old self, self)
 
   end = @now + stretch.duration
   while @now < end and not @is_over() {
     invariant @now >= old @now and continues(@choices, old @choices, old @now)
     invariant identical(self, old self)
       or (@now > old @now and continues(@choices, (old self).choices_by_now(), old @now + 1))
+    invariant @now <= end and counts_waits(old self, self)
 
     @react()
     @advance(stretch.speed, @time_to_next_event(stretch.speed, end - @now))
@@ -147,6 +173,18 @@ fn Player.elapse(edit self, stretch: Stretch) {
 // Makes the decisions that are due now.
 fn Player.react(edit self) {
   claim @now == old @now and continues(@choices, old @choices, @now)
+
+  // It never waits with enough buffered, and never plays on with nothing. Only that begins a stall.
+  spec runs_out = (old self).is_draining() and (old @buffer).is_empty()
+  spec has_enough =
+    (old @buffer).level() >= (old @settings).min_buffer or (old @buffer).has_the_rest()
+  claim @stalls.size == old @stalls.size + if runs_out { 1 } else { 0 }
+  claim @phase == if runs_out { :stalled } else if has_enough { :playing } else { old @phase }
+
+  // The network is only left idle when the buffer is full, or has the rest of the video.
+  claim if old @buffer.download is none {
+    (@buffer.download is none) == (@buffer.has_the_rest() or @buffer.level() > @settings.max_buffer)
+  }
 
   @update_phase()
   @reconsider()
@@ -224,6 +262,10 @@ fn Player.advance(edit self, speed: Speed, duration: Span) {
 
   claim @time_at_quality.sum() - (old @time_at_quality).sum()
     == @buffer.position - old @buffer.position
+  claim @now == old @now + duration and counts_waits(old self, self)
+  claim @buffer.position
+    == old @buffer.position + if (old self).is_draining() { duration } else { 0 }
+  claim if not @is_paused and @phase is :seeking { @seek_wait == old @seek_wait + duration }
 
   match @phase {
     _ if @is_paused => @paused += duration
