@@ -53,6 +53,40 @@ pub type Player {
   // Until the startup is over, it's all of the time that wasn't paused.
   claim if @phase is :starting { @now == @startup + @paused }
 
+  // Each choice has a download, and all but the last of those have ended.
+  claim @choices.size == @history.size + if @buffer.download is none { 0 } else { 1 }
+  claim every at, attempt in @history { follows_from(attempt.download, @choices[at]) }
+  claim if @buffer.download is some(current) { follows_from(current, @choices[@history.size]) }
+
+  // The ledger has just those downloads' bytes, and calls them abandoned just if the policy gave
+  // up.
+  claim @buffer.downloaded
+    == @history.sum(attempt => attempt.download.received()) + (@buffer.download?.received() else 0)
+  claim @buffer.abandoned == @history.sum(attempt => if attempt.outcome is :abandoned {
+    attempt.download.received()
+  } else {
+    0
+  })
+
+  // A download is only abandoned for the same segment in a lower quality, with less left to fetch.
+  claim every at, attempt in @history {
+    if attempt.outcome is :abandoned {
+      @choices.get(at + 1) is some(next)
+        and next.segment == attempt.download.segment
+        and leaves_less(next.decision, attempt.download, @buffer.video.value)
+    }
+  }
+
+spec fn follows_from(request: Download, choice: Choice) -> Bool {
+  request.segment == choice.segment and request.quality == choice.decision.quality
+}
+
+spec fn leaves_less(decision: Decision, request: Download, movie: Video) -> Bool {
+  decision.quality < request.quality
+    and movie.segments.get(request.segment)?.sizes.get(decision.quality) is some(size)
+    and size < request.size - request.received()
+}
+
 fn Player.new(movie: Frozen<Video>, rule: Policy, settings: Settings) -> Player {
   Player {
     policy: rule,
@@ -208,7 +242,6 @@ fn Player.reconsider(edit self) {
   speed = (current.received() - @received_at_check) * 8000 / policy.check_interval
   @received_at_check = current.received()
   decision = @policy.reconsider(@view(), current, speed) else return
-  @history.push(Attempt { download: @buffer.abandon(), outcome: :abandoned })
   @request(decision)
 }
 
@@ -223,7 +256,16 @@ fn Player.view(self) -> View {
   }
 }
 
+// If a download is under way, this takes its place.
 fn Player.request(edit self, decision: Decision) {
+  proved require if @buffer.download is some(current) {
+    leaves_less(decision, current, @buffer.video.value)
+  }
+
+  if @buffer.download is not none {
+    @history.push(Attempt { download: @buffer.abandon(), outcome: :abandoned })
+  }
+
   @choices.push(Choice {
     at: @now,
     segment: @buffer.next_segment(),
