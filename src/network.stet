@@ -5,6 +5,20 @@ import ./units { Millis, Span, Speed }
 // A time in which the speed doesn't change.
 pub data Stretch { duration: Span, speed: Speed }
 
+// The speed in each millisecond of such a time.
+pub spec fn steady(speed: Speed, duration: Int) -> [Speed] {
+  claim result.size == max(duration, 0) and every each in result { each == speed }
+  claim result.sum() == speed * result.size
+
+  if duration <= 0 { [] } else { steady(speed, duration - 1) + [speed] }
+}
+
+// The speed in each millisecond of a trace.
+pub spec fn speeds(stretches: [Stretch]) -> [Speed] {
+  last = stretches.last() else return []
+  speeds(stretches[..stretches.size - 1]) + steady(last.speed, last.duration)
+}
+
 // Reads the header "duration,kbps", and then a row for each stretch.
 pub fn parse(text: Str) -> List<Stretch> {
   claim if succeeds { result.sum(stretch => stretch.duration) <= units.max_millis }

@@ -45,6 +45,7 @@ pub type Player {
   pub readonly stalls: List<Stall> = [],
   on_screen: Size? = none,
   pub readonly switches: Size = 0,
+  pub readonly speeds: ProofOnly<List<Speed>> = proof_only([]),  // In each millisecond so far.
 }
   // Every millisecond is accounted for.
   claim @now
@@ -55,8 +56,17 @@ pub type Player {
 
   // Each choice has a download, and all but the last of those have ended.
   claim @choices.size == @history.size + if @buffer.download is none { 0 } else { 1 }
-  claim every at, attempt in @history { follows_from(attempt.download, @choices[at]) }
-  claim if @buffer.download is some(current) { follows_from(current, @choices[@history.size]) }
+  claim @speeds.size == @now
+  claim every at, attempt in @history {
+    follows_from(attempt.download, @choices[at], @speeds)
+      and (attempt.outcome is :arrived) == attempt.download.is_complete()
+      and end_of(attempt.download, @choices[at]) <= (@choices.get(at + 1)?.at else @now)
+  }
+  claim if @buffer.download is some(current) {
+    follows_from(current, @choices[@history.size], @speeds)
+      and not current.is_complete()
+      and end_of(current, @choices[@history.size]) == @now
+  }
 
   // The ledger has just those downloads' bytes, and calls them abandoned just if the policy gave
   // up.
@@ -77,8 +87,15 @@ pub type Player {
     }
   }
 
-spec fn follows_from(request: Download, choice: Choice) -> Bool {
-  request.segment == choice.segment and request.quality == choice.decision.quality
+spec fn end_of(request: Download, choice: Choice) -> Int { choice.at + request.elapsed }
+
+// It's what was chosen, and it has all that the network carried since then, until it was complete.
+spec fn follows_from(request: Download, choice: Choice, speeds: [Speed]) -> Bool {
+  request.segment == choice.segment
+    and request.quality == choice.decision.quality
+    and end_of(request, choice) <= speeds.size
+    and request.millibits
+      == min(speeds[choice.at..end_of(request, choice)].sum(), request.size * 8000)
 }
 
 spec fn leaves_less(decision: Decision, request: Download, movie: Video) -> Bool {
@@ -97,9 +114,18 @@ fn Player.new(movie: Frozen<Video>, rule: Policy, settings: Settings) -> Player 
 }
 
 pub fn run(movie: Frozen<Video>, rule: Policy, settings: Settings, events: [Event]) -> Player {
+  claim result.policy == rule and lived_through(result, timeline.speeds(events))
+
   var player = Player(movie, rule, settings)
   player.follow(events)
   player
+}
+
+// The trial had just these speeds, and only stopped short if the video ended or the viewer quit.
+pub spec fn lived_through(trial: Player, speeds: [Speed]) -> Bool {
+  trial.now <= speeds.size
+    and trial.speeds == speeds[..trial.now]
+    and (trial.now == speeds.size or trial.is_over())
 }
 
 // `choices` begins with `earlier`, and none of the rest were made before the time `from`.
@@ -126,7 +152,10 @@ fn Player.follow(edit self, events: [Event]) {
     continues(@choices, (old self).choices_by_now(), old @now + 1)
   }
 
+  claim @policy == old @policy and lived_through(self, old @speeds + timeline.speeds(events))
+
   for done, event in events {
+    invariant lived_through(self, old @speeds + timeline.speeds(events[..done]))
     invariant @now >= old @now and continues(@choices, old @choices, old @now)
     invariant if done == 0 { identical(self, old self) }
     invariant if done > 0 and time_passes {
@@ -190,6 +219,7 @@ fn Player.elapse(edit self, stretch: Stretch) {
   claim @now > old @now and continues(@choices, old @choices, old @now)
   claim continues(@choices, (old self).choices_by_now(), old @now + 1)
   claim @now == old @now + stretch.duration or (@now < old @now + stretch.duration and @is_over())
+  claim @speeds == old @speeds + network.steady(stretch.speed, @now - old @now)
   claim counts_waits(old self, self)
 
   end = @now + stretch.duration
@@ -198,6 +228,7 @@ fn Player.elapse(edit self, stretch: Stretch) {
     invariant identical(self, old self)
       or (@now > old @now and continues(@choices, (old self).choices_by_now(), old @now + 1))
     invariant @now <= end and counts_waits(old self, self)
+    invariant @speeds == old @speeds + network.steady(stretch.speed, @now - old @now)
 
     @react()
     @advance(stretch.speed, @time_to_next_event(stretch.speed, end - @now))
@@ -304,6 +335,7 @@ fn Player.advance(edit self, speed: Speed, duration: Span) {
 
   claim @time_at_quality.sum() - (old @time_at_quality).sum()
     == @buffer.position - old @buffer.position
+  claim @speeds == old @speeds + network.steady(speed, duration)
   claim @now == old @now + duration and counts_waits(old self, self)
   claim @buffer.position
     == old @buffer.position + if (old self).is_draining() { duration } else { 0 }
@@ -327,4 +359,5 @@ fn Player.advance(edit self, speed: Speed, duration: Span) {
   }
 
   @now += duration
+  @speeds = proof_only(@speeds + network.steady(speed, duration))
 }

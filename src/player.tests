@@ -146,5 +146,11 @@ test "splitting a trace's rows changes nothing at all" (seed: u64, part: u8) {
     stretches.push(Stretch { ..stretch, duration: stretch.duration - first })
   }
 
-  expect World { ..world, stretches }.run() == world.run()
+  whole = world.run()
+  split = World { ..world, stretches }.run()
+  expect split.choices == whole.choices and split.history == whole.history
+  expect split.buffer == whole.buffer and split.stalls == whole.stalls
+  expect split.time_at_quality == whole.time_at_quality and split.switches == whole.switches
+  expect (split.now, split.phase, split.startup, split.seek_wait, split.paused, split.has_quit)
+    == (whole.now, whole.phase, whole.startup, whole.seek_wait, whole.paused, whole.has_quit)
 }

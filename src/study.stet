@@ -3,7 +3,7 @@ import io
 import printf
 import ./explain
 import ./network { Stretch }
-import ./player { Settings }
+import ./player { Player, Settings }
 import ./policy { Policy }
 import ./report
 import ./timeline
@@ -21,13 +21,23 @@ pub data Study {
   lead_up: Int?,  // How many choices to show before a stall, or none for no explanations.
 }
 
+fn Study.trials_on(self, recording: Trace) -> List<Player> {
+  claim result.size == @policies.size
+  claim every at, trial in result {
+    trial.policy == @policies[at]
+      and player.lived_through(trial, network.speeds(recording.stretches))
+  }
+
+  events = timeline.merge(recording.stretches, @actions)
+  @policies.map(rule => player.run(@video, rule, @settings, events))
+}
+
 // Passes the report to `add` a piece at a time, since the explanations can be very long.
 pub fn Study.write_report(self, add: fn([u8]) fails io.Error) {
   add(report.describe_video(@video.value))
   var totals = @policies.map(rule => report.Totals(@video.value, rule))
   for recording in @traces {
-    events = timeline.merge(recording.stretches, @actions)
-    trials = @policies.map(rule => player.run(@video, rule, @settings, events))
+    trials = @trials_on(recording)
     for at, trial in trials { totals[at].add(trial) }
 
     add("\nTrace: {printf.replace_control_chars(recording.name)}\n")

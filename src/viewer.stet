@@ -7,8 +7,14 @@ pub type Action = seek(position: Millis) | pause | resume | quit
 // `at` is on the trace's clock, and isn't a position in the video.
 pub data TimedAction { at: Millis, action: Action }
 
+pub fn is_in_order(actions: [TimedAction]) -> Bool {
+  every index in 1..actions.size { actions[index - 1].at <= actions[index].at }
+}
+
 // Reads the header "time,action,position", and then a row for each action, in order of time.
 pub fn parse(text: Str, video_length: Millis) -> List<TimedAction> {
+  claim if succeeds { is_in_order(result) }
+
   file = sheet.parse(text)
   if file.header.cells != ["time", "action", "position"] {
     fail file.header.mistake("expected the header time,action,position")
