@@ -19,8 +19,26 @@ pub data Hindsight {
 // The network was never idle in that time, since a download that's abandoned is replaced at once.
 // So what those downloads received is all that it could carry.
 pub fn hindsight(trial: Player, stall: Stall) -> Hindsight {
+  proved require trial.stalls.has(stall)
+
+  // It starts from the first try at the late segment, and adds up the network until the stall.
+  claim trial.choices[result.first_request].segment == stall.late.segment
+  claim trial.history.get(result.first_request - 1)?.outcome != :abandoned
+  claim result.millibits == trial.speeds[trial.choices[result.first_request].at..stall.at].sum()
+
+  // A quality that it names would have arrived in that time, and no higher one would.
+  spec ladder = trial.buffer.video.segments[stall.late.segment].sizes
+  claim if result.in_time is some(best) { ladder[best] * 8000 <= result.millibits }
+  claim every quality, size in ladder {
+    if size * 8000 <= result.millibits { result.in_time is some(best) and best >= quality }
+  }
+
   var first = stall.choices_before - 1, millibits = i128(stall.late.millibits)
   while first > 0 and trial.history[first - 1].outcome is :abandoned {
+    invariant 0 <= first < stall.choices_before and trial.choices[first].at <= stall.at
+    invariant trial.choices[first].segment == stall.late.segment
+    invariant millibits == trial.speeds[trial.choices[first].at..stall.at].sum()
+
     first -= 1
     millibits += trial.history[first].download.millibits
   }

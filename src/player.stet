@@ -78,13 +78,22 @@ pub type Player {
     0
   })
 
-  // A download is only abandoned for the same segment in a lower quality, with less left to fetch.
+  // An abandoned download is replaced at once, by a lower quality with less left to fetch.
   claim every at, attempt in @history {
     if attempt.outcome is :abandoned {
       @choices.get(at + 1) is some(next)
+        and next.at == end_of(attempt.download, @choices[at])
         and next.segment == attempt.download.segment
         and leaves_less(next.decision, attempt.download, @buffer.video.value)
     }
+  }
+
+  // A stall keeps the latest download, unfinished, as it was at that time.
+  claim every stall in @stalls {
+    @choices.get(stall.choices_before - 1) is some(latest)
+      and follows_from(stall.late, latest, @speeds)
+      and not stall.late.is_complete()
+      and end_of(stall.late, latest) == stall.at
   }
 
 spec fn end_of(request: Download, choice: Choice) -> Int { choice.at + request.elapsed }
