@@ -125,6 +125,9 @@ fn Player.new(movie: Frozen<Video>, rule: Policy, settings: Settings) -> Player 
 pub fn run(movie: Frozen<Video>, rule: Policy, settings: Settings, events: [Event]) -> Player {
   claim result.policy == rule and lived_through(result, timeline.speeds(events))
 
+  // It never looks ahead: it ends up just as one that's told a single event at a time.
+  claim replay(Player(movie, rule, settings), events) is some(told) and identical(result, told)
+
   var player = Player(movie, rule, settings)
   player.follow(events)
   player
@@ -152,6 +155,31 @@ fn Player.choices_by_now(self) -> List<Choice> {
   player.choices
 }
 
+// Only claims use this. To a proof, it's none if the call wouldn't return.
+fn Player.after(self, event: Event) -> Player? {
+  var player = copy self
+  player.handle(event)
+  player
+}
+
+spec fn replay(start: Player, events: [Event]) -> Player? {
+  last = events.last() else return start
+  (try replay(start, events[..events.size - 1])).after(last)
+}
+
+// A policy sees only the past. Whatever the future is, the choices up to and including the
+// millisecond in which it begins are those that follow from the past alone.
+pub proof fn future_is_unseen(start: Player, past: [Event], future: [Event]) {
+  require future.first() is some(:elapse(_))
+  claim if replay(start, past) is some(present)
+      and not present.is_over()
+      and replay(start, past + future) is some(last) {
+    last.now > present.now and continues(last.choices, present.choices_by_now(), present.now + 1)
+  }
+
+  if future.size > 1 { future_is_unseen(start, past, future[..future.size - 1]) }
+}
+
 fn Player.follow(edit self, events: [Event]) {
   // A policy sees only the past. The choices up to and including this millisecond are the same
   // whatever speed comes next, however long it lasts and whatever happens after that.
@@ -162,8 +190,10 @@ fn Player.follow(edit self, events: [Event]) {
   }
 
   claim @policy == old @policy and lived_through(self, old @speeds + timeline.speeds(events))
+  claim replay(old self, events) is some(told) and identical(self, told)
 
   for done, event in events {
+    invariant replay(old self, events[..done]) is some(told) and identical(self, told)
     invariant lived_through(self, old @speeds + timeline.speeds(events[..done]))
     invariant @now >= old @now and continues(@choices, old @choices, old @now)
     invariant if done == 0 { identical(self, old self) }
