@@ -37,6 +37,27 @@ pub data Decision { quality: Size, reason: Reason }
 pub fn Policy.choose(self, view: View) -> Decision {
   claim result.quality < view.segment.sizes.size
 
+  // With nothing to go on, every policy takes the lowest quality.
+  claim if view.history.is_empty() and view.level == 0 { result.quality == 0 }
+
+  // The speed policy takes the best that would keep up with playback, or the lowest if none would.
+  claim if @kind is :speed and @estimate(view.history) is some(measured) {
+    every quality, size in view.segment.sizes {
+      keeps_up = size * 8000 <= measured * @safety / 100 * view.segment.length()
+      if quality > result.quality {
+        not keeps_up
+      } else if quality == result.quality > 0 {
+        keeps_up
+      }
+    }
+  }
+
+  // Unless the hybrid takes the lowest quality, it expects to have half of its buffer to spare.
+  claim if @kind is :hybrid and result.quality > 0 {
+    @estimate(view.history) is some(measured)
+      and view.segment.sizes[result.quality] * 8000 <= measured * @safety / 100 * (view.level / 2)
+  }
+
   by_buffer = @quality_for_level(view.level, view.segment.sizes.size - 1)
   if @kind is :buffer {
     return Decision { quality: by_buffer, reason: :buffer_level }
@@ -75,6 +96,12 @@ pub fn Policy.reconsider(self, view: View, current: Download, speed: Int) -> Dec
 
   // A download that's on course to arrive before the buffer runs out is left alone.
   claim if (current.size - current.received()) * 8000 <= speed * view.level { result is none }
+
+  // One that isn't is always given up during playback, if any lower quality leaves less to fetch.
+  spec left = current.size - current.received()
+  claim if @abandons and view.is_draining and left * 8000 > speed * view.level {
+    (result is not none) == any size in view.segment.sizes[..current.quality] { size < left }
+  }
 
   // A player that's waiting or paused has no stall to prevent, so it allows a segment's length.
   deadline = if view.is_draining { view.level } else { max(view.level, view.segment.length()) }
