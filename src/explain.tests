@@ -97,6 +97,22 @@ test "a download that a seek cut off isn't said to have arrived" {
     == ["result: cut off by a seek after 2.750 s"]
 }
 
+test "a quality that would have arrived just as it was needed is in time" {
+  // Low takes 25,000 bytes, which is a second at 200 kbps.
+  expect explained("speed", "1.25,800\n1,200\n9,0").contains("Asking then for segment 3 in low")
+  expect explained("speed", "1.25,800\n1,199.999\n9,0").contains("No quality of segment 3")
+}
+
+test "an action in the same millisecond as the stall is shown before it" {
+  expect explained("speed", "0.25,800\n9,0", "2.25,pause,\n3,resume,")
+    .contains("  3.000 s  the viewer resumes\n  3.000 s  the buffer runs out")
+}
+
+test "a buffer that's just at a policy's limit has reached it" {
+  expect explained("buffer,low=2,high=3", "0.25,800\n9,0").contains("is at most 2.000 s\n")
+  expect explained("buffer,low=1,high=2", "0.25,800\n9,0").contains("is at least 2.000 s\n")
+}
+
 expect explained("speed", "60,800") == ""
 
 test "hindsight agrees with adding up the trace" (seed: u64, lead_up: u8) {

@@ -54,3 +54,5 @@ test "a mistake is reported with its line" {
   row = each("0,5", "1,-5", "1,fast", "1,100000001", "1000000,5")
   expect parse("duration,kbps\n1,5\n{row}") fails sheet.Mistake { line: 3, .. }
 }
+
+expect parse("duration,kbps\n400000,1\n400000,1\n200000.001,1") fails sheet.Mistake { line: 4, .. }

@@ -121,6 +121,21 @@ test "a mistake is reported with its line" {
   expect parse("duration,low\n1,5\n{row}") fails sheet.Mistake { line: 3, .. }
 }
 
+test "a bad header is refused even with good rows below it" {
+  expect parse(each("duration\n1", "seconds,low\n1,5")) fails sheet.Mistake {
+    line: 1,
+    message: "expected a header such as duration,360p,720p",
+  }
+
+  expect parse(each("duration,low,low\n1,5,5", "duration,\n1,5")) fails sheet.Mistake {
+    line: 1,
+    message: "each quality needs a name of its own",
+  }
+}
+
+// It's rounded up, since a speed that's any lower wouldn't keep up.
+expect Segment { start: 0, end: 3, sizes: [1] }.bitrate(0) == 2667
+
 test "a trace isn't taken for a video" {
   expect parse("duration,kbps\n5,800") fails sheet.Mistake { line: 1, .. }
 }

@@ -68,3 +68,5 @@ test "a mistake is reported with its line" {
   row = each("4,quit,", "x,quit,", "6,stop,", "6,pause,3", "6,seek,", "6,seek,10", "6,seek,-1")
   expect parse("time,action,position\n5,pause,\n{row}", 10_000) fails sheet.Mistake { line: 3, .. }
 }
+
+expect not is_in_order([2, 1].map(at => TimedAction { at, action: :pause }))
