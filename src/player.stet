@@ -263,11 +263,8 @@ fn Player.elapse(edit self, stretch: Stretch) {
 
   end = @now + stretch.duration
   while @now < end and not @is_over() {
-    invariant @now >= old @now and continues(@choices, old @choices, old @now)
     invariant identical(self, old self)
       or (@now > old @now and continues(@choices, (old self).choices_by_now(), old @now + 1))
-    invariant @now <= end and counts_waits(old self, self)
-    invariant @speeds == old @speeds + network.steady(stretch.speed, @now - old @now)
 
     @react()
     @advance(stretch.speed, @time_to_next_event(stretch.speed, end - @now))

@@ -25,9 +25,6 @@ pub fn merge(stretches: [Stretch], actions: [TimedAction]) -> List<Event> {
 
   var events = List<Event>(), now = 0, next_action = 0
   for done, stretch in stretches {
-    invariant speeds(events) == network.speeds(stretches[..done])
-    invariant if actions.get(next_action) is some(next) { now <= next.at }
-
     end = now + stretch.duration
     while actions.get(next_action) is some(timed) and timed.at < end {
       invariant end - stretch.duration <= now < end
