@@ -56,6 +56,9 @@ pub fn name(rule: Policy) -> Text {
 
 expect parse("speed") == Policy { kind: :speed }
 
+// These are the defaults that README.md gives.
+expect parse("hybrid") == parse("hybrid,safety=85,window=5,low=5,high=20")
+
 expect parse("buffer,low=25,abandon,high=27.5")
   == Policy { kind: :buffer, abandons: true, low: 25_000, high: 27_500 }
 

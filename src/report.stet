@@ -151,3 +151,4 @@ test "the bitrate is weighted by time on screen" {
 }
 
 expect percent(2, 3) == "66.7%" and percent(0, 0) == "-"
+expect percent(1, 2000) == "0.1%" and percent(1, 2001) == "0.0%"
