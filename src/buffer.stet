@@ -58,6 +58,8 @@ pub type Buffer {
   }
   claim if @video.segments.get(@segment) is some(current) {
     current.start <= @position < current.end
+  } else {
+    @segment == @video.segments.size and @position == @video.value.length()
   }
 
 pub fn Buffer.new(movie: Frozen<Video>) -> Buffer { Buffer { video: movie } }

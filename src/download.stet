@@ -24,7 +24,11 @@ pub fn Download.new(segment: Size, quality: Size, size: SegmentBytes) -> Downloa
 }
 
 // The whole bytes that have arrived.
-pub fn Download.received(self) -> Size { @millibits / millibits_per_byte }
+pub fn Download.received(self) -> Size {
+  claim result * 8000 <= @millibits < (result + 1) * 8000
+
+  @millibits / millibits_per_byte
+}
 
 pub fn Download.is_complete(self) -> Bool {
   claim result == (@received() == @size)

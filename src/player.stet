@@ -54,7 +54,7 @@ pub type Player {
   // Until the startup is over, it's all of the time that wasn't paused.
   claim if @phase is :starting { @now == @startup + @paused }
 
-  // Each choice has a download, and all but the last of those have ended.
+  // Each choice has a download, which gets what the network carries, and ends before the next.
   claim @choices.size == @history.size + if @buffer.download is none { 0 } else { 1 }
   claim @speeds.size == @now
   claim every at, attempt in @history {
@@ -68,8 +68,7 @@ pub type Player {
       and end_of(current, @choices[@history.size]) == @now
   }
 
-  // The ledger has just those downloads' bytes, and calls them abandoned just if the policy gave
-  // up.
+  // The ledger counts just those downloads, and as abandoned just the ones that were given up.
   claim @buffer.downloaded
     == @history.sum(attempt => attempt.download.received()) + (@buffer.download?.received() else 0)
   claim @buffer.abandoned == @history.sum(attempt => if attempt.outcome is :abandoned {
@@ -213,7 +212,13 @@ fn Player.handle(edit self, event: Event) {
   }
 }
 
-pub fn Player.is_over(self) -> Bool { @has_quit or @buffer.is_finished() }
+pub fn Player.is_over(self) -> Bool {
+  claim if result {
+    @has_quit or @buffer.position == @buffer.video.value.length()
+  }
+
+  @has_quit or @buffer.is_finished()
+}
 
 fn Player.is_draining(self) -> Bool { @phase is :playing and not @is_paused }
 
