@@ -18,6 +18,8 @@
 
 ## Other rules
 - Times are rounded to the millisecond, and speeds to the bit per second, as they're read.
+- In the report, kbps and the wasted percentage are rounded half up, and a mean startup is rounded
+  down to the millisecond. A control character in a name is printed as U+FFFD.
 - To keep the arithmetic exact in 64 bits, a video or a trace lasts at most 1,000,000 seconds, a
   segment has at most 10^12 bytes, a speed is at most 10^8 kbps, and `safety` and `window` are at
   most 1,000. Anything more is refused.

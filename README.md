@@ -72,18 +72,26 @@ keep `high` below that. It starts or resumes when it has `--min-buffer` (4s), or
   downloading at the end. **Wasted** is the share that was abandoned or skipped.
 
 ## What's proved, and what's tested
-Proved for every input, unless the program panics:
-- Once the player has been told the speeds and actions up to some millisecond, its choices up to and
-  including that one are the same whatever it's told next.
-- The buffer holds only segments whose every byte has arrived, and only those are shown. A download
-  gets no more than the speed that it's given can carry.
-- Downloaded bytes equal played, abandoned, skipped and buffered bytes exactly.
-- Startup, playing, pauses, seek waits and stalls add up to the trial's length.
-- What a policy picks to replace a download is a lower quality, and leaves less to fetch.
+The proofs start from the files as they've been read, and end at the figures before they're added up
+and printed. They hold for every input, unless the program panics.
 
-Only tested: reading the files, merging a trace with the actions, that splitting a trace's row
-changes nothing, which quality each policy picks and when it abandons, which figure a byte or a
-millisecond is counted under, the explanations and the printing. Random viewings are rerun with a
-different future, and compared with a separate player that ticks through every millisecond. Each
-"would have been in time" is compared with a sum of the trace. A script runs a million seconds of
-trace against half a million segments, which takes a few seconds and about 500 MB.
+| Proved | Where it stops, and tests take over |
+|-|-|
+| **A policy sees only the past.** After the same speeds and actions, its choices up to and including that millisecond are the same whatever comes next. | That each action reaches the player at its time, and that splitting a trace's row changes nothing. |
+| **A segment is shown only after every byte of it has arrived.** Downloads run one at a time, and each gets just what the trace carried between its request and its end, up to its size. | That a download ends in the first millisecond that it could. |
+| **Downloaded bytes equal played, abandoned, skipped and buffered bytes exactly.** They're the sum of what each download received. A segment's bytes are played when it's first shown, the abandoned bytes are just those of the downloads that a policy gave up, and the wasted bytes are all that are neither played nor buffered. | The wasted percentage, and the totals over several traces. |
+| **No waiting is hidden.** Startup, playing, pauses, seek waits and stalls add up to the trial's length, which is the trace's unless the video ends or the viewer quits. Paused time is only counted during a pause, startup before the first picture, and seek wait between a seek and the next picture. | That a wait ends and a request is made as soon as they're due, and which stall a millisecond belongs to. |
+| **Abandoning leaves less to fetch.** The download is replaced at once, by the same segment in a lower quality. Asked during playback, a policy with `abandon` gives up just if the download would be late and a lower quality leaves less. | When it's asked, the speed and buffer level that it's told, which lower quality it takes, and that the player acts on its answer. |
+| **"Would have been in time" is true.** The quality that's found is the highest whose bytes the trace carried between the first try at that segment and the stall. If none is found, none fitted. | The sentence that reports it. |
+| **`speed` picks the best quality that would keep up** at its share of the estimate, or else the lowest. `hybrid` picks the lowest, or one that it expects within half of the buffer. | The estimate, the buffer level, the rest of `buffer`'s and `hybrid`'s picks, and that the player requests what was picked. |
+
+Also only tested: reading the files and options, ranking the qualities, switches, bitrates, the
+explanations and all printing. Indexes and overflow are checked at run time, and it isn't proved that
+those checks never fail.
+
+The main test runs the whole command on random files and options, with one to five qualities, up to
+three traces and up to six policies. Its output has to match, byte for byte, a report that's worked
+out from a separate player that ticks through every millisecond. Those viewings last under 40
+seconds, so the limits, the refusals and exact ties have fixed tests. Random viewings are also rerun
+with a different future. A script checks the sample above, and runs a million seconds of trace
+against half a million segments, which takes a few seconds and about 500 MB.
