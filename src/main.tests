@@ -246,3 +246,19 @@ test "a name can't send a control character to the terminal" with scenarios {
     expect not report.contains("\u{1b}")
   })
 }
+
+test "the wait for the first picture is startup, however full the buffer was" with scenarios {
+  with_tool(() => {
+    // The viewer opens the video paused, and then jumps to its last segment. By then `buffer` has
+    // enough to start with, and `speed` doesn't.
+    write_file("viewer.csv", "time,action,position\n0,pause,\n0.6,seek,8\n0.6,resume,\n")
+    write_file("steady.csv", "duration,kbps\n60,800\n")
+    command = "video.csv steady.csv --viewer viewer.csv"
+    expect rows(command, "speed ")[0] == "speed 1.000 s 0 0.000 s 0.000 s 0 400 kbps 2.000 s video"
+    expect rows(command, "buffer ")[0]
+      == "buffer 0.250 s 0 0.000 s 0.000 s 0 100 kbps 2.000 s video"
+
+    write_file("steady.csv", "duration,kbps\n0.6,800\n20,0\n")
+    expect rows(command, "buffer ")[0] == "buffer >20.000 s 0 0.000 s 0.000 s 0 - 0.000 s trace"
+  })
+}
