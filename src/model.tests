@@ -71,7 +71,7 @@ fn Model.seek(edit self, position: Int) {
 
   if @is_loading() and not keeps { @fetches[@fetches.size - 1].fate = :skipped }
   @position = position
-  if @wait != :startup { @wait = :seek }
+  @wait = if @ticks.any(tick => tick is :showed(_)) { :seek } else { :startup }
 }
 
 fn highest_in_time(sizes: [Int], below: Int, speed: Int, time: Int) -> Int? {

@@ -51,7 +51,8 @@ pub type Player {
   claim @now
     == @startup + @seek_wait + @paused + @time_at_quality.sum() + @stalls.sum(stall => stall.length)
 
-  // Until the startup is over, it's all of the time that wasn't paused.
+  // Until the first picture, the startup is all of the time that wasn't paused.
+  claim if @time_at_quality.sum() == 0 { @now == @startup + @paused }
   claim if @phase is :starting { @now == @startup + @paused }
 
   // Each choice has a download, which gets what the network carries, and ends before the next.
