@@ -63,8 +63,9 @@ The player fetches one segment at a time, whenever no more than `--max-buffer` (
 keep `high` below that. It starts or resumes when it has `--min-buffer` (4s), or the rest of the video.
 
 ## The figures
-- A **stall** begins when the buffer runs out during playback. The first wait is **startup**, and one
-  after a seek is **seek wait**. Paused time is in none of them. `>` marks a startup that never ended.
+- A **stall** begins when the buffer runs out during playback. Any wait before the first picture is
+  **startup**, and a later one after a seek is **seek wait**. Paused time is in none of them. `>`
+  marks a startup that never ended.
 - A **switch** is a change of quality on screen. **Bitrate** is the mean of the qualities' average
   bitrates, weighted by their time on screen.
 - A segment's bytes are **played** once any of it is shown. They're **abandoned** if the policy gave
@@ -80,7 +81,7 @@ and printed. They hold for every input, unless the program panics.
 | **A policy sees only the past.** After the same speeds and actions, its choices up to and including that millisecond are the same whatever comes next. | That each action reaches the player at its time, and that splitting a trace's row changes nothing. |
 | **A segment is shown only after every byte of it has arrived.** Downloads run one at a time, and each gets just what the trace carried between its request and its end, up to its size. | That a download ends in the first millisecond that it could. |
 | **Downloaded bytes equal played, abandoned, skipped and buffered bytes exactly.** They're the sum of what each download received. A segment's bytes are played when it's first shown, the abandoned bytes are just those of the downloads that a policy gave up, and the wasted bytes are all that are neither played nor buffered. | The wasted percentage, and the totals over several traces. |
-| **No waiting is hidden.** Startup, playing, pauses, seek waits and stalls add up to the trial's length, which is the trace's unless the video ends or the viewer quits. Paused time is only counted during a pause, startup before the first picture, and seek wait between a seek and the next picture. | That a wait ends and a request is made as soon as they're due, and which stall a millisecond belongs to. |
+| **No waiting is hidden.** Startup, playing, pauses, seek waits and stalls add up to the trial's length, which is the trace's unless the video ends or the viewer quits. Startup is all of the unpaused time before the first picture, and no more. Paused time is only counted during a pause, and seek wait between a seek and the next picture. | That a wait ends and a request is made as soon as they're due, and which stall a millisecond belongs to. |
 | **Abandoning leaves less to fetch.** The download is replaced at once, by the same segment in a lower quality. Asked during playback, a policy with `abandon` gives up just if the download would be late and a lower quality leaves less. | When it's asked, the speed and buffer level that it's told, which lower quality it takes, and that the player acts on its answer. |
 | **"Would have been in time" is true.** The quality that's found is the highest whose bytes the trace carried between the first try at that segment and the stall. If none is found, none fitted. | The sentence that reports it. |
 | **`speed` picks the best quality that would keep up** at its share of the estimate, or else the lowest. `hybrid` picks the lowest, or one that it expects within half of the buffer. | The estimate, the buffer level, the rest of `buffer`'s and `hybrid`'s picks, and that the player requests what was picked. |

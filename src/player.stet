@@ -53,7 +53,14 @@ pub type Player {
 
   // Until the first picture, the startup is all of the time that wasn't paused.
   claim if @time_at_quality.sum() == 0 { @now == @startup + @paused }
-  claim if @phase is :starting { @now == @startup + @paused }
+
+  // That's because it can't stall, or wait for a seek, until something has been on screen.
+  claim (@on_screen is none) == (@time_at_quality.sum() == 0)
+  claim if @phase is :starting { @on_screen is none }
+  claim if @on_screen is none {
+    not @buffer.is_finished()
+      and (@phase is :starting or (@phase is :playing and not @buffer.is_empty()))
+  }
 
   // Each choice has a download, which gets what the network carries, and ends before the next.
   claim @choices.size == @history.size + if @buffer.download is none { 0 } else { 1 }
@@ -227,8 +234,8 @@ fn Player.act(edit self, action: Action) {
   // The viewer alone pauses or ends a trial early, and only a seek changes the kind of wait.
   claim @is_paused == (action is :pause or (old @is_paused and action is not :resume))
   claim @has_quit == (action is :quit or old @has_quit)
-  claim @phase
-    == if action is :seek(_) and old @phase is not :starting { :seeking } else { old @phase }
+  spec wait = if old @on_screen is none { Phase.starting } else { Phase.seeking }
+  claim @phase == if action is :seek(_) { wait } else { old @phase }
 
   match action {
     :pause => @is_paused = true
@@ -239,7 +246,8 @@ fn Player.act(edit self, action: Action) {
         @history.push(Attempt { download: cut_off, outcome: :cut_off_by_seek })
       }
 
-      if @phase is not :starting { @phase = :seeking }
+      // The buffer may have filled during a pause, so the phase can't say if anything was shown.
+      @phase = if @on_screen is none { :starting } else { :seeking }
     }
   }
 }
