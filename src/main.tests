@@ -262,3 +262,12 @@ test "the wait for the first picture is startup, however full the buffer was" wi
     expect rows(command, "buffer ")[0] == "buffer >20.000 s 0 0.000 s 0.000 s 0 - 0.000 s trace"
   })
 }
+
+test "half a millisecond is rounded the same way in a file and in an option" with scenarios {
+  with_tool(() => {
+    // A segment is 15 frames at 29.97 a second, and one of them is enough to start with.
+    write_file("ntsc.csv", "duration,only\n{"0.5005,25000\n".repeat(4)}")
+    expect rows("ntsc.csv tunnel.csv -p speed --min-buffer 0.5005s", "speed ")[0]
+      .starts_with("speed 0.250 s ")
+  })
+}
