@@ -35,6 +35,11 @@ test "numbers are rounded to thousandths" {
   expect read_thousandths(each("", "-0.0001", "fast", "1e300", "inf", "nan")) is none
 }
 
+test "any time is read as the nearest millisecond, and a half goes up" (millis: Millis) {
+  (digits, carry) = each(("", 0), ("499999", 0), ("5", 1), ("999999", 1))
+  expect read_thousandths("{millis / 1000}.{(millis % 1000).zero_pad(3)}{digits}") == millis + carry
+}
+
 test "any time that's printed reads back the same" (millis: Millis) {
   expect read_thousandths(seconds(millis).trim_suffix(" s")) == millis
 }
