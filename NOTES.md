@@ -17,7 +17,7 @@
 6. When the report says that another quality would have arrived in time, it would have.
 
 ## Other rules
-- Times are rounded to the millisecond, and speeds to the bit per second, as they're read.
+- Times are rounded to the millisecond, with a half going up, and speeds to the bit per second.
 - In the report, kbps and the wasted percentage are rounded half up, and a mean startup is rounded
   down to the millisecond. A control character in a name is printed as U+FFFD.
 - To keep the arithmetic exact in 64 bits, a video or a trace lasts at most 1,000,000 seconds, a
