@@ -271,3 +271,16 @@ test "half a millisecond is rounded the same way in a file and in an option" wit
       .starts_with("speed 0.250 s ")
   })
 }
+
+test "rows that aren't whole milliseconds don't drift" with scenarios {
+  with_tool(() => {
+    // A minute in a tunnel, sampled 30 times a second. Nothing can arrive until it's over.
+    write_file("sampled.csv", "duration,kbps\n{"0.0333333333,0\n".repeat(1800)}60,800\n")
+    expect rows("video.csv sampled.csv", "buffer ")[0].starts_with("buffer 60.500 s ")
+
+    write_file("ntsc.csv", "duration,only\n{"0.5005,25000\n".repeat(200)}")
+    write_file("viewer.csv", "time,action,position\n1,seek,100.05\n")
+    expect rows("ntsc.csv tunnel.csv --viewer viewer.csv", "Video:")
+      == ["Video: 100.100 s in 200 segments"]
+  })
+}
