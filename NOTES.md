@@ -18,6 +18,9 @@
 
 ## Other rules
 - Times are rounded to the millisecond, with a half going up, and speeds to the bit per second.
+  In a video or a trace it's each row's end that's rounded, so errors don't add up, and equal rows
+  may differ by a millisecond. A row under 0.001 s is refused unless it rounds to that and gets a
+  millisecond of its own.
 - In the report, kbps and the wasted percentage are rounded half up, and a mean startup is rounded
   down to the millisecond. A control character in a name is printed as U+FFFD.
 - To keep the arithmetic exact in 64 bits, a video or a trace lasts at most 1,000,000 seconds, a

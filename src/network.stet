@@ -1,6 +1,6 @@
 // A recording of the network's speed.
 import ./sheet
-import ./units { Millis, Span, Speed }
+import ./units { Span, Speed }
 
 // A time in which the speed doesn't change.
 pub data Stretch { duration: Span, speed: Speed }
@@ -28,12 +28,13 @@ pub fn parse(text: Str) -> List<Stretch> {
     fail file.header.mistake("expected the header duration,kbps")
   }
 
-  var stretches = List<Stretch>(), length: Millis = 0
+  var stretches = List<Stretch>(), elapsed = sheet.Stopwatch()
   for row in file.rows {
-    duration = row.duration(length)
+    invariant stretches.sum(stretch => stretch.duration) == elapsed.millis()
+
+    duration = elapsed.add(row)
     speed = read_speed(row.cells[1]) else fail row.mistake("the speed has to be 0 to 10^8 kbps")
     stretches.push(Stretch { duration, speed })
-    length += duration
   }
 
   if stretches.is_empty() {

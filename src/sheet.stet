@@ -1,6 +1,6 @@
 // What the input files have in common: each is a CSV file with a header.
 import csv
-import ./units { Millis, Span }
+import ./units { Billionths, Millis, Span }
 
 pub data Mistake { line: Int, message: Text }
 
@@ -32,20 +32,33 @@ pub fn parse(text: Str) -> Sheet {
 
 pub fn Row.mistake(self, message: Str) -> Mistake { Mistake { line: @line, message } }
 
-// Reads the duration in the first cell, for a row that starts when the rows above it end.
-pub fn Row.duration(self, start: Millis) -> Span {
-  claim if succeeds { start + result <= units.max_millis }
+// Adds up the durations of a file's rows. It's the total that's rounded to the millisecond, since
+// the errors from rounding each row would add up.
+pub type Stopwatch { nanos: Billionths = 0 }
+  claim units.nearest_thousandths(@nanos) <= units.max_millis
 
-  millis = units.read_thousandths(@cells[0]) else fail @mistake("the duration has to be in seconds")
-  if millis < 1 {
-    fail @mistake("the duration has to be at least 0.001 seconds")
+pub fn Stopwatch.new() -> Stopwatch { Stopwatch {} }
+
+pub fn Stopwatch.millis(self) -> Millis { units.nearest_thousandths(@nanos) }
+
+// Adds the duration in the row's first cell, and returns how many milliseconds that moves it on.
+pub fn Stopwatch.add(edit self, row: Row) -> Span {
+  claim if succeeds { @millis() == (old self).millis() + result }
+
+  nanos =
+    units.read_billionths(row.cells[0]) else fail row.mistake("the duration has to be in seconds")
+  start = @millis()
+  end = units.nearest_thousandths(@nanos + nanos)
+  if end == start or units.nearest_thousandths(nanos) == 0 {
+    fail row.mistake("the duration has to be at least 0.001 seconds")
   }
 
-  if millis > units.max_millis - start {
-    fail @mistake("the durations add up to more than 1,000,000 seconds")
+  if end > units.max_millis {
+    fail row.mistake("the durations add up to more than 1,000,000 seconds")
   }
 
-  millis
+  @nanos += nanos
+  end - start
 }
 
 test "a spreadsheet's byte-order mark, line ends and spaces are accepted" {

@@ -24,3 +24,23 @@ test "each row ends within half a millisecond of where its file says" (seed: u64
       <= 500_000
   }
 }
+
+test "a row has to have a millisecond of its own, and round to at least one" {
+  rows = each("0.0006,1\n0.0006,1", "0.0014,1\n0.0004,1")
+  expect network.parse("duration,kbps\n{rows}") fails Mistake {
+    line: 3,
+    message: "the duration has to be at least 0.001 seconds",
+  }
+
+  // Subtracting timestamps leaves rows like these.
+  stretches = network.parse("duration,kbps\n0.00099993,1\n0.00100017,1\n0.00099993,1")
+  expect stretches.map(stretch => stretch.duration) == [1, 1, 1]
+}
+
+test "the limit is on the total as it's written" {
+  expect network.parse("duration,kbps\n{"333333.3335,1\n".repeat(2)}333333.333,1").size == 3
+  expect network.parse("duration,kbps\n{"333333.3334,1\n".repeat(2)}333333.3337,1") fails Mistake {
+    line: 4,
+    message: "the durations add up to more than 1,000,000 seconds",
+  }
+}

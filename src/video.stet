@@ -34,11 +34,11 @@ pub fn Video.segment_at(self, position: Millis) -> Size {
 pub fn parse(text: Str) -> Video {
   file = sheet.parse(text)
   names = quality_names(file.header)
-  var segments = List<Segment>(), length: Millis = 0
+  var segments = List<Segment>(), elapsed = sheet.Stopwatch()
   for row in file.rows {
-    end = length + row.duration(length)
-    segments.push(Segment { start: length, end, sizes: read_sizes(row) })
-    length = end
+    start = elapsed.millis()
+    end = start + elapsed.add(row)
+    segments.push(Segment { start, end, sizes: read_sizes(row) })
   }
 
   if segments.is_empty() {
@@ -50,7 +50,7 @@ pub fn parse(text: Str) -> Video {
   columns = List.filled_by(names.size, column => column).sorted_by(column => totals[column])
   Video {
     qualities: columns.map(column => {
-      Quality { name: names[column], bitrate: Int(totals[column] * 8000 / length) }
+      Quality { name: names[column], bitrate: Int(totals[column] * 8000 / elapsed.millis()) }
     }),
     segments: segments.map(segment => {
       Segment { ..segment, sizes: columns.map(column => segment.sizes[column]) }
