@@ -22,8 +22,14 @@ pub fn hindsight(trial: Player, stall: Stall) -> Hindsight {
   proved require trial.stalls.has(stall)
 
   // It starts from the first try at the late segment, and adds up the network until the stall.
+  // Only abandoned tries lead from there to the late one, so it isn't one from before a seek.
   claim trial.choices[result.first_request].segment == stall.late.segment
   claim trial.history.get(result.first_request - 1)?.outcome != :abandoned
+  claim result.first_request < stall.choices_before
+  claim every at in result.first_request..stall.choices_before - 1 {
+    trial.history[at].outcome is :abandoned
+  }
+
   claim result.millibits == trial.speeds[trial.choices[result.first_request].at..stall.at].sum()
 
   // A quality that it names would have arrived in that time, and no higher one would.

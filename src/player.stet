@@ -221,9 +221,7 @@ fn Player.handle(edit self, event: Event) {
 }
 
 pub fn Player.is_over(self) -> Bool {
-  claim if result {
-    @has_quit or @buffer.position == @buffer.video.value.length()
-  }
+  claim result == (@has_quit or @buffer.position == @buffer.video.value.length())
 
   @has_quit or @buffer.is_finished()
 }
