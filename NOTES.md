@@ -2,17 +2,26 @@
 
 ## Open questions
 - **What happens when a trace is shorter than the viewing?** The spec doesn't say. The trial stops
-  there and says so, since repeating the trace or holding its last speed would make up a network.
+  there and says so, since repeating the trace or holding its last speed would make up a network. The
+  totals include such trials without marking them.
 - **Is a segment that was only partly watched "played"?** Here all of its bytes are, because a
   video's bytes aren't spread evenly over a segment.
 - **Is a download that a seek cuts off "abandoned" or "skipped"?** Here it's skipped, so that
   "abandoned" measures only what the policy gave up.
+- **Should a `--max-buffer` below a policy's `high` be refused?** It's accepted with no warning. With
+  `--max-buffer 8s`, the default `buffer` policy never leaves the lowest of four qualities, however
+  fast the network is. `high` could be refused there, or its default could follow the buffer's size.
+- **Should a second `--viewer`, or a setting that's given twice, be refused?** The last one is used,
+  and the report doesn't name the viewer's file. Traces and policies, by contrast, are all tried.
+- **Should a seek into the segment that a stall is waiting for end the stall?** It does, so the rest
+  of the same wait is seek wait, and a 7.25 s stall can be reported as 0.05 s.
 
 ## Rules that must always hold
 1. A policy sees only the past: what the network or the viewer does later never changes a choice.
 2. A segment plays only after it has fully arrived, and it never arrives faster than the trace allows.
 3. Downloaded bytes equal played, abandoned, skipped and still-buffered bytes exactly.
 4. No waiting is hidden: every millisecond is startup, playing, paused, a seek's wait or a stall.
+   Until the first picture, it's startup or paused.
 5. Abandoning a download always leaves less to fetch than carrying on would.
 6. When the report says that another quality would have arrived in time, it would have.
 
