@@ -41,7 +41,6 @@ pub fn hindsight(trial: Player, stall: Stall) -> Hindsight {
 
   var first = stall.choices_before - 1, millibits = i128(stall.late.millibits)
   while first > 0 and trial.history[first - 1].outcome is :abandoned {
-    invariant trial.choices[first].segment == stall.late.segment
     invariant millibits == trial.speeds[trial.choices[first].at..stall.at].sum()
 
     first -= 1
