@@ -1,20 +1,11 @@
 # Notes
 
 ## Open questions
-- **What happens when a trace is shorter than the viewing?** The spec doesn't say. The trial stops
-  there and says so, since repeating the trace or holding its last speed would make up a network. The
-  totals include such trials without marking them.
-- **Is a segment that was only partly watched "played"?** Here all of its bytes are, because a
-  video's bytes aren't spread evenly over a segment.
-- **Is a download that a seek cuts off "abandoned" or "skipped"?** Here it's skipped, so that
-  "abandoned" measures only what the policy gave up.
 - **Should a `--max-buffer` below a policy's `high` be refused?** It's accepted with no warning. With
   `--max-buffer 8s`, the default `buffer` policy never leaves the lowest of four qualities, however
   fast the network is. `high` could be refused there, or its default could follow the buffer's size.
 - **Should a second `--viewer`, or a setting that's given twice, be refused?** The last one is used,
   and the report doesn't name the viewer's file. Traces and policies, by contrast, are all tried.
-- **Should a seek into the segment that a stall is waiting for end the stall?** It does, so the rest
-  of the same wait is seek wait, and a 7.25 s stall can be reported as 0.05 s.
 
 ## Rules that must always hold
 1. A policy sees only the past: what the network or the viewer does later never changes a choice.
@@ -45,7 +36,13 @@
 - While the player is waiting or paused, a download isn't abandoned if it should end within one
   segment's length.
 - A seek keeps the buffer if it lands in a buffered segment or the next one. Nothing is kept behind
-  the playhead's segment, so going further back downloads again. A seek ends a stall.
+  the playhead's segment, so going further back downloads again. A download that a
+  seek cuts off is skipped, so that "abandoned" measures only what the policy gave up.
+- Every seek ends a stall, even one into the segment that the stall is waiting for. The rest of that
+  wait is seek wait.
+- A segment that's partly watched is wholly played, since its bytes aren't spread evenly over it.
+- A trial stops when its trace ends, since repeating the trace or holding its last speed would make
+  up a network. The totals count such a trial as cut short, and include it in every other figure.
 - Actions that are out of order, or a seek to the video's end or beyond, are refused. Actions after
   the trial has ended are ignored, and so are a second pause and a resume with no pause.
 - A setting that a policy wouldn't use is refused, and so is a video whose only quality is "kbps",
