@@ -284,3 +284,80 @@ test "rows that aren't whole milliseconds don't drift" with scenarios {
       == ["Video: 100.100 s in 200 segments"]
   })
 }
+
+// Segments of two seconds at 100, 400 and 1,000 kbps, and a network that's fast enough for any.
+fn write_easy_viewing(segments: Int) {
+  write_file("v.csv", "duration,lo,mid,hi\n{"2,25000,100000,250000\n".repeat(segments)}")
+  write_file("t.csv", "duration,kbps\n60,8000\n")
+}
+
+test "a small buffer sets the levels that aren't given, and names show both" with scenarios {
+  with_tool(() => {
+    write_easy_viewing(10)
+    command = "v.csv t.csv --summary --max-buffer 8s -p buffer -p buffer,low=5 -p buffer,high=4"
+    expect rows(command, "buffer") == [
+      "buffer,low=2,high=8 0.050 s 0 0.000 s 0.000 s 2 610 kbps 20.000 s video",
+      "buffer,low=5,high=8 0.050 s 0 0.000 s 0.000 s 2 580 kbps 20.000 s video",
+      "buffer,low=2,high=4 0.050 s 0 0.000 s 0.000 s 1 820 kbps 20.000 s video",
+      "buffer,low=2,high=8 1,525,000 1,525,000 0 0 0 0.0%",
+      "buffer,low=5,high=8 1,450,000 1,450,000 0 0 0 0.0%",
+      "buffer,low=2,high=4 2,050,000 2,050,000 0 0 0 0.0%",
+    ]
+  })
+}
+
+test "a small buffer sets the levels of the policies that are tried with no -p" with scenarios {
+  with_tool(() => {
+    write_easy_viewing(10)
+    lines = rows("v.csv t.csv --summary --max-buffer 10003ms", "")
+    expect lines.filter(line => line.ends_with(" video") or line.ends_with("%")) == [
+      "speed 0.275 s 0 0.000 s 0.000 s 1 910 kbps 20.000 s video",
+      "speed,abandon 0.275 s 0 0.000 s 0.000 s 1 910 kbps 20.000 s video",
+      "buffer,low=2.5,high=10.003 0.050 s 0 0.000 s 0.000 s 2 520 kbps 20.000 s video",
+      "buffer,abandon,low=2.5,high=10.003 0.050 s 0 0.000 s 0.000 s 2 520 kbps 20.000 s video",
+      "hybrid,low=2.5,high=10.003 0.275 s 0 0.000 s 0.000 s 1 910 kbps 20.000 s video",
+      "hybrid,abandon,low=2.5,high=10.003 0.275 s 0 0.000 s 0.000 s 1 910 kbps 20.000 s video",
+      "speed 2,275,000 2,275,000 0 0 0 0.0%",
+      "speed,abandon 2,275,000 2,275,000 0 0 0 0.0%",
+      "buffer,low=2.5,high=10.003 1,300,000 1,300,000 0 0 0 0.0%",
+      "buffer,abandon,low=2.5,high=10.003 1,300,000 1,300,000 0 0 0 0.0%",
+      "hybrid,low=2.5,high=10.003 2,275,000 2,275,000 0 0 0 0.0%",
+      "hybrid,abandon,low=2.5,high=10.003 2,275,000 2,275,000 0 0 0 0.0%",
+    ]
+  })
+}
+
+test "from 20 s of buffer, the levels are 5 and 20, and names leave those out" with scenarios {
+  with_tool(() => {
+    write_easy_viewing(14)
+    size = each("20s", "19.9995s")
+    command = "v.csv t.csv --summary --max-buffer {size} -p buffer -p hybrid,low=4,high=20"
+    expect rows(command, "buffer") + rows(command, "hybrid") == [
+      "buffer 0.050 s 0 0.000 s 0.000 s 2 379 kbps 28.000 s video",
+      "buffer 1,325,000 1,325,000 0 0 0 0.0%",
+      "hybrid,low=4 0.275 s 0 0.000 s 0.000 s 1 936 kbps 28.000 s video",
+      "hybrid,low=4 3,275,000 3,275,000 0 0 0 0.0%",
+    ]
+  })
+}
+
+test "a high that the buffer can't reach is refused" with scenarios {
+  with_tool(() => {
+    command = "video.csv tunnel.csv -p speed -p"
+    expect run_command("{command} hybrid,high=20 --max-buffer 8s")
+      == refusal("--policy hybrid,high=20: high, 20.000 s, is above --max-buffer, 8.000 s")
+    expect run_command("{command} buffer,high=30.001")
+      == refusal("--policy buffer,high=30.001: high, 30.001 s, is above --max-buffer, 30.000 s")
+    expect run_command("{command} buffer,high=30").exit_code == 0
+  })
+}
+
+test "a level that's given doesn't move the other out of its way" with scenarios {
+  with_tool(() => {
+    command = "video.csv tunnel.csv --max-buffer 8s -p"
+    expect run_command("{command} buffer,low=8")
+      == refusal("--policy buffer,low=8: low, 8.000 s, has to be below high, 8.000 s")
+    expect run_command("{command} buffer,high=2")
+      == refusal("--policy buffer,high=2: low, 2.000 s, has to be below high, 2.000 s")
+  })
+}
