@@ -168,10 +168,13 @@ fn set_up(session: Session) -> Text {
     command.add(" trace{number}.csv")
   }
 
-  for rule in session.policies { command.add(" -p {worlds.policy_option(rule)}") }
+  settings = session.world.settings
+  for rule in session.policies {
+    command.add(" -p {worlds.policy_option(rule, settings.max_buffer)}")
+  }
+
   if session.lead_up is some(count) { command.add(" --lead-up {count}") }
   if session.is_summary { command.add(" --summary") }
-  settings = session.world.settings
   "{command} --min-buffer {settings.min_buffer}ms --max-buffer {settings.max_buffer}ms"
 }
 
@@ -359,5 +362,19 @@ test "a level that's given doesn't move the other out of its way" with scenarios
       == refusal("--policy buffer,low=8: low, 8.000 s, has to be below high, 8.000 s")
     expect run_command("{command} buffer,high=2")
       == refusal("--policy buffer,high=2: low, 2.000 s, has to be below high, 2.000 s")
+  })
+}
+
+type UpTo40s = Int where 1 <= it <= 40_000
+
+test "on a fast network, buffer climbs to the top with any size of buffer" (millis: UpTo40s)
+    with scenarios {
+  with_tool(() => {
+    // With two qualities, one switch is from the lowest to the highest, for good.
+    write_file("long.csv", "duration,low,high\n{"2,25000,100000\n".repeat(30)}")
+    write_file("fast.csv", "duration,kbps\n100,100000\n")
+    row = rows("long.csv fast.csv -p buffer --min-buffer 1ms --max-buffer {millis}ms", "buffer")[0]
+    switches = row.words().get(8)
+    expect switches == "1"
   })
 }

@@ -3,10 +3,15 @@
 import ./model { Fetch, Model, Stop }
 import ./policy { Kind, Policy }
 import ./viewer { Action }
-import ./worlds { Column, Session, World, policy_option, thousandths }
+import ./worlds { Column, Session, World, thousandths }
 
 pub fn report(session: Session) -> Text {
-  policies = if session.policies.is_empty() { default_policies() } else { copy session.policies }
+  policies = if session.policies.is_empty() {
+    default_policies(session.world.settings.max_buffer)
+  } else {
+    copy session.policies
+  }
+
   viewings = session.traces.map(stretches => {
     policies.map(rule => World { ..session.world, stretches, policy: rule })
   })
@@ -29,9 +34,10 @@ pub fn report(session: Session) -> Text {
   text
 }
 
-fn default_policies() -> List<Policy> {
+fn default_policies(max_buffer: Int) -> List<Policy> {
+  (low, high) = worlds.default_levels(max_buffer)
   [Kind.speed, :buffer, :hybrid].flat_map(kind => [false, true].map(abandons => {
-    Policy { kind, abandons, safety: 85, window: 5, low: 5000, high: 20_000 }
+    Policy { kind, abandons, safety: 85, window: 5, low, high }
   }))
 }
 
@@ -57,7 +63,7 @@ fn bytes_table(trials: [Model]) -> Text {
       trial.bytes(:waiting) + trial.bytes(:loading),
     ]
     cells = counts.map(count => count.with_commas()).join("|")
-    "{policy_option(trial.world.policy)}|{cells}|{wasted([trial])}"
+    "{trial.world.policy_name()}|{cells}|{wasted([trial])}"
   })
 
   lay_out("policy|downloaded|= played|+ abandoned|+ skipped|+ buffered|wasted", rows)
@@ -85,7 +91,7 @@ fn viewing_cells(trials: [Model]) -> Text {
   }
 
   cells: List<Text> = [
-    policy_option(trials[0].world.policy),
+    trials[0].world.policy_name(),
     "{if trials.any(trial => trial.wait == :startup) { ">" } else { "" }}{seconds(startup)}",
     "{trials.sum(trial => trial.stalls.size)}",
     seconds(trials.sum(trial => trial.time_in(:waited(:stall)))),
@@ -120,7 +126,7 @@ fn explain(trial: Model, number: Int, lead_up: Int) -> Text {
   // It's unfinished if the viewer saw nothing and waited for nothing else from then on.
   is_unfinished =
     trial.wait == :stall and trial.ticks[stall.at..].all(tick => tick is :paused | :waited(:stall))
-  var text = "\nStall {number + 1} of {trial.stalls.size} with {policy_option(trial.world.policy)}"
+  var text = "\nStall {number + 1} of {trial.stalls.size} with {trial.world.policy_name()}"
   text.add(": at {seconds(stall.at)} for {seconds(stall.length)}")
   text.add(if is_unfinished { ", until the trial ended\n" } else { "\n" })
   text + story(trial, stall, shown) + verdict(trial, stall, trial.fetches[first_try])

@@ -47,6 +47,9 @@ pub type Player {
   pub readonly switches: Size = 0,
   pub readonly speeds: ProofOnly<List<Speed>> = proof_only([]),  // In each millisecond so far.
 }
+  // No trial runs with a `high` that its buffer can't reach.
+  claim @policy.fits_in(@settings.max_buffer)
+
   // Every millisecond is accounted for.
   claim @now
     == @startup + @seek_wait + @paused + @time_at_quality.sum() + @stalls.sum(stall => stall.length)
@@ -121,6 +124,8 @@ spec fn leaves_less(decision: Decision, request: Download, movie: Video) -> Bool
 }
 
 fn Player.new(movie: Frozen<Video>, rule: Policy, settings: Settings) -> Player {
+  proved require rule.fits_in(settings.max_buffer)
+
   Player {
     policy: rule,
     settings,
@@ -130,6 +135,7 @@ fn Player.new(movie: Frozen<Video>, rule: Policy, settings: Settings) -> Player 
 }
 
 pub fn run(movie: Frozen<Video>, rule: Policy, settings: Settings, events: [Event]) -> Player {
+  proved require rule.fits_in(settings.max_buffer)
   claim result.policy == rule and lived_through(result, timeline.speeds(events))
 
   // It never looks ahead: it ends up just as one that's told a single event at a time.
@@ -297,6 +303,14 @@ fn Player.react(edit self) {
   // The network is only left idle when the buffer is full, or has the rest of the video.
   claim if old @buffer.download is none {
     (@buffer.download is none) == (@buffer.has_the_rest() or @buffer.level() > @settings.max_buffer)
+  }
+
+  // However small the buffer is, the buffer policy asks for the highest quality once it's full.
+  spec is_full = (old @buffer).level() >= (old @settings).max_buffer
+  claim if @policy.kind is :buffer and is_full and old @buffer.download is none {
+    if @buffer.download is some(asked) {
+      asked.quality == @buffer.video.segments[asked.segment].sizes.size - 1
+    }
   }
 
   @update_phase()

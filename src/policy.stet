@@ -17,6 +17,9 @@ pub data Policy {
   high: Millis = 20_000,  // From this much, it suggests the highest.
 } where low < high
 
+// A player with this much buffer can reach the policy's `high`. The speed policy has no levels.
+pub spec fn Policy.fits_in(self, max_buffer: Int) -> Bool { @kind is :speed or @high <= max_buffer }
+
 pub data View {
   segment: read Segment,  // The one to fetch.
   level: Millis,          // The buffered time.

@@ -21,7 +21,12 @@ pub data Study {
   lead_up: Int?,  // How many choices to show before a stall, or none for no explanations.
 }
 
+spec fn Study.policies_fit(self) -> Bool {
+  every rule in @policies { rule.fits_in(@settings.max_buffer) }
+}
+
 fn Study.trials_on(self, recording: Trace) -> List<Player> {
+  proved require @policies_fit()
   claim result.size == @policies.size
   claim every at, trial in result {
     trial.policy == @policies[at]
@@ -34,6 +39,8 @@ fn Study.trials_on(self, recording: Trace) -> List<Player> {
 
 // Passes the report to `add` a piece at a time, since the explanations can be very long.
 pub fn Study.write_report(self, add: fn([u8]) fails io.Error) {
+  proved require @policies_fit()
+
   add(report.describe_video(@video.value))
   var totals = @policies.map(rule => report.Totals(@video.value, rule))
   for recording in @traces {

@@ -73,8 +73,22 @@ pub fn World.viewer_file(self) -> Text {
   "time,action,position\n{rows.join("")}"
 }
 
-// As README.md has it written, without the settings that are unused or have their defaults.
-pub fn policy_option(rule: Policy) -> Text {
+// The `low` and `high` of a policy that isn't given any.
+pub fn default_levels(max_buffer: Int) -> (Int, Int) {
+  if max_buffer < 20_000 { (max_buffer / 4, max_buffer) } else { (5000, 20_000) }
+}
+
+// As it's given to -p, without the settings that are unused or have their defaults.
+pub fn policy_option(rule: Policy, max_buffer: Int) -> Text {
+  written(rule, max_buffer, shows_both_levels: false)
+}
+
+// As README.md says that the report names it.
+pub fn World.policy_name(self) -> Text {
+  written(@policy, @settings.max_buffer, shows_both_levels: @settings.max_buffer < 20_000)
+}
+
+fn written(rule: Policy, max_buffer: Int, shows_both_levels: Bool) -> Text {
   var words: List<Text> = [rule.kind.name]
   if rule.abandons { words.push("abandon") }
   if rule.kind is not :buffer {
@@ -83,11 +97,12 @@ pub fn policy_option(rule: Policy) -> Text {
   }
 
   if rule.kind is not :speed {
-    if rule.low != 5000 {
+    (low, high) = default_levels(max_buffer)
+    if shows_both_levels or rule.low != low {
       words.push("low={thousandths(rule.low).without_trailing_zeros()}")
     }
 
-    if rule.high != 20_000 {
+    if shows_both_levels or rule.high != high {
       words.push("high={thousandths(rule.high).without_trailing_zeros()}")
     }
   }
@@ -95,15 +110,29 @@ pub fn policy_option(rule: Policy) -> Text {
   words.join(",")
 }
 
+// The command refuses a `high` above the buffer's size, so that's brought down to it.
+fn fitted(rule: Policy, max_buffer: Int) -> Policy {
+  high = min(rule.high, max_buffer)
+  Policy { ..rule, low: if rule.low < high { rule.low } else { high / 4 }, high }
+}
+
 pub fn generate_session(seed: u64) -> Session {
   var rng = random.new(seed)
 
   // They're all round, or none of them is.
   others = List.filled_by(3, _ => generate(u64(rng.below(1 << 40) * 2) + seed % 2))
+
+  // A few have a buffer on either side of the size at which the defaults and the names change.
+  var world = generate(seed)
+  if rng.below(6) == 0 {
+    world.settings.max_buffer = [19_999, 20_000, 30_000][rng.below(3)]
+  }
+
+  policies = others.map(other => fitted(other.policy, world.settings.max_buffer))
   Session {
-    world: generate(seed),
+    world,
     traces: others[..1 + rng.below(3)].map(other => copy other.stretches),
-    policies: others[..[0, 1, 1, 2, 2, 2, 2, 3][rng.below(8)]].map(other => other.policy),
+    policies: policies[..[0, 1, 1, 2, 2, 2, 2, 3][rng.below(8)]],
     lead_up: if rng.below(4) == 0 { none } else { 1 + rng.below(8) },
     is_summary: rng.below(8) == 0,
   }
@@ -123,7 +152,7 @@ pub fn generate(seed: u64) -> World {
   lengths = List.filled_by(1 + dice.below(14), _ => dice.amount(6, 250))
   low = if dice.below(5) == 0 { 0 } else { dice.amount(4, 250) }
   min_buffer = dice.amount(8, 250)
-  World {
+  world = World {
     lengths,
     columns: random_columns(edit dice, lengths.size),
     stretches: List.filled_by(1 + dice.below(12), _ => Stretch {
@@ -141,6 +170,8 @@ pub fn generate(seed: u64) -> World {
     },
     settings: Settings { min_buffer, max_buffer: min_buffer + dice.below(4) * 1000 },
   }
+
+  World { ..world, policy: fitted(world.policy, world.settings.max_buffer) }
 }
 
 // From one to five qualities, whose sizes overlap, so a higher one is sometimes the smaller.
