@@ -1,9 +1,6 @@
 # Notes
 
 ## Open questions
-- **Should a `--max-buffer` below a policy's `high` be refused?** It's accepted with no warning. With
-  `--max-buffer 8s`, the default `buffer` policy never leaves the lowest of four qualities, however
-  fast the network is. `high` could be refused there, or its default could follow the buffer's size.
 - **Should a second `--viewer`, or a setting that's given twice, be refused?** The last one is used,
   and the report doesn't name the viewer's file. Traces and policies, by contrast, are all tried.
 
@@ -15,12 +12,15 @@
    Until the first picture, it's startup or paused.
 5. Abandoning a download always leaves less to fetch than carrying on would.
 6. When the report says that another quality would have arrived in time, it would have.
+7. No trial runs with a `high` above `--max-buffer`.
+8. A policy's name in the report, given back to `-p` with the same other options, is that same policy.
 
 ## Other rules
 - Times are rounded to the millisecond, with a half going up, and speeds to the bit per second.
   In a video or a trace it's each row's end that's rounded, so errors don't add up, and equal rows
   may differ by a millisecond. A row under 0.001 s is refused unless it rounds to that and gets a
   millisecond of its own.
+- `--max-buffer` is rounded before it sets a default or is compared with a `high`, so 19.9995s is 20 s.
 - In the report, kbps and the wasted percentage are rounded half up, and a mean startup is rounded
   down to the millisecond. A control character in a name is printed as U+FFFD.
 - To keep the arithmetic exact in 64 bits, a video or a trace lasts at most 1,000,000 seconds, a

@@ -59,8 +59,13 @@ Settings follow commas, as in `-p hybrid,abandon,safety=70,high=25`. With `aband
 checked every second. If at that second's speed it would outlast the buffer, it's replaced by the
 best lower quality that wouldn't, or else the smallest, provided that this leaves less to fetch.
 
-The player fetches one segment at a time, whenever no more than `--max-buffer` (30s) is buffered, so
-keep `high` below that. It starts or resumes when it has `--min-buffer` (4s), or the rest of the video.
+The player fetches one segment at a time, whenever no more than `--max-buffer` (30s) is buffered. It
+starts or resumes when it has `--min-buffer` (4s), or the rest of the video.
+
+`low` has to be below `high`, and a `high` above `--max-buffer` is refused. If `--max-buffer` is under
+20 s, it's the default `high`, and a quarter of it, rounded down to the millisecond, is the default
+`low`. Giving one level doesn't move the other's default. The report's names leave out settings that
+have their defaults, but under 20 s they show both levels, as in `buffer,low=2,high=8`.
 
 ## The figures
 - A **stall** begins when the buffer runs out during playback. Any wait before the first picture is
@@ -85,6 +90,7 @@ and printed. They hold for every input, unless the program panics.
 | **Abandoning leaves less to fetch.** The download is replaced at once, by the same segment in a lower quality. Asked during playback, a policy with `abandon` gives up just if the download would be late and a lower quality leaves less. | When it's asked, the speed and buffer level that it's told, which lower quality it takes, and that the player acts on its answer. |
 | **"Would have been in time" is true.** The quality that's found is the highest whose bytes the trace carried between the first try at that segment and the stall. If none is found, none fitted. | The sentence that reports it. |
 | **`speed` picks the best quality that would keep up** at its share of the estimate, or else the lowest. `hybrid` picks the lowest, or one that it expects within half of the buffer. | The estimate, the buffer level, the rest of `buffer`'s and `hybrid`'s picks, and that the player requests what was picked. |
+| **No trial runs with a `high` above `--max-buffer`,** whether it was given or is a default. A request that `buffer` makes with a full buffer is for the highest quality, unless it replaces an abandoned one. | The defaults' values, that every `high` that fits is accepted, and that a policy's name reads back as that policy. |
 
 Also only tested: reading the files and options, ranking the qualities, switches, bitrates, the
 explanations and all printing. Indexes and overflow are checked at run time, and it isn't proved that

@@ -72,8 +72,8 @@ fn heading(trial: Player, number: Size) -> Text {
   stall = trial.stalls[number]
   is_unfinished = number == trial.stalls.size - 1 and trial.phase is :stalled
   length = "{seconds(stall.length)}{if is_unfinished { ", until the trial ended" } else { "" }}"
-  which = "Stall {number + 1} of {trial.stalls.size} with {policy_text.name(trial.policy)}"
-  "{which}: at {seconds(stall.at)} for {length}"
+  name = policy_text.name(trial.policy, trial.settings.max_buffer)
+  "Stall {number + 1} of {trial.stalls.size} with {name}: at {seconds(stall.at)} for {length}"
 }
 
 type Entry { at: Int, lines: List<Text> }

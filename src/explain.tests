@@ -12,7 +12,9 @@ fn explained(rule: Str, speeds: Str, deeds: Str = "", lead_up: Int = 1) -> Text 
   actions = viewer.parse("time,action,position\n{deeds}", movie.length())
   events = timeline.merge(network.parse("duration,kbps\n{speeds}"), actions)
   settings = player.Settings { min_buffer: 2000, max_buffer: 30_000 }
-  stalls(player.run(Frozen.of(movie), policy_text.parse(rule), settings, events), actions, lead_up)
+  trial =
+    player.run(Frozen.of(movie), policy_text.parse(rule, settings.max_buffer), settings, events)
+  stalls(trial, actions, lead_up)
 }
 
 test "a stall that a lower quality would have avoided" {

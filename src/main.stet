@@ -8,6 +8,7 @@ import ./policy { Policy }
 import ./policy_text
 import ./sheet
 import ./study { Study, Trace }
+import ./units { Span }
 import ./video
 import ./viewer
 
@@ -41,13 +42,18 @@ fn load<T: Owned>(file: cli.File, parse: fn(Str) -> T fails sheet.Mistake) -> T 
 }
 
 // If none are named, each kind is tried with and without abandoning.
-fn read_policies(names: [Text]) -> List<Policy> {
+fn read_policies(names: [Text], max_buffer: Span) -> List<Policy> {
   if names.is_empty() {
-    return policy.Kind.all.flat_map(kind => [Policy { kind }, Policy { kind, abandons: true }])
+    return policy.Kind.all.flat_map(kind => {
+      rule = policy.with_defaults(kind, max_buffer)
+      [rule, Policy { ..rule, abandons: true }]
+    })
   }
 
   names.map(name => {
-    policy_text.parse(name) catch e { fail BadInput { message: "--policy {name}: {e.message}" } }
+    policy_text.parse(name, max_buffer) catch e {
+      fail BadInput { message: "--policy {name}: {e.message}" }
+    }
   })
 }
 
@@ -62,6 +68,11 @@ fn read_study(options: Options) -> Study {
     []
   }
 
+  settings = Settings {
+    min_buffer: nearest_millis(options.min_buffer),
+    max_buffer: nearest_millis(options.max_buffer),
+  }
+
   Study {
     video: Frozen.of(movie),
     traces: options.traces.map(file => Trace {
@@ -69,11 +80,8 @@ fn read_study(options: Options) -> Study {
       stretches: load(file, network.parse),
     }),
     actions,
-    policies: read_policies(options.policies),
-    settings: Settings {
-      min_buffer: nearest_millis(options.min_buffer),
-      max_buffer: nearest_millis(options.max_buffer),
-    },
+    policies: read_policies(options.policies, settings.max_buffer),
+    settings,
     lead_up: if options.summary { none } else { options.lead_up },
   }
 }

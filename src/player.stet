@@ -29,7 +29,7 @@ pub data Stall {
 
 pub type Player {
   pub readonly policy: Policy,
-  settings: Settings,
+  pub readonly settings: Settings,
   pub readonly buffer: Buffer,
   pub readonly now: Millis = 0,
   pub readonly phase: Phase = :starting,

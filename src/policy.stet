@@ -1,7 +1,7 @@
 // The rules that choose a quality. They're given a View and nothing else, and a View has no place
 // for anything that hasn't happened yet.
 import ./download { Attempt, Download }
-import ./units { Millis }
+import ./units { Millis, Span }
 import ./video { Segment }
 
 pub type Kind = speed | buffer | hybrid
@@ -16,6 +16,19 @@ pub data Policy {
   low: Millis = 5000,     // Up to this much buffer, the buffer suggests the lowest quality.
   high: Millis = 20_000,  // From this much, it suggests the highest.
 } where low < high
+
+// Whether a player's buffer is too small for the usual `low` and `high`.
+pub fn needs_lower_levels(kind: Kind, max_buffer: Span) -> Bool {
+  kind is not :speed and max_buffer < Policy { kind }.high
+}
+
+// The policy that's meant when no settings are given.
+pub fn with_defaults(kind: Kind, max_buffer: Span) -> Policy {
+  claim result.fits_in(max_buffer)
+
+  if not needs_lower_levels(kind, max_buffer) { return Policy { kind } }
+  Policy { kind, low: max_buffer / 4, high: max_buffer }
+}
 
 // A player with this much buffer can reach the policy's `high`. The speed policy has no levels.
 pub spec fn Policy.fits_in(self, max_buffer: Int) -> Bool { @kind is :speed or @high <= max_buffer }

@@ -1,17 +1,19 @@
 // A policy as it's written on the command line and in the report, such as
 // "speed,abandon,safety=70".
 import ./policy { Kind, Percent, Policy, Window }
-import ./units { Millis }
+import ./units { Millis, Span }
 
 pub data BadPolicy { message: Text }
 
-pub fn parse(text: Str) -> Policy {
+pub fn parse(text: Str, max_buffer: Span) -> Policy {
+  claim if succeeds { result.fits_in(max_buffer) }
+
   words = text.split(',').list()
   kind = Kind.from_name(words[0])
     else fail BadPolicy { message: "it has to begin with speed, buffer or hybrid" }
 
   // `low` and `high` are only compared once both are known.
-  var rule = Policy { kind }, low = rule.low, high = rule.high
+  var rule = policy.with_defaults(kind, max_buffer), low = rule.low, high = rule.high
   for word in words[1..] {
     match word.cut('=') {
       ("abandon", none) => rule.abandons = true
@@ -22,6 +24,12 @@ pub fn parse(text: Str) -> Policy {
       ("low", some(value)) if kind is not :speed => low = level(value)
       ("high", some(value)) if kind is not :speed => high = level(value)
       else => fail BadPolicy { message: "the {kind.name} policy has no setting \"{word}\"" }
+    }
+  }
+
+  if kind is not :speed and high > max_buffer {
+    fail BadPolicy {
+      message: "high, {units.seconds(high)}, is above --max-buffer, {units.seconds(max_buffer)}",
     }
   }
 
@@ -42,29 +50,41 @@ fn level(text: Str) -> Millis {
   units.read_seconds(text) else fail BadPolicy { message: "\"{text}\" isn't a number of seconds" }
 }
 
-// Leaves out the settings that have their defaults.
-pub fn name(rule: Policy) -> Text {
-  usual = Policy { kind: rule.kind }
+// Leaves out the settings that have their defaults, except for levels whose defaults follow the
+// buffer.
+pub fn name(rule: Policy, max_buffer: Span) -> Text {
+  usual = policy.with_defaults(rule.kind, max_buffer)
+  shows_levels = policy.needs_lower_levels(rule.kind, max_buffer)
   var text = copy rule.kind.name
   if rule.abandons { text.add(",abandon") }
   if rule.safety != usual.safety { text.add(",safety={rule.safety}") }
   if rule.window != usual.window { text.add(",window={rule.window}") }
-  if rule.low != usual.low { text.add(",low={F64(rule.low) / 1000.0}") }
-  if rule.high != usual.high { text.add(",high={F64(rule.high) / 1000.0}") }
+  if shows_levels or rule.low != usual.low { text.add(",low={F64(rule.low) / 1000.0}") }
+  if shows_levels or rule.high != usual.high { text.add(",high={F64(rule.high) / 1000.0}") }
   text
 }
 
-expect parse("speed") == Policy { kind: :speed }
+expect parse("speed", each(1, 30_000)) == Policy { kind: :speed }
 
 // These are the defaults that README.md gives.
-expect parse("hybrid") == parse("hybrid,safety=85,window=5,low=5,high=20")
+expect parse("hybrid", 30_000) == parse("hybrid,safety=85,window=5,low=5,high=20", 30_000)
+expect parse("hybrid", 19_999) == parse("hybrid,low=4.999,high=19.999", 19_999)
 
-expect parse("buffer,low=25,abandon,high=27.5")
+expect parse("buffer,low=25,abandon,high=27.5", 30_000)
   == Policy { kind: :buffer, abandons: true, low: 25_000, high: 27_500 }
 
-test "a policy's name reads back as that policy" (rule: Policy) {
+test "a policy's name reads back as that policy" (rule: Policy, larger: Span) {
   hybrid = Policy { ..rule, kind: :hybrid }
-  expect parse(name(hybrid)) == hybrid
+  max_buffer = max(hybrid.high, each(1, 19_999, 20_000, larger))
+  expect parse(name(hybrid, max_buffer), max_buffer) == hybrid
+}
+
+test "a name reads back when a level is a default, for this buffer or for another" {
+  max_buffer = each(8000, 19_999, 20_000, 30_000)
+  low = each("", ",low=0", ",low=2", ",low=4.999", ",low=5")
+  high = each("", ",high=8", ",high={F64(max_buffer) / 1000.0}")
+  rule = parse("{each("buffer", "hybrid")}{low}{high}", max_buffer)
+  expect parse(name(rule, max_buffer), max_buffer) == rule
 }
 
 test "a setting that would be ignored or can't work is refused" {
@@ -77,7 +97,7 @@ test "a setting that would be ignored or can't work is refused" {
     "buffer,safety=50",
     "buffer,window=2",
   )
-  expect parse(text) fails BadPolicy { .. }
+  expect parse(text, 30_000) fails BadPolicy { .. }
 }
 
 test "a value that's out of range is refused" {
@@ -91,5 +111,5 @@ test "a value that's out of range is refused" {
     "high=-1",
     "abandon=no",
   )
-  expect parse("hybrid,{setting}") fails BadPolicy { .. }
+  expect parse("hybrid,{setting}", 30_000) fails BadPolicy { .. }
 }

@@ -1,7 +1,6 @@
 // The tables that compare policies.
 import unicode
 import ./player { Player }
-import ./policy { Policy }
 import ./policy_text
 import ./units { kbps, seconds }
 import ./video { Video }
@@ -23,7 +22,7 @@ pub fn viewing_table(trials: [Player]) -> Text {
   ]
   for trial in trials {
     rows.push([
-      policy_text.name(trial.policy),
+      policy_text.name(trial.policy, trial.settings.max_buffer),
       startup(trial.startup, trial.phase is :starting),
       "{trial.stalls.size}",
       seconds(trial.stalls.sum(stall => stall.length)),
@@ -46,7 +45,7 @@ pub fn bytes_table(trials: [Player]) -> Text {
   for trial in trials {
     ledger = trial.buffer.ledger()
     rows.push([
-      policy_text.name(trial.policy),
+      policy_text.name(trial.policy, trial.settings.max_buffer),
       ledger.downloaded.with_commas(),
       ledger.played.with_commas(),
       ledger.abandoned.with_commas(),
@@ -61,7 +60,7 @@ pub fn bytes_table(trials: [Player]) -> Text {
 
 // One policy's trials on several traces, added up.
 pub type Totals {
-  policy: Policy,
+  policy_name: Text,
   trials: Int = 0,
   startup: Int = 0,
   has_unfinished_startup: Bool = false,
@@ -74,8 +73,8 @@ pub type Totals {
   wasted: i128 = 0,
 }
 
-pub fn Totals.new(movie: Video, rule: Policy) -> Totals {
-  Totals { policy: rule, time_at_quality: List.filled(movie.qualities.size, 0) }
+pub fn Totals.new(movie: Video, take policy_name: Text) -> Totals {
+  Totals { policy_name, time_at_quality: List.filled(movie.qualities.size, 0) }
 }
 
 pub fn Totals.add(edit self, trial: Player) {
@@ -101,7 +100,7 @@ pub fn totals_table(movie: Video, all_totals: [Totals]) -> Text {
   ]
   for totals in all_totals {
     rows.push([
-      policy_text.name(totals.policy),
+      totals.policy_name,
       startup(totals.startup / totals.trials, totals.has_unfinished_startup),
       "{totals.stalls}",
       seconds(totals.stalled),

@@ -5,6 +5,7 @@ import ./explain
 import ./network { Stretch }
 import ./player { Player, Settings }
 import ./policy { Policy }
+import ./policy_text
 import ./report
 import ./timeline
 import ./video { Video }
@@ -42,7 +43,8 @@ pub fn Study.write_report(self, add: fn([u8]) fails io.Error) {
   proved require @policies_fit()
 
   add(report.describe_video(@video.value))
-  var totals = @policies.map(rule => report.Totals(@video.value, rule))
+  names = @policies.map(rule => policy_text.name(rule, @settings.max_buffer))
+  var totals = names.map(name => report.Totals(@video.value, name))
   for recording in @traces {
     trials = @trials_on(recording)
     for at, trial in trials { totals[at].add(trial) }
