@@ -378,3 +378,36 @@ test "on a fast network, buffer climbs to the top with any size of buffer" (mill
     expect switches == "1"
   })
 }
+
+test "an option that's given twice is refused" with scenarios {
+  with_tool(() => {
+    write_file("a.csv", "time,action,position\n1,quit,\n")
+    write_file("b.csv", "time,action,position\n2,quit,\n")
+    (options, named) = each(
+      ("--viewer a.csv --viewer b.csv", "--viewer"),
+      ("--viewer gone.csv --viewer=b.csv", "--viewer"),
+      ("--max-buffer 25s --max-buffer 30s", "--max-buffer"),
+    )
+    result = run_command("video.csv tunnel.csv {options}")
+    expect result.exit_code == 2 and result.stdout == ""
+    expect result.stderr.contains("{named} was given twice")
+  })
+}
+
+test "a setting that's given twice in one policy is refused" with scenarios {
+  with_tool(() => {
+    rule = "speed,safety=85,window=3,safety=90"
+    expect run_command("video.csv tunnel.csv -p {rule}")
+      == refusal("--policy {rule}: safety was given twice")
+  })
+}
+
+test "a trace or a whole policy that's given twice is tried twice" with scenarios {
+  with_tool(() => {
+    command = "video.csv tunnel.csv tunnel.csv -p speed,abandon --policy speed,abandon"
+    expect rows(command, "Trace:") == ["Trace: tunnel.csv", "Trace: tunnel.csv"]
+
+    // It has a row in each trace's two tables, and in the totals.
+    expect rows(command, "speed,abandon ").size == 2 * 5
+  })
+}
