@@ -394,6 +394,28 @@ test "an option that's given twice is refused" with scenarios {
   })
 }
 
+test "each option in the help can be given once, and only a policy twice" with scenarios {
+  with_tool(() => {
+    write_file("viewer.csv", "time,action,position\n")
+    values = Map.of_pairs([("PATH", "viewer.csv"), ("POLICY", "speed"), ("TIME", "9s"), ("N", "2")])
+    lines = rows("--help", "-").filter(line => line != "-h, --help")
+    expect lines.size >= 6
+    for line in lines {
+      words = line[line.find_bytes("--") else 0..].words().list()
+      option = "{words[0]} {values.get(words[1]) else ""}"
+      expect run_command("video.csv tunnel.csv {option}").exit_code == 0
+
+      twice = run_command("{option} video.csv tunnel.csv {option}")
+      if words[0] == "--policy" {
+        expect twice.exit_code == 0
+      } else {
+        expect twice.exit_code == 2 and twice.stdout == ""
+        expect twice.stderr.contains("{words[0]} was given twice")
+      }
+    }
+  })
+}
+
 test "a setting that's given twice in one policy is refused" with scenarios {
   with_tool(() => {
     rule = "speed,safety=85,window=3,safety=90"

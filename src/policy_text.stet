@@ -8,6 +8,14 @@ pub data BadPolicy { message: Text }
 pub fn parse(text: Str, max_buffer: Span) -> Policy {
   claim if succeeds { result.fits_in(max_buffer) }
 
+  // No setting is replaced by a later one.
+  spec given = text.split(',').list()
+  claim if succeeds {
+    every later in 1..given.size {
+      every earlier in 1..later { given[earlier].cut('=').0 != given[later].cut('=').0 }
+    }
+  }
+
   words = text.split(',').list()
   kind = Kind.from_name(words[0])
     else fail BadPolicy { message: "it has to begin with speed, buffer or hybrid" }
@@ -85,6 +93,24 @@ test "a name reads back when a level is a default, for this buffer or for anothe
   high = each("", ",high=8", ",high={F64(max_buffer) / 1000.0}")
   rule = parse("{each("buffer", "hybrid")}{low}{high}", max_buffer)
   expect parse(name(rule, max_buffer), max_buffer) == rule
+}
+
+test "every setting that's given is used, or else one that's repeated is named" (draws: List<u8>) {
+  // None is a default, so the policy's name shows each one that was used.
+  choices: List<Str> = [
+    "abandon", "safety=1", "safety=2", "window=1", "window=2", "low=1", "low=2", "high=8", "high=9",
+  ]
+  given = draws.first_items(6).map(draw => choices[draw % choices.size])
+  text = (["hybrid"] + given).join(",")
+  settings = given.map(word => word.cut('=').0)
+  repeated = settings.filter(setting => settings.count(other => other == setting) > 1)
+  rule = parse(text, 30_000) catch e {
+    expect repeated.any(setting => e.message == "{setting} was given twice")
+    return
+  }
+
+  expect repeated == []
+  expect name(rule, 30_000).split(',').list()[1..].sorted() == given.sorted()
 }
 
 test "a setting that would be ignored or can't work is refused" {
