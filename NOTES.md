@@ -1,8 +1,7 @@
 # Notes
 
 ## Open questions
-- **Should a second `--viewer`, or a setting that's given twice, be refused?** The last one is used,
-  and the report doesn't name the viewer's file. Traces and policies, by contrast, are all tried.
+None.
 
 ## Rules that must always hold
 1. A policy sees only the past: what the network or the viewer does later never changes a choice.
@@ -14,6 +13,7 @@
 6. When the report says that another quality would have arrived in time, it would have.
 7. No trial runs with a `high` above `--max-buffer`.
 8. A policy's name in the report, given back to `-p` with the same other options, is that same policy.
+9. No file, option or setting that's given is silently replaced by a later one.
 
 ## Other rules
 - Times are rounded to the millisecond, with a half going up, and speeds to the bit per second.
@@ -45,6 +45,7 @@
   up a network. The totals count such a trial as cut short, and include it in every other figure.
 - Actions that are out of order, or a seek to the video's end or beyond, are refused. Actions after
   the trial has ended are ignored, and so are a second pause and a resume with no pause.
+- `--help` prints the help however often it's given.
 - A setting that a policy wouldn't use is refused, and so is a video whose only quality is "kbps",
   which is taken for a trace.
 - Explanations number the segments from 1, and show every try at the late segment before the stall,

@@ -32,7 +32,9 @@ With several traces it ends with totals for each policy. `--summary` leaves out 
 
     tmp/buffer-trials examples/film.csv examples/tunnel.csv examples/cafe.csv --summary
 
-It exits with 2 for a mistake in an option or a file, and with 3 if its output was lost.
+It exits with 2 for a mistake in an option or a file, and with 3 if its output was lost. Giving
+any option but `-p` twice is a mistake, and so is giving a setting twice in one policy, even with the
+same value. A trace or a whole policy that's given twice is tried twice.
 
 ## The inputs
 Each is a CSV file, with times in seconds. The ones in examples/ are made up.
@@ -91,6 +93,7 @@ and printed. They hold for every input, unless the program panics.
 | **"Would have been in time" is true.** The quality that's found is the highest whose bytes the trace carried between the first try at that segment and the stall. If none is found, none fitted. | The sentence that reports it. |
 | **`speed` picks the best quality that would keep up** at its share of the estimate, or else the lowest. `hybrid` picks the lowest, or one that it expects within half of the buffer. | The estimate, the buffer level, the rest of `buffer`'s and `hybrid`'s picks, and that the player requests what was picked. |
 | **No trial runs with a `high` above `--max-buffer`,** whether it was given or is a default. A request that `buffer` makes with a full buffer is for the highest quality, unless it replaces an abandoned one. | The defaults' values, that every `high` that fits is accepted, and that a policy's name reads back as that policy. |
+| **No setting is replaced by a later one.** A policy that has the same setting twice is never accepted. | That each setting is then used, and that an option that's given twice is refused. |
 
 Also only tested: reading the files and options, ranking the qualities, switches, bitrates, the
 explanations and all printing. Indexes and overflow are checked at run time, and it isn't proved that

@@ -86,8 +86,21 @@ fn read_study(options: Options) -> Study {
   }
 }
 
+fn read_options() -> Options {
+  options = cli.read<Options>("buffer-trials", reject_repeats: true)
+
+  // `reject_repeats` doesn't cover a flag. After "--", this word would be a file's name.
+  words = Env.args().map(arg => "{arg}")
+  before_files = words[..words.find("--") else words.size]
+  if before_files.count(word => word == "--summary") > 1 {
+    fail cli.invalid("buffer-trials", "--summary was given twice")
+  }
+
+  options
+}
+
 fn main() -> u8 {
-  options = cli.read<Options>("buffer-trials") catch e { return cli.report(e) }
+  options = read_options() catch e { return cli.report(e) }
   inputs = read_study(options) catch e {
     return io.report(2, "buffer-trials: {system.unquoted_line(e.message)}")
   }

@@ -416,6 +416,13 @@ test "each option in the help can be given once, and only a policy twice" with s
   })
 }
 
+test "a file that's named like an option isn't a repeat of it" with scenarios {
+  with_tool(() => {
+    write_file("--summary", "duration,kbps\n60,800\n")
+    expect rows("video.csv --summary -- --summary", "Trace:") == ["Trace: --summary"]
+  })
+}
+
 test "a setting that's given twice in one policy is refused" with scenarios {
   with_tool(() => {
     rule = "speed,safety=85,window=3,safety=90"

@@ -22,7 +22,11 @@ pub fn parse(text: Str, max_buffer: Span) -> Policy {
 
   // `low` and `high` are only compared once both are known.
   var rule = policy.with_defaults(kind, max_buffer), low = rule.low, high = rule.high
+  var seen = List<Str>()
   for word in words[1..] {
+    setting = word.cut('=').0
+    if seen.has(setting) { fail BadPolicy { message: "{setting} was given twice" } }
+    seen.push(setting)
     match word.cut('=') {
       ("abandon", none) => rule.abandons = true
       ("safety", some(value)) if kind is not :buffer => rule.safety = Percent.of(number(value))
