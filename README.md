@@ -28,7 +28,9 @@ Part of what that prints:
       From 51.261 s until the stall, the network averaged 441 kbps.
       Asking then for segment 28 in 480p, and keeping to it, would have been in time.
 
-With several traces it ends with totals for each policy. `--summary` leaves out the explanations.
+With several traces it ends with totals for each policy. Their last column, "cut short", counts the
+trials that ran out of trace, and so may have had more stalls to come. Those trials still count in the
+other totals. `--summary` leaves out the explanations.
 
     tmp/buffer-trials examples/film.csv examples/tunnel.csv examples/cafe.csv --summary
 

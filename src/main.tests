@@ -96,9 +96,9 @@ test "several traces are added up at the end" with scenarios {
   with_tool(() => {
     write_file("viewer.csv", "time,action,position\n2,seek,8\n13,quit,\n")
     expect rows("video.csv tunnel.csv tunnel.csv short.csv", "speed ").last()
-      == "speed >0.866 s 2 14.500 s 0.000 s 4 220 kbps 20.000 s 0.0%"
+      == "speed >0.866 s 2 14.500 s 0.000 s 4 220 kbps 20.000 s 0.0% 1"
     expect rows("video.csv tunnel.csv tunnel.csv --viewer viewer.csv", "speed ").last()
-      == "speed 1.250 s 0 0.000 s 20.500 s 2 250 kbps 3.000 s 44.4%"
+      == "speed 1.250 s 0 0.000 s 20.500 s 2 250 kbps 3.000 s 44.4% 0"
   })
 }
 
@@ -108,7 +108,7 @@ test "abandoned bytes are wasted, on each trace and in the totals" with scenario
     write_file("slow.csv", "duration,kbps\n1.25,800\n60,160\n")
     expect rows("video.csv slow.csv slow.csv -p speed,abandon", "speed,abandon ").last_items(2) == [
       "speed,abandon 220,000 200,000 20,000 0 0 9.1%",
-      "speed,abandon 1.250 s 0 0.000 s 0.000 s 4 160 kbps 20.000 s 9.1%",
+      "speed,abandon 1.250 s 0 0.000 s 0.000 s 4 160 kbps 20.000 s 9.1% 0",
     ]
   })
 }
@@ -438,5 +438,30 @@ test "a trace or a whole policy that's given twice is tried twice" with scenario
 
     // It has a row in each trace's two tables, and in the totals.
     expect rows(command, "speed,abandon ").size == 2 * 5
+  })
+}
+
+test "the totals say how many trials were cut short, and still count them" with scenarios {
+  with_tool(() => {
+    write_easy_viewing(6)
+    write_file("dip.csv", "duration,kbps\n1,2000\n13,200\n")
+    write_file("short.csv", "duration,kbps\n5,8000\n")
+    report = run_command("v.csv t.csv dip.csv short.csv --summary -p speed -p buffer").stdout
+    expect report.lines().last_items(5) == [
+      "All 3 traces",
+      "",
+      "policy  mean startup  stalls  stalled  seek wait  switches   bitrate   watched  wasted  cut short",
+      "speed        0.850 s       1  3.000 s    0.000 s         5  662 kbps  25.725 s    0.0%          2",
+      "buffer       0.100 s       0  0.000 s    0.000 s         0  100 kbps  28.950 s    0.0%          1",
+    ]
+  })
+}
+
+test "a video that ends just as its trace does isn't cut short" with scenarios {
+  with_tool(() => {
+    write_file("exact.csv", "duration,kbps\n10.5,800\n")
+    write_file("less.csv", "duration,kbps\n10.499,800\n")
+    expect rows("video.csv exact.csv less.csv -p buffer", "buffer ").last()
+      == "buffer 0.500 s 0 0.000 s 0.000 s 0 100 kbps 19.999 s 0.0% 1"
   })
 }

@@ -72,10 +72,12 @@ fn bytes_table(trials: [Model]) -> Text {
 fn totals_table(by_trace: [List<Model>]) -> Text {
   rows = List.filled_by(by_trace[0].size, row => {
     trials = by_trace.map(on_trace => copy on_trace[row])
-    "{viewing_cells(trials)}|{wasted(trials)}"
+    cut_short = trials.count(trial => ended_by(trial) == "trace")
+    "{viewing_cells(trials)}|{wasted(trials)}|{cut_short}"
   })
 
-  lay_out("policy|mean startup|stalls|stalled|seek wait|switches|bitrate|watched|wasted", rows)
+  header = "policy|mean startup|stalls|stalled|seek wait|switches|bitrate|watched|wasted|cut short"
+  lay_out(header, rows)
 }
 
 // For one or more trials of the same policy.

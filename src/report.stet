@@ -71,6 +71,7 @@ pub type Totals {
   time_at_quality: List<Int>,
   downloaded: i128 = 0,
   wasted: i128 = 0,
+  cut_short: Int = 0,  // The trials that ran out of trace.
 }
 
 pub fn Totals.new(movie: Video, take policy_name: Text) -> Totals {
@@ -78,6 +79,11 @@ pub fn Totals.new(movie: Video, take policy_name: Text) -> Totals {
 }
 
 pub fn Totals.add(edit self, trial: Player) {
+  // A trial is cut short just if the viewer was still there, with some of the video left.
+  spec was_watching =
+    not trial.has_quit and trial.buffer.position < trial.buffer.video.value.length()
+  claim @cut_short == old @cut_short + if was_watching { 1 } else { 0 }
+
   ledger = trial.buffer.ledger()
   @trials += 1
   @startup += trial.startup
@@ -89,13 +95,14 @@ pub fn Totals.add(edit self, trial: Player) {
   for quality, time in trial.time_at_quality { @time_at_quality[quality] += time }
   @downloaded += ledger.downloaded
   @wasted += ledger.wasted()
+  if not trial.is_over() { @cut_short += 1 }
 }
 
 pub fn totals_table(movie: Video, all_totals: [Totals]) -> Text {
   var rows: List<List<Text>> = [
     [
       "policy", "mean startup", "stalls", "stalled", "seek wait", "switches", "bitrate", "watched",
-      "wasted",
+      "wasted", "cut short",
     ],
   ]
   for totals in all_totals {
@@ -109,6 +116,7 @@ pub fn totals_table(movie: Video, all_totals: [Totals]) -> Text {
       bitrate(movie, totals.time_at_quality),
       seconds(totals.time_at_quality.sum()),
       percent(totals.wasted, totals.downloaded),
+      "{totals.cut_short}",
     ])
   }
 
