@@ -30,6 +30,11 @@ sed -n '/^Part of what that prints/,/^With several/s/^    //p' "$examples/../REA
 [ -s shown ]
 if grep -vxFf out shown; then echo "those lines aren't printed"; exit 1; fi
 
+echo "the film with a small buffer, on a fast network"
+printf 'duration,kbps\n1000,100000\n' > trace.csv
+"$PROGRAM" "$examples/film.csv" trace.csv --max-buffer 8s -p buffer > out
+expect_row 'buffer,low=2,high=8 0.015 s 0 0.000 s 0.000 s 3 4,615 kbps 240.000 s video'
+
 echo "a full disk isn't success"
 if [ -w /dev/full ]; then
   code=0
