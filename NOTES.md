@@ -36,8 +36,8 @@ None.
 - While the player is waiting or paused, a download isn't abandoned if it should end within one
   segment's length.
 - A seek keeps the buffer if it lands in a buffered segment or the next one. Nothing is kept behind
-  the playhead's segment, so going further back downloads again. A download that a
-  seek cuts off is skipped, so that "abandoned" measures only what the policy gave up.
+  the playhead's segment, so going further back downloads again.
+- A download that a seek cuts off is skipped, so "abandoned" measures only what the policy gave up.
 - Every seek ends a stall, even one into the segment that the stall is waiting for. The rest of that
   wait is seek wait.
 - A segment that's partly watched is wholly played, since its bytes aren't spread evenly over it.

@@ -97,9 +97,9 @@ and printed. They hold for every input, unless the program panics.
 | **No trial runs with a `high` above `--max-buffer`,** whether it was given or is a default. A request that `buffer` makes with a full buffer is for the highest quality, unless it replaces an abandoned one. | The defaults' values, that every `high` that fits is accepted, and that a policy's name reads back as that policy. |
 | **No setting is replaced by a later one.** A policy that has the same setting twice is never accepted. | That each setting is then used, and that an option that's given twice is refused. |
 
-Also only tested: reading the files and options, ranking the qualities, switches, bitrates, the
-explanations and all printing. Indexes and overflow are checked at run time, and it isn't proved that
-those checks never fail.
+Also only tested: reading the files, the rest of reading the options, ranking the qualities,
+switches, bitrates, the explanations and all printing. Indexes and overflow are checked at run time,
+and it isn't proved that those checks never fail.
 
 The main test runs the whole command on random files and options, with one to five qualities, up to
 three traces and up to six policies. Its output has to match, byte for byte, a report that's worked
