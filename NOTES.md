@@ -14,6 +14,11 @@ None.
 7. No trial runs with a `high` above `--max-buffer`.
 8. A policy's name in the report, given back to `-p` with the same other options, is that same policy.
 9. No file, option or setting that's given is silently replaced by a later one.
+10. Each viewing gives just the figures that a trace file would if it were cut and repeated by hand.
+    Nothing carries over from another viewing, or from before its start.
+11. A worst start, given to `--start` on its trace without `--every` and with the same other options,
+    shows that same stalled time.
+12. A viewing doesn't pay, in time or memory, for rows and laps that it never reaches.
 
 ## Other rules
 - Times are rounded to the millisecond, with a half going up, and speeds to the bit per second.
@@ -41,8 +46,17 @@ None.
 - Every seek ends a stall, even one into the segment that the stall is waiting for. The rest of that
   wait is seek wait.
 - A segment that's partly watched is wholly played, since its bytes aren't spread evenly over it.
-- A trial stops when its trace ends, since repeating the trace or holding its last speed would make
-  up a network. The totals count such a trial as cut short, and include it in every other figure.
+- A trial stops when its trace ends, or with `--laps N` after N times the trace's length, wherever it
+  started. The totals count such a trial as cut short, and it's included in every other figure.
+- `--start` and `--every` are checked against 0 and 1ms as they're written, and then each is rounded
+  to the millisecond, so the starts are evenly spaced. They're places in the rounded trace.
+- The viewer's actions, and the times in explanations, count from the viewing's start.
+- A start at or past the end of any trace is refused, even with `--laps`. So are laps that make a
+  trace longer than 1,000,000 s, and more than 100,000 starts over all traces. Laps add no starts.
+- A heading writes its starts and laps with commas, as it does segments: `8,640 starts, 1,000 laps`.
+- With `--every`, policies are ranked by the least waiting and then the highest bitrate, both as
+  printed, with `-` counting as 0, and then in the order given. A tie for the worst start goes to the
+  trace that was given first, and then to the earliest start.
 - Actions that are out of order, or a seek to the video's end or beyond, are refused. Actions after
   the trial has ended are ignored, and so are a second pause and a resume with no pause.
 - `--help` prints the help however often it's given.
