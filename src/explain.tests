@@ -1,5 +1,6 @@
 import ./network
-import ./timeline
+import ./routes { Route, Trace }
+import ./timeline { Timeline }
 import ./worlds
 
 fn stalls(trial: Player, actions: [TimedAction], lead_up: Int) -> Text {
@@ -10,10 +11,11 @@ fn stalls(trial: Player, actions: [TimedAction], lead_up: Int) -> Text {
 fn explained(rule: Str, speeds: Str, deeds: Str = "", lead_up: Int = 1) -> Text {
   movie = video.parse("duration,low,high\n{"2,25000,100000\n".repeat(5)}")
   actions = viewer.parse("time,action,position\n{deeds}", movie.length())
-  events = timeline.merge(network.parse("duration,kbps\n{speeds}"), actions)
+  recording = Trace("", network.parse("duration,kbps\n{speeds}"))
+  var events = Timeline(Route(recording), actions)
   settings = player.Settings { min_buffer: 2000, max_buffer: 30_000 }
-  trial =
-    player.run(Frozen.of(movie), policy_text.parse(rule, settings.max_buffer), settings, events)
+  chosen = policy_text.parse(rule, settings.max_buffer)
+  trial = player.run(Frozen.of(movie), chosen, settings, edit events)
   stalls(trial, actions, lead_up)
 }
 

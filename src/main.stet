@@ -6,8 +6,9 @@ import ./network
 import ./player { Settings }
 import ./policy { Policy }
 import ./policy_text
+import ./routes { Trace }
 import ./sheet
-import ./study { Study, Trace }
+import ./study { Study }
 import ./units { Span }
 import ./video
 import ./viewer
@@ -75,10 +76,7 @@ fn read_study(options: Options) -> Study {
 
   Study {
     video: Frozen.of(movie),
-    traces: options.traces.map(file => Trace {
-      name: file.text(),
-      stretches: load(file, network.parse),
-    }),
+    traces: options.traces.map(file => Trace(file.text(), load(file, network.parse))),
     actions,
     policies: read_policies(options.policies, settings.max_buffer),
     settings,

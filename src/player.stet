@@ -4,7 +4,7 @@ import ./buffer { Buffer }
 import ./download { Attempt, Download }
 import ./network { Stretch }
 import ./policy { Decision, Policy, View }
-import ./timeline { Event }
+import ./timeline { Event, Timeline }
 import ./units { Millis, Span, Speed }
 import ./video { Video }
 import ./viewer { Action }
@@ -134,15 +134,20 @@ fn Player.new(movie: Frozen<Video>, rule: Policy, settings: Settings) -> Player 
   }
 }
 
-pub fn run(movie: Frozen<Video>, rule: Policy, settings: Settings, events: [Event]) -> Player {
-  proved require rule.fits_in(settings.max_buffer)
-  claim result.policy == rule and lived_through(result, timeline.speeds(events))
+pub fn run(
+  movie: Frozen<Video>,
+  rule: Policy,
+  settings: Settings,
+  edit events: Timeline,
+) -> Player {
+  proved require rule.fits_in(settings.max_buffer) and events.past.is_empty()
+  claim result.policy == rule and lived_through(result, (old events).route.speeds())
 
-  // It never looks ahead: it ends up just as one that's told a single event at a time.
-  claim replay(Player(movie, rule, settings), events) is some(told) and identical(result, told)
+  // It never looks ahead: it ends up just as a new one that's told a single event at a time.
+  claim replay(Player(movie, rule, settings), events.past) is some(told) and identical(result, told)
 
   var player = Player(movie, rule, settings)
-  player.follow(events)
+  player.follow(edit events)
   player
 }
 
@@ -193,27 +198,29 @@ pub proof fn future_is_unseen(start: Player, past: [Event], future: [Event]) {
   if future.size > 1 { future_is_unseen(start, past, future[..future.size - 1]) }
 }
 
-fn Player.follow(edit self, events: [Event]) {
+fn Player.follow(edit self, edit events: Timeline) {
+  proved require events.past.is_empty()
+
   // A policy sees only the past. The choices up to and including this millisecond are the same
   // whatever speed comes next, however long it lasts and whatever happens after that.
-  spec time_passes = events.first() is some(:elapse(_)) and not (old self).is_over()
   claim continues(@choices, old @choices, old @now)
-  claim if time_passes {
+  claim if events.past.first() is some(:elapse(_)) {
     continues(@choices, (old self).choices_by_now(), old @now + 1)
   }
 
-  claim @policy == old @policy and lived_through(self, old @speeds + timeline.speeds(events))
-  claim replay(old self, events) is some(told) and identical(self, told)
+  claim @policy == old @policy and lived_through(self, old @speeds + (old events).route.speeds())
+  claim replay(old self, events.past) is some(told) and identical(self, told)
 
-  for done, event in events {
-    invariant replay(old self, events[..done]) is some(told) and identical(self, told)
-    invariant lived_through(self, old @speeds + timeline.speeds(events[..done]))
+  while not @is_over() {
+    invariant replay(old self, events.past) is some(told) and identical(self, told)
+    invariant lived_through(self, old @speeds + timeline.speeds(events.past))
     invariant @now >= old @now and continues(@choices, old @choices, old @now)
-    invariant if done == 0 { identical(self, old self) }
-    invariant if done > 0 and time_passes {
+    invariant if events.past.is_empty() { identical(self, old self) }
+    invariant if events.past.first() is some(:elapse(_)) {
       @now > old @now and continues(@choices, (old self).choices_by_now(), old @now + 1)
     }
 
+    event = events.next() else return
     @handle(event)
   }
 }

@@ -2,16 +2,14 @@
 import io
 import printf
 import ./explain
-import ./network { Stretch }
 import ./player { Player, Settings }
 import ./policy { Policy }
 import ./policy_text
 import ./report
-import ./timeline
+import ./routes { Route, Trace }
+import ./timeline { Timeline }
 import ./video { Video }
 import ./viewer { TimedAction }
-
-pub data Trace { name: Text, stretches: List<Stretch> }
 
 pub data Study {
   video: Frozen<Video>,
@@ -22,25 +20,26 @@ pub data Study {
   lead_up: Int?,  // How many choices to show before a stall, or none for no explanations.
 }
 
-spec fn Study.policies_fit(self) -> Bool {
-  every rule in @policies { rule.fits_in(@settings.max_buffer) }
+spec fn Study.is_valid(self) -> Bool {
+  viewer.is_in_order(@actions) and every rule in @policies { rule.fits_in(@settings.max_buffer) }
 }
 
 fn Study.trials_on(self, recording: Trace) -> List<Player> {
-  proved require @policies_fit()
+  proved require @is_valid()
   claim result.size == @policies.size
   claim every at, trial in result {
-    trial.policy == @policies[at]
-      and player.lived_through(trial, network.speeds(recording.stretches))
+    trial.policy == @policies[at] and player.lived_through(trial, recording.speeds())
   }
 
-  events = timeline.merge(recording.stretches, @actions)
-  @policies.map(rule => player.run(@video, rule, @settings, events))
+  @policies.map(rule => {
+    var events = Timeline(Route(recording), @actions)
+    player.run(@video, rule, @settings, edit events)
+  })
 }
 
 // Passes the report to `add` a piece at a time, since the explanations can be very long.
 pub fn Study.write_report(self, add: fn([u8]) fails io.Error) {
-  proved require @policies_fit()
+  proved require @is_valid()
 
   add(report.describe_video(@video.value))
   names = @policies.map(rule => policy_text.name(rule, @settings.max_buffer))

@@ -1,5 +1,6 @@
 // Merges a trace and the viewer's actions into the one sequence that a player lives through.
 import ./network { Stretch }
+import ./routes { Route }
 import ./units { Speed }
 import ./viewer { Action, TimedAction }
 
@@ -16,43 +17,52 @@ pub spec fn speeds(events: [Event]) -> [Speed] {
   }
 }
 
-// Any actions at or after the trace's end are left out.
-pub fn merge(stretches: [Stretch], actions: [TimedAction]) -> List<Event> {
-  require viewer.is_in_order(actions)
+// Each event is only worked out when it's asked for, so a viewing that ends early doesn't pay for
+// the rest.
+pub type Timeline {
+  pub readonly route: Route,
+  actions: [TimedAction],
+  next_action: Size = 0,
+  pub readonly past: ProofOnly<List<Event>> = proof_only([]),
+}
+  // No millisecond of the route is lost, added or given another speed.
+  claim speeds(@past) == @route.speeds()[..@route.now]
 
-  // No millisecond of the trace is lost, added or given another speed.
-  claim speeds(result) == network.speeds(stretches)
+  claim viewer.is_in_order(@actions)
+  claim if @actions.get(@next_action) is some(timed) { @route.now <= timed.at }
 
-  var events = List<Event>(), now = 0, next_action = 0
-  for done, stretch in stretches {
-    end = now + stretch.duration
-    while actions.get(next_action) is some(timed) and timed.at < end {
-      invariant end - stretch.duration <= now < end
-      invariant speeds(events)
-        == network.speeds(stretches[..done])
-          + network.steady(stretch.speed, stretch.duration - (end - now))
-      invariant if actions.get(next_action) is some(next) { now <= next.at }
+pub fn Timeline.new(route: Route, actions: [TimedAction]) -> Timeline {
+  proved require route.now == 0 and viewer.is_in_order(actions)
 
-      if timed.at > now {
-        events.push(:elapse(Stretch { ..stretch, duration: timed.at - now }))
-      }
+  Timeline { route, actions }
+}
 
-      events.push(:act(timed.action))
-      now = timed.at
-      next_action += 1
-    }
+// Any actions at or after the route's end are left out.
+pub fn Timeline.next(edit self) -> Event? {
+  claim @route.speeds() == (old @route).speeds()
+  claim @past == if result is some(event) { old @past + [event] } else { old @past }
+  claim if result is none { speeds(@past) == @route.speeds() }
 
-    events.push(:elapse(Stretch { ..stretch, duration: end - now }))
-    now = end
+  if @route.now == @route.length { return none }
+  upcoming = @actions.get(@next_action)
+  event: Event = if upcoming is some(timed) and timed.at == @route.now {
+    @next_action += 1
+    :act(timed.action)
+  } else {
+    :elapse(@route.advance(until: upcoming?.at else @route.length))
   }
 
-  events
+  @past = proof_only(@past + [event])
+  event
 }
 
 test "an action splits the stretch that it's in" {
   stretches = [Stretch { duration: 10, speed: 1 }, Stretch { duration: 10, speed: 2 }]
   actions = [4, 10, 10, 20].map(at => TimedAction { at, action: :seek(at) })
-  expect merge(stretches, actions) == [
+  recording = routes.Trace("", stretches)
+  var timeline = Timeline(Route(recording), actions), events = List<Event>()
+  while timeline.next() is some(event) { events.push(event) }
+  expect events == [
     :elapse(Stretch { duration: 4, speed: 1 }),
     :act(:seek(4)),
     :elapse(Stretch { duration: 6, speed: 1 }),

@@ -4,7 +4,8 @@ import random
 import ./network { Stretch }
 import ./player { Player, Settings }
 import ./policy { Kind, Policy }
-import ./timeline
+import ./routes { Route, Trace }
+import ./timeline { Timeline }
 import ./video { Video }
 import ./viewer { Action, TimedAction }
 
@@ -36,7 +37,9 @@ pub fn World.video_file(self) -> Text {
 pub fn World.video(self) -> Video { video.parse(@video_file()) }
 
 pub fn World.run(self) -> Player {
-  player.run(Frozen.of(@video()), @policy, @settings, timeline.merge(@stretches, @actions))
+  recording = Trace("", @stretches)
+  var events = Timeline(Route(recording), @actions)
+  player.run(Frozen.of(@video()), @policy, @settings, edit events)
 }
 
 // The speed in each millisecond of the trace.

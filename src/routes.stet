@@ -1,0 +1,55 @@
+// One viewing's way through a trace. It's read from the trace as it's needed, and never copied.
+import ./network { Stretch }
+import ./units { Millis, Span, Speed }
+
+pub type Trace {
+  pub readonly name: Text,
+  pub readonly stretches: List<Stretch>,
+  ends: List<Span>,  // Of the stretches.
+}
+  claim @ends.size == @stretches.size > 0
+  claim every row, end in @ends { end == network.speeds(@stretches[..row + 1]).size }
+
+pub fn Trace.new(take name: Text, take stretches: List<Stretch>) -> Trace {
+  require not stretches.is_empty()
+
+  var ends = List<Span>(), end = 0
+  for stretch in stretches {
+    end += stretch.duration
+    ends.push(end)
+  }
+
+  Trace { name, stretches, ends }
+}
+
+pub spec fn Trace.speeds(self) -> [Speed] { network.speeds(@stretches) }
+
+pub fn Trace.length(self) -> Span {
+  claim result == @speeds().size
+
+  @ends[@ends.size - 1]
+}
+
+pub type Route {
+  recording: read Trace,
+  pub readonly length: Span,
+  pub readonly now: Millis = 0,
+  row: Size = 0,  // The one that `now` is in.
+}
+
+pub fn Route.new(recording: Trace) -> Route { Route { recording, length: recording.length() } }
+
+// The speed in each millisecond of the whole route.
+pub spec fn Route.speeds(self) -> [Speed] { @recording.speeds() }
+
+// Moves on to the time `until`, or to the end of the row if that's sooner.
+pub fn Route.advance(edit self, until: Millis) -> Stretch {
+  require @now < until and @now < @length
+
+  speed = @recording.stretches[@row].speed
+  row_end = @recording.ends[@row]
+  duration = min(until, row_end) - @now
+  @now += duration
+  if @now == row_end { @row += 1 }
+  Stretch { duration, speed }
+}
