@@ -3,6 +3,7 @@ import cli
 import io
 import system
 import ./network
+import ./plan { Plan }
 import ./player { Settings }
 import ./policy { Policy }
 import ./policy_text
@@ -21,6 +22,7 @@ data Options {
   policies: List<Text>,  // speed, buffer or hybrid, and settings, as in hybrid,abandon,safety=70
   min_buffer: BufferTime = 4s,  // playback starts or resumes when this much is buffered
   max_buffer: BufferTime = 30s,  // nothing is requested while more than this is buffered
+  start: Duration?,  // begin the viewing this far into each trace
   lead_up: LeadUp = 4,  // how many choices to show before each stall
   summary: Bool,  // leave out the explanations of stalls
 } where min_buffer <= max_buffer, "--min-buffer is above --max-buffer"
@@ -58,7 +60,7 @@ fn read_policies(names: [Text], max_buffer: Span) -> List<Policy> {
   })
 }
 
-fn nearest_millis(time: BufferTime) -> Int { (time + 500us).ms() }
+fn nearest_millis(time: Duration) -> Int { (time + 500us).ms() }
 
 // Every file is read before anything is printed, so a mistake can't leave half a report.
 fn read_study(options: Options) -> Study {
@@ -74,9 +76,14 @@ fn read_study(options: Options) -> Study {
     max_buffer: nearest_millis(options.max_buffer),
   }
 
+  traces = options.traces.map(file => Trace(file.text(), load(file, network.parse)))
+  viewings = Plan { start: options.start.map(time => nearest_millis(time)) }
+  viewings.check(traces) catch e { fail BadInput { message: e.message } }
+
   Study {
     video: Frozen.of(movie),
-    traces: options.traces.map(file => Trace(file.text(), load(file, network.parse))),
+    traces,
+    plan: viewings,
     actions,
     policies: read_policies(options.policies, settings.max_buffer),
     settings,

@@ -174,12 +174,21 @@ fn set_up(session: Session) -> Text {
   }
 
   if session.lead_up is some(count) { command.add(" --lead-up {count}") }
+  if session.start is some(start) { command.add(" --start {start}ms") }
   if session.is_summary { command.add(" --summary") }
   "{command} --min-buffer {settings.min_buffer}ms --max-buffer {settings.max_buffer}ms"
 }
 
 test "the report is just what the slow player would print" (seed: u64) with scenarios {
   session = worlds.generate_session(seed)
+  scenarios.run(main, autostart: false, files: [], () => {
+    expect run_command(set_up(session))
+      == CommandResult { exit_code: 0, stdout: model_report.report(session) }
+  })
+}
+
+test "each viewing is the slow player's, on a trace that's cut by hand" (seed: u64) with scenarios {
+  session = worlds.generate_planned_session(seed)
   scenarios.run(main, autostart: false, files: [], () => {
     expect run_command(set_up(session))
       == CommandResult { exit_code: 0, stdout: model_report.report(session) }
@@ -463,5 +472,66 @@ test "a video that ends just as its trace does isn't cut short" with scenarios {
     write_file("less.csv", "duration,kbps\n10.499,800\n")
     expect rows("video.csv exact.csv less.csv -p buffer", "buffer ").last()
       == "buffer 0.500 s 0 0.000 s 0.000 s 0 100 kbps 19.999 s 0.0% 1"
+  })
+}
+
+fn report_of(command: Str) -> Text {
+  result = run_command(command)
+  expect result.exit_code == 0 and result.stderr == ""
+  result.stdout
+}
+
+// It slows down at 14 s, and is dead from 24 s to 30 s.
+const journey = "duration,kbps\n14,2000\n10,100\n6,0\n10,1000\n"
+
+test "a viewing can start inside a row, and its times count from there" with scenarios {
+  with_tool(() => {
+    write_easy_viewing(8)
+    write_file("t.csv", journey)
+    write_file("a.csv", "time,action,position\n3,pause,\n4,resume,\n")
+    expect report_of(
+      "v.csv t.csv --start 11500ms --lead-up 1 --viewer a.csv --max-buffer 6s -p speed"
+    ) == """
+      Video: 16.000 s in 8 segments
+
+      quality     average
+      lo         100 kbps
+      mid        400 kbps
+      hi       1,000 kbps
+
+      Trace: t.csv, from 11.500 s
+
+      policy  startup  stalls   stalled  seek wait  switches   bitrate   watched  ended by
+      speed   1.100 s       1  10.800 s    0.000 s         2  446 kbps  15.600 s     trace
+
+      policy  downloaded  = played  + abandoned  + skipped  + buffered  wasted
+      speed      875,000   875,000            0          0           0    0.0%
+
+      Stall 1 of 1 with speed: at 8.100 s for 10.800 s
+        2.100 s  asks for segment 4 in hi (1,000 kbps), with 5.000 s buffered
+                   why: it's the best that fits in 85% of the estimated 2,000 kbps
+                   result: arrived after 16.600 s, at 120 kbps
+        3.000 s  the viewer pauses
+        4.000 s  the viewer resumes
+        8.100 s  the buffer runs out, with 170,000 of 250,000 bytes received
+        From 2.100 s until the stall, the network averaged 227 kbps.
+        Asking then for segment 4 in mid, and keeping to it, would have been in time.
+
+      """
+  })
+}
+
+test "a start is rounded, and has to be before the end of every rounded trace" with scenarios {
+  with_tool(() => {
+    write_file("short.csv", "duration,kbps\n{each("0.0995", "0.1004")},800\n")
+    command = "video.csv tunnel.csv short.csv --start"
+    expect rows("{command} 99.499ms", "Trace:")
+      == ["Trace: tunnel.csv, from 0.099 s", "Trace: short.csv, from 0.099 s"]
+    expect run_command("{command} {each("99.5ms", "100ms", "71s")}")
+      == refusal("short.csv: --start has to be before its end, 0.100 s")
+    expect run_command("{command} 1000001s")
+      == refusal("tunnel.csv: --start has to be before its end, 71.250 s")
+    expect run_command("{command}=-0.1ms")
+      == refusal("--start has to be a length of time, such as 250ms, 30s or 1h30m (see --help)")
   })
 }

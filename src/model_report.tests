@@ -13,14 +13,15 @@ pub fn report(session: Session) -> Text {
   }
 
   viewings = session.traces.map(stretches => {
-    policies.map(rule => World { ..session.world, stretches, policy: rule })
+    cut = worlds.cut_by_hand(stretches, session.start else 0)
+    policies.map(rule => World { ..session.world, stretches: cut, policy: rule })
   })
 
   by_trace = viewings.map(on_trace => on_trace.map(world => model.play(world)))
 
   var text = describe_video(by_trace[0][0])
   for number, trials in by_trace {
-    text.add("\nTrace: trace{number}.csv\n\n{viewing_table(trials)}\n{bytes_table(trials)}")
+    text.add("\n{heading(session, number)}\n\n{viewing_table(trials)}\n{bytes_table(trials)}")
     if session.is_summary { continue }
     for trial in trials {
       for stall in 0..trial.stalls.size { text.add(explain(trial, stall, session.lead_up else 4)) }
@@ -32,6 +33,12 @@ pub fn report(session: Session) -> Text {
   }
 
   text
+}
+
+fn heading(session: Session, number: Int) -> Text {
+  var parts: List<Text> = ["Trace: trace{number}.csv"]
+  if session.start is some(start) { parts.push("from {seconds(start)}") }
+  parts.join(", ")
 }
 
 fn default_policies(max_buffer: Int) -> List<Policy> {

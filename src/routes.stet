@@ -32,15 +32,27 @@ pub fn Trace.length(self) -> Span {
 
 pub type Route {
   recording: read Trace,
+  start: Millis,
   pub readonly length: Span,
-  pub readonly now: Millis = 0,
-  row: Size = 0,  // The one that `now` is in.
+  pub readonly now: Millis = 0,  // On the viewing's clock.
+  position: Millis,              // The same time, in the trace.
+  row: Size,                     // The one that `position` is in.
 }
 
-pub fn Route.new(recording: Trace) -> Route { Route { recording, length: recording.length() } }
+pub fn Route.new(recording: Trace, start: Millis = 0) -> Route {
+  require start < recording.length()
+
+  Route {
+    recording,
+    start,
+    length: recording.length() - start,
+    position: start,
+    row: recording.ends.partition_point(end => end <= start),
+  }
+}
 
 // The speed in each millisecond of the whole route.
-pub spec fn Route.speeds(self) -> [Speed] { @recording.speeds() }
+pub spec fn Route.speeds(self) -> [Speed] { @recording.speeds()[@start..] }
 
 // Moves on to the time `until`, or to the end of the row if that's sooner.
 pub fn Route.advance(edit self, until: Millis) -> Stretch {
@@ -48,8 +60,9 @@ pub fn Route.advance(edit self, until: Millis) -> Stretch {
 
   speed = @recording.stretches[@row].speed
   row_end = @recording.ends[@row]
-  duration = min(until, row_end) - @now
+  duration = min(until - @now, row_end - @position)
   @now += duration
-  if @now == row_end { @row += 1 }
+  @position += duration
+  if @position == row_end { @row += 1 }
   Stretch { duration, speed }
 }

@@ -1,19 +1,21 @@
 // Tries every policy on every trace, and puts the report together.
 import io
-import printf
 import ./explain
+import ./plan { Plan }
 import ./player { Player, Settings }
 import ./policy { Policy }
 import ./policy_text
 import ./report
 import ./routes { Route, Trace }
 import ./timeline { Timeline }
+import ./units { Millis }
 import ./video { Video }
 import ./viewer { TimedAction }
 
 pub data Study {
   video: Frozen<Video>,
   traces: List<Trace>,
+  plan: Plan,
   actions: List<TimedAction>,
   policies: List<Policy>,
   settings: Settings,
@@ -24,15 +26,15 @@ spec fn Study.is_valid(self) -> Bool {
   viewer.is_in_order(@actions) and every rule in @policies { rule.fits_in(@settings.max_buffer) }
 }
 
-fn Study.trials_on(self, recording: Trace) -> List<Player> {
+fn Study.trials_on(self, recording: Trace, start: Millis) -> List<Player> {
   proved require @is_valid()
   claim result.size == @policies.size
   claim every at, trial in result {
-    trial.policy == @policies[at] and player.lived_through(trial, recording.speeds())
+    trial.policy == @policies[at] and player.lived_through(trial, recording.speeds()[start..])
   }
 
   @policies.map(rule => {
-    var events = Timeline(Route(recording), @actions)
+    var events = Timeline(Route(recording, start), @actions)
     player.run(@video, rule, @settings, edit events)
   })
 }
@@ -45,10 +47,10 @@ pub fn Study.write_report(self, add: fn([u8]) fails io.Error) {
   names = @policies.map(rule => policy_text.name(rule, @settings.max_buffer))
   var totals = names.map(name => report.Totals(@video.value, name))
   for recording in @traces {
-    trials = @trials_on(recording)
+    trials = @trials_on(recording, @plan.first_start())
     for at, trial in trials { totals[at].add(trial) }
 
-    add("\nTrace: {printf.replace_control_chars(recording.name)}\n")
+    add("\n{@plan.heading(recording)}\n")
     add("\n{report.viewing_table(trials)}\n{report.bytes_table(trials)}")
     lead_up = @lead_up else continue
     for trial in trials {

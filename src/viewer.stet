@@ -4,7 +4,7 @@ import ./units { Millis }
 
 pub type Action = seek(position: Millis) | pause | resume | quit
 
-// `at` is on the trace's clock, and isn't a position in the video.
+// `at` counts from the viewing's start, and isn't a position in the video.
 pub data TimedAction { at: Millis, action: Action }
 
 pub fn is_in_order(actions: [TimedAction]) -> Bool {

@@ -54,7 +54,24 @@ pub data Session {
   policies: List<Policy>,  // If there are none, the command is left to choose.
   lead_up: Int?,           // None leaves the option out.
   is_summary: Bool,
+  start: Int? = none,
 }
+
+// The trace that a viewing gets, as someone would cut its file by hand.
+pub fn cut_by_hand(stretches: [Stretch], start: Int) -> List<Stretch> {
+  var after = List<Stretch>(), to_drop = start
+  for stretch in stretches {
+    dropped = min(to_drop, stretch.duration)
+    to_drop -= dropped
+    if dropped < stretch.duration {
+      after.push(Stretch { ..stretch, duration: stretch.duration - dropped })
+    }
+  }
+
+  after
+}
+
+pub fn length_of(stretches: [Stretch]) -> Int { stretches.sum(stretch => stretch.duration) }
 
 pub fn trace_file(stretches: [Stretch]) -> Text {
   rows = stretches.map(stretch => "{thousandths(stretch.duration)},{thousandths(stretch.speed)}\n")
@@ -138,6 +155,17 @@ pub fn generate_session(seed: u64) -> Session {
     policies: policies[..[0, 1, 1, 2, 2, 2, 2, 3][rng.below(8)]],
     lead_up: if rng.below(4) == 0 { none } else { 1 + rng.below(8) },
     is_summary: rng.below(8) == 0,
+  }
+}
+
+// A session that may also have the options which say where its viewings start and end.
+pub fn generate_planned_session(seed: u64) -> Session {
+  var dice = Dice { rng: random.new(~seed), is_round: seed % 2 == 0 }
+  session = generate_session(seed)
+  lengths = session.traces.map(stretches => length_of(stretches)).sorted()
+  Session {
+    ..session,
+    start: if dice.below(3) == 0 { none } else { dice.amount(100, 250) % lengths[0] },
   }
 }
 
