@@ -7,7 +7,7 @@ import ./plan { Plan }
 import ./player { Settings }
 import ./policy { Policy }
 import ./policy_text
-import ./routes { Trace }
+import ./routes { Laps, Trace }
 import ./sheet
 import ./study { Study }
 import ./units { Span }
@@ -23,6 +23,7 @@ data Options {
   min_buffer: BufferTime = 4s,  // playback starts or resumes when this much is buffered
   max_buffer: BufferTime = 30s,  // nothing is requested while more than this is buffered
   start: Duration?,  // begin the viewing this far into each trace
+  laps: Laps?,  // wrap around at the trace's end, for N times its length in all
   lead_up: LeadUp = 4,  // how many choices to show before each stall
   summary: Bool,  // leave out the explanations of stalls
 } where min_buffer <= max_buffer, "--min-buffer is above --max-buffer"
@@ -77,7 +78,7 @@ fn read_study(options: Options) -> Study {
   }
 
   traces = options.traces.map(file => Trace(file.text(), load(file, network.parse)))
-  viewings = Plan { start: options.start.map(time => nearest_millis(time)) }
+  viewings = Plan { start: options.start.map(time => nearest_millis(time)), laps: options.laps }
   viewings.check(traces) catch e { fail BadInput { message: e.message } }
 
   Study {

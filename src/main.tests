@@ -175,6 +175,7 @@ fn set_up(session: Session) -> Text {
 
   if session.lead_up is some(count) { command.add(" --lead-up {count}") }
   if session.start is some(start) { command.add(" --start {start}ms") }
+  if session.laps is some(laps) { command.add(" --laps {laps}") }
   if session.is_summary { command.add(" --summary") }
   "{command} --min-buffer {settings.min_buffer}ms --max-buffer {settings.max_buffer}ms"
 }
@@ -533,5 +534,75 @@ test "a start is rounded, and has to be before the end of every rounded trace" w
       == refusal("tunnel.csv: --start has to be before its end, 71.250 s")
     expect run_command("{command}=-0.1ms")
       == refusal("--start has to be a length of time, such as 250ms, 30s or 1h30m (see --help)")
+  })
+}
+
+test "with laps, a viewing wraps around, and lasts as long wherever it started" with scenarios {
+  with_tool(() => {
+    write_easy_viewing(8)
+    write_file("t.csv", "duration,kbps\n2,2000\n7,0\n")
+    write_file("u.csv", "duration,kbps\n4,8000\n")
+    expect report_of("v.csv t.csv u.csv --start 1s --laps 2 --summary -p speed -p buffer") == """
+      Video: 16.000 s in 8 segments
+
+      quality     average
+      lo         100 kbps
+      mid        400 kbps
+      hi       1,000 kbps
+
+      Trace: t.csv, from 1.000 s, 2 laps
+
+      policy  startup  stalls  stalled  seek wait  switches   bitrate   watched  ended by
+      speed   8.100 s       0  0.000 s    0.000 s         2  282 kbps   9.900 s     trace
+      buffer  0.200 s       0  0.000 s    0.000 s         1  138 kbps  16.000 s     video
+
+      policy  downloaded  = played  + abandoned  + skipped  + buffered  wasted
+      speed      650,000   350,000            0          0     300,000    0.0%
+      buffer     275,000   275,000            0          0           0    0.0%
+
+      Trace: u.csv, from 1.000 s, 2 laps
+
+      policy  startup  stalls  stalled  seek wait  switches   bitrate  watched  ended by
+      speed   0.275 s       0  0.000 s    0.000 s         1  767 kbps  7.725 s     trace
+      buffer  0.050 s       0  0.000 s    0.000 s         0  100 kbps  7.950 s     trace
+
+      policy  downloaded  = played  + abandoned  + skipped  + buffered  wasted
+      speed    1,775,000   775,000            0          0   1,000,000    0.0%
+      buffer     275,000   100,000            0          0     175,000    0.0%
+
+      All 2 traces
+
+      policy  mean startup  stalls  stalled  seek wait  switches   bitrate   watched  wasted  cut short
+      speed        4.187 s       0  0.000 s    0.000 s         3  494 kbps  17.625 s    0.0%          2
+      buffer       0.125 s       0  0.000 s    0.000 s         1  125 kbps  23.950 s    0.0%          1
+
+      """
+  })
+}
+
+test "laps don't allow a later start, or a longer trace" with scenarios {
+  with_tool(() => {
+    write_file("long.csv", "duration,kbps\n1000.001,8000\n")
+    write_file("short.csv", "duration,kbps\n20,2000000\n")
+    expect run_command("video.csv long.csv short.csv --start 20s --laps 2")
+      == refusal("short.csv: --start has to be before its end, 20.000 s")
+    expect run_command("video.csv short.csv long.csv --laps 1000")
+      == refusal("long.csv: --laps makes it longer than 1,000,000 seconds")
+
+    write_file("dead.csv", "duration,kbps\n1000.0004,0\n")
+    longest = "video.csv dead.csv --start 999.999s --laps 1000"
+    expect rows(longest, "Trace:") == ["Trace: dead.csv, from 999.999 s, 1,000 laps"]
+    expect rows(longest, "speed ")[0] == "speed >1000000.000 s 0 0.000 s 0.000 s 0 - 0.000 s trace"
+
+    result = run_command("video.csv short.csv --laps {each("0", "1001", "1.5")}")
+    expect result.exit_code == 2 and result.stdout == "" and result.stderr.contains("--laps")
+  })
+}
+
+test "the last lap ends inside a row, even if the viewer has more to do" with scenarios {
+  with_tool(() => {
+    write_file("viewer.csv", "time,action,position\n{each("0.1", "5")},quit,\n")
+    expect rows("video.csv short.csv --start 30ms --laps 1 --viewer viewer.csv", "speed ")[0]
+      == "speed >0.100 s 0 0.000 s 0.000 s 0 - 0.000 s trace"
   })
 }

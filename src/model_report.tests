@@ -13,7 +13,7 @@ pub fn report(session: Session) -> Text {
   }
 
   viewings = session.traces.map(stretches => {
-    cut = worlds.cut_by_hand(stretches, session.start else 0)
+    cut = worlds.cut_by_hand(stretches, session.start else 0, session.laps)
     policies.map(rule => World { ..session.world, stretches: cut, policy: rule })
   })
 
@@ -38,8 +38,11 @@ pub fn report(session: Session) -> Text {
 fn heading(session: Session, number: Int) -> Text {
   var parts: List<Text> = ["Trace: trace{number}.csv"]
   if session.start is some(start) { parts.push("from {seconds(start)}") }
+  if session.laps is some(laps) { parts.push(counted(laps, "lap")) }
   parts.join(", ")
 }
+
+fn counted(count: Int, noun: Str) -> Text { "{count} {noun}{if count == 1 { "" } else { "s" }}" }
 
 fn default_policies(max_buffer: Int) -> List<Policy> {
   (low, high) = worlds.default_levels(max_buffer)
@@ -51,7 +54,7 @@ fn default_policies(max_buffer: Int) -> List<Policy> {
 fn describe_video(trial: Model) -> Text {
   count = trial.ends.size
   rows = trial.ladder.map(column => "{column.name}|{kbps(average_bitrate(trial, column))}")
-  segments = "{count} segment{if count == 1 { "" } else { "s" }}"
+  segments = counted(count, "segment")
   "Video: {seconds(trial.ends[count - 1])} in {segments}\n\n{lay_out("quality|average", rows)}"
 }
 

@@ -30,6 +30,8 @@ pub fn Trace.length(self) -> Span {
   @ends[@ends.size - 1]
 }
 
+pub type Laps = Int where 1 <= it <= 1000
+
 pub type Route {
   recording: read Trace,
   start: Millis,
@@ -39,30 +41,43 @@ pub type Route {
   row: Size,                     // The one that `position` is in.
 }
 
-pub fn Route.new(recording: Trace, start: Millis = 0) -> Route {
+// With `laps`, it wraps from the trace's end to its beginning. Without, it stops there.
+pub fn Route.new(recording: Trace, start: Millis = 0, laps: Laps? = none) -> Route {
   require start < recording.length()
 
   Route {
     recording,
     start,
-    length: recording.length() - start,
+    length: if laps is some(count) {
+      count * recording.length()
+    } else {
+      recording.length() - start
+    },
     position: start,
     row: recording.ends.partition_point(end => end <= start),
   }
 }
 
 // The speed in each millisecond of the whole route.
-pub spec fn Route.speeds(self) -> [Speed] { @recording.speeds()[@start..] }
+pub spec fn Route.speeds(self) -> [Speed] {
+  lap = @recording.speeds()
+  range_list(@start, @start + @length).map(time => lap[time % lap.size])
+}
 
-// Moves on to the time `until`, or to the end of the row if that's sooner.
+// Moves on to the time `until`, or to the end of the row or the route if that's sooner.
 pub fn Route.advance(edit self, until: Millis) -> Stretch {
   require @now < until and @now < @length
 
   speed = @recording.stretches[@row].speed
   row_end = @recording.ends[@row]
-  duration = min(until - @now, row_end - @position)
+  duration = min(min(until, @length) - @now, row_end - @position)
   @now += duration
   @position += duration
   if @position == row_end { @row += 1 }
+  if @row == @recording.ends.size {
+    @row = 0
+    @position = 0
+  }
+
   Stretch { duration, speed }
 }

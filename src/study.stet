@@ -30,11 +30,12 @@ fn Study.trials_on(self, recording: Trace, start: Millis) -> List<Player> {
   proved require @is_valid()
   claim result.size == @policies.size
   claim every at, trial in result {
-    trial.policy == @policies[at] and player.lived_through(trial, recording.speeds()[start..])
+    trial.policy == @policies[at]
+      and player.lived_through(trial, Route(recording, start, @plan.laps).speeds())
   }
 
   @policies.map(rule => {
-    var events = Timeline(Route(recording, start), @actions)
+    var events = Timeline(Route(recording, start, @plan.laps), @actions)
     player.run(@video, rule, @settings, edit events)
   })
 }

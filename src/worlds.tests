@@ -55,20 +55,22 @@ pub data Session {
   lead_up: Int?,           // None leaves the option out.
   is_summary: Bool,
   start: Int? = none,
+  laps: Int? = none,
 }
 
-// The trace that a viewing gets, as someone would cut its file by hand.
-pub fn cut_by_hand(stretches: [Stretch], start: Int) -> List<Stretch> {
-  var after = List<Stretch>(), to_drop = start
+// The trace that a viewing gets, as someone would cut and repeat its file by hand.
+pub fn cut_by_hand(stretches: [Stretch], start: Int, laps: Int?) -> List<Stretch> {
+  var before = List<Stretch>(), after = List<Stretch>()
   for stretch in stretches {
-    dropped = min(to_drop, stretch.duration)
-    to_drop -= dropped
-    if dropped < stretch.duration {
-      after.push(Stretch { ..stretch, duration: stretch.duration - dropped })
+    early = min(start - length_of(before), stretch.duration)
+    if early > 0 { before.push(Stretch { ..stretch, duration: early }) }
+    if early < stretch.duration {
+      after.push(Stretch { ..stretch, duration: stretch.duration - early })
     }
   }
 
-  after
+  count = laps else return after
+  List.filled(count, 0).flat_map(_ => after + before)
 }
 
 pub fn length_of(stretches: [Stretch]) -> Int { stretches.sum(stretch => stretch.duration) }
@@ -166,6 +168,7 @@ pub fn generate_planned_session(seed: u64) -> Session {
   Session {
     ..session,
     start: if dice.below(3) == 0 { none } else { dice.amount(100, 250) % lengths[0] },
+    laps: if dice.below(2) == 0 { none } else { 1 + dice.below(3) },
   }
 }
 
