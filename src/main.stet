@@ -23,6 +23,7 @@ data Options {
   min_buffer: BufferTime = 4s,  // playback starts or resumes when this much is buffered
   max_buffer: BufferTime = 30s,  // nothing is requested while more than this is buffered
   start: Duration?,  // begin the viewing this far into each trace
+  interval: Interval?,  // start again this often along each trace, and rank the policies
   laps: Laps?,  // wrap around at the trace's end, for N times its length in all
   lead_up: LeadUp = 4,  // how many choices to show before each stall
   summary: Bool,  // leave out the explanations of stalls
@@ -31,9 +32,10 @@ data Options {
 type Traces = List<cli.File> where it.size > 0
 type LeadUp = Int where it >= 1
 type BufferTime = Duration where 1ms <= it <= 1_000_000s, "has to be from 1ms to 1000000s"
+type Interval = Duration where it >= 1ms, "has to be 1ms or more"
 
 Options is cli.Cli {
-  video as "VIDEO", traces as "TRACE", policies as "-p --policy POLICY"
+  video as "VIDEO", traces as "TRACE", policies as "-p --policy POLICY", interval as "--every TIME"
 }
 
 type BadInput { message: Text }
@@ -78,7 +80,12 @@ fn read_study(options: Options) -> Study {
   }
 
   traces = options.traces.map(file => Trace(file.text(), load(file, network.parse)))
-  viewings = Plan { start: options.start.map(time => nearest_millis(time)), laps: options.laps }
+  viewings = Plan {
+    start: options.start.map(time => nearest_millis(time)),
+    interval: options.interval.map(time => nearest_millis(time)),
+    laps: options.laps,
+  }
+
   viewings.check(traces) catch e { fail BadInput { message: e.message } }
 
   Study {

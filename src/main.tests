@@ -175,6 +175,7 @@ fn set_up(session: Session) -> Text {
 
   if session.lead_up is some(count) { command.add(" --lead-up {count}") }
   if session.start is some(start) { command.add(" --start {start}ms") }
+  if session.interval is some(interval) { command.add(" --every {interval}ms") }
   if session.laps is some(laps) { command.add(" --laps {laps}") }
   if session.is_summary { command.add(" --summary") }
   "{command} --min-buffer {settings.min_buffer}ms --max-buffer {settings.max_buffer}ms"
@@ -604,5 +605,30 @@ test "the last lap ends inside a row, even if the viewer has more to do" with sc
     write_file("viewer.csv", "time,action,position\n{each("0.1", "5")},quit,\n")
     expect rows("video.csv short.csv --start 30ms --laps 1 --viewer viewer.csv", "speed ")[0]
       == "speed >0.100 s 0 0.000 s 0.000 s 0 - 0.000 s trace"
+  })
+}
+
+test "there's a start at every step that's before the trace's end" with scenarios {
+  with_tool(() => {
+    (options, heading) = each(
+      ("--every 50ms", "2 starts"),
+      ("--every 49.5ms", "2 starts"),
+      ("--every 49.499ms", "3 starts"),
+      ("--every 1.4ms", "100 starts"),
+      ("--every 99999999999s", "1 start"),
+      ("--laps 3 --every 40ms --start 20ms", "from 0.020 s, 2 starts, 3 laps"),
+    )
+    expect rows("video.csv short.csv {options}", "Trace:") == ["Trace: short.csv, {heading}"]
+  })
+}
+
+test "too short a step, or too many starts over all traces, is refused" with scenarios {
+  with_tool(() => {
+    write_file("t.csv", "duration,kbps\n50,8000\n")
+    write_file("u.csv", "duration,kbps\n50.001,8000\n")
+    expect run_command("video.csv t.csv u.csv --every 1ms")
+      == refusal("--every gives 100,001 starts, and the most is 100,000")
+    expect run_command("video.csv short.csv --every {each("0s", "0.999ms")}")
+      == refusal("--every: has to be 1ms or more (see --help)")
   })
 }

@@ -29,7 +29,7 @@ pub data Stop { at: Int, length: Int = 0, fetches_before: Int, received: Int }
 pub type Wait = startup | seek | stall
 
 pub data Model {
-  world: read World,
+  world: World,
   ladder: List<Column>,  // The lowest quality first.
   ends: List<Int>,       // Of the segments.
   fetches: List<Fetch> = [],
@@ -172,9 +172,10 @@ fn Model.tick(edit self, speed: Int) {
 }
 
 fn Model.run(edit self) {
+  actions = copy @world.actions
   for now, speed in @world.speeds() {
     if @segment_at(@position) is none { return }
-    for timed in @world.actions {
+    for timed in actions {
       if timed.at != now or @has_quit { continue }
       match timed.action {
         :seek(position) => @seek(position)

@@ -12,32 +12,66 @@ pub fn report(session: Session) -> Text {
     copy session.policies
   }
 
-  viewings = session.traces.map(stretches => {
-    cut = worlds.cut_by_hand(stretches, session.start else 0, session.laps)
-    policies.map(rule => World { ..session.world, stretches: cut, policy: rule })
-  })
+  var text = "", everywhere = List<Viewing>()
+  for number, stretches in session.traces {
+    starts = starts_in(session, worlds.length_of(stretches))
+    viewings = starts.map(start => {
+      cut = worlds.cut_by_hand(stretches, start, session.laps)
+      Viewing {
+        trials: policies.map(rule => model.play(World {
+          ..session.world,
+          stretches: cut,
+          policy: rule,
+        })),
+      }
+    })
 
-  by_trace = viewings.map(on_trace => on_trace.map(world => model.play(world)))
+    if number == 0 { text.add(describe_video(viewings[0].trials[0])) }
+    text.add("\n{heading(session, number, starts.size)}\n\n")
+    text.add(
+      if session.interval is none {
+        one_viewing(session, viewings[0].trials)
+      } else {
+        totals_table(viewings)
+      }
+    )
 
-  var text = describe_video(by_trace[0][0])
-  for number, trials in by_trace {
-    text.add("\n{heading(session, number)}\n\n{viewing_table(trials)}\n{bytes_table(trials)}")
-    if session.is_summary { continue }
-    for trial in trials {
-      for stall in 0..trial.stalls.size { text.add(explain(trial, stall, session.lead_up else 4)) }
-    }
+    everywhere.append(viewings)
   }
 
-  if by_trace.size > 1 {
-    text.add("\nAll {by_trace.size} traces\n\n{totals_table(by_trace)}")
+  if session.traces.size == 1 { return text }
+  text.add("\nAll {session.traces.size} traces")
+  if session.interval is not none { text.add(", {counted(everywhere.size, "start")}") }
+  text.add("\n\n{totals_table(everywhere)}")
+  text
+}
+
+// Each policy's trial from one start.
+data Viewing { trials: List<Model> }
+
+fn starts_in(session: Session, length: Int) -> List<Int> {
+  var starts: List<Int> = [session.start else 0]
+  while session.interval is some(interval) and starts[starts.size - 1] + interval < length {
+    starts.push(starts[starts.size - 1] + interval)
+  }
+
+  starts
+}
+
+fn one_viewing(session: Session, trials: [Model]) -> Text {
+  var text = "{viewing_table(trials)}\n{bytes_table(trials)}"
+  if session.is_summary { return text }
+  for trial in trials {
+    for stall in 0..trial.stalls.size { text.add(explain(trial, stall, session.lead_up else 4)) }
   }
 
   text
 }
 
-fn heading(session: Session, number: Int) -> Text {
+fn heading(session: Session, number: Int, starts: Int) -> Text {
   var parts: List<Text> = ["Trace: trace{number}.csv"]
   if session.start is some(start) { parts.push("from {seconds(start)}") }
+  if session.interval is not none { parts.push(counted(starts, "start")) }
   if session.laps is some(laps) { parts.push(counted(laps, "lap")) }
   parts.join(", ")
 }
@@ -79,9 +113,9 @@ fn bytes_table(trials: [Model]) -> Text {
   lay_out("policy|downloaded|= played|+ abandoned|+ skipped|+ buffered|wasted", rows)
 }
 
-fn totals_table(by_trace: [List<Model>]) -> Text {
-  rows = List.filled_by(by_trace[0].size, row => {
-    trials = by_trace.map(on_trace => copy on_trace[row])
+fn totals_table(viewings: [Viewing]) -> Text {
+  rows = List.filled_by(viewings[0].trials.size, row => {
+    trials = viewings.map(viewing => copy viewing.trials[row])
     cut_short = trials.count(trial => ended_by(trial) == "trace")
     "{viewing_cells(trials)}|{wasted(trials)}|{cut_short}"
   })

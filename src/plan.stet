@@ -1,14 +1,27 @@
 // Where in each trace the viewings start, and how far they may go.
 import printf
 import ./routes { Laps, Trace }
-import ./units { seconds }
+import ./units { Millis, seconds }
+
+const max_starts = 100_000  // Over all of the traces.
+
+pub type Interval = Int where it >= 1
 
 // An option that wasn't given is none, and is left out of the headings.
-pub data Plan { start: Size?, laps: Laps? }
+pub data Plan { start: Size?, interval: Interval?, laps: Laps? }
 
 pub data BadPlan { message: Text }
 
-pub fn Plan.first_start(self) -> Size { @start else 0 }
+fn Plan.first_start(self) -> Size { @start else 0 }
+
+fn Plan.count_starts(self, recording: Trace) -> Int {
+  interval = @interval else return 1
+  (recording.length() - @first_start()).ceil_div(interval)
+}
+
+pub fn Plan.starts(self, recording: Trace) -> List<Millis> {
+  List.filled_by(@count_starts(recording), number => @first_start() + number * (@interval else 0))
+}
 
 pub fn Plan.check(self, traces: [Trace]) {
   for recording in traces {
@@ -21,11 +34,25 @@ pub fn Plan.check(self, traces: [Trace]) {
       fail BadPlan { message: "{recording.name}: --laps makes it longer than 1,000,000 seconds" }
     }
   }
+
+  total = traces.sum(recording => @count_starts(recording))
+  if @interval is not none and total > max_starts {
+    fail BadPlan {
+      message: "--every gives {total.with_commas()} starts, and the most is {max_starts.with_commas()}",
+    }
+  }
 }
 
 pub fn Plan.heading(self, recording: Trace) -> Text {
   var text = "Trace: {printf.replace_control_chars(recording.name)}"
   if @start is some(start) { text.add(", from {seconds(start)}") }
+  if @interval is not none { text.add(", {@count_starts(recording).with_noun("start")}") }
   if @laps is some(laps) { text.add(", {laps.with_noun("lap")}") }
   text
+}
+
+pub fn Plan.overall_heading(self, traces: [Trace]) -> Text {
+  text = "All {traces.size} traces"
+  if @interval is none { return text }
+  "{text}, {traces.sum(recording => @count_starts(recording)).with_noun("start")}"
 }

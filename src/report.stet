@@ -58,7 +58,7 @@ pub fn bytes_table(trials: [Player]) -> Text {
   lay_out(rows)
 }
 
-// One policy's trials on several traces, added up.
+// One policy's trials on several traces or from several starts, added up.
 pub type Totals {
   policy_name: Text,
   trials: Int = 0,

@@ -5,7 +5,7 @@ import ./plan { Plan }
 import ./player { Player, Settings }
 import ./policy { Policy }
 import ./policy_text
-import ./report
+import ./report { Totals }
 import ./routes { Route, Trace }
 import ./timeline { Timeline }
 import ./units { Millis }
@@ -45,23 +45,41 @@ pub fn Study.write_report(self, add: fn([u8]) fails io.Error) {
   proved require @is_valid()
 
   add(report.describe_video(@video.value))
-  names = @policies.map(rule => policy_text.name(rule, @settings.max_buffer))
-  var totals = names.map(name => report.Totals(@video.value, name))
+  var overall = @new_totals()
   for recording in @traces {
-    trials = @trials_on(recording, @plan.first_start())
-    for at, trial in trials { totals[at].add(trial) }
-
     add("\n{@plan.heading(recording)}\n")
-    add("\n{report.viewing_table(trials)}\n{report.bytes_table(trials)}")
-    lead_up = @lead_up else continue
-    for trial in trials {
-      for number in 0..trial.stalls.size {
-        add(explain.one_stall(trial, number, @actions, lead_up))
+    var on_trace = @new_totals()
+    for start in @plan.starts(recording) {
+      trials = @trials_on(recording, start)
+      for at, trial in trials {
+        on_trace[at].add(trial)
+        overall[at].add(trial)
       }
+
+      if @plan.interval is none { @write_viewing(trials, add) }
     }
+
+    if @plan.interval is not none { @write_totals(on_trace, add) }
   }
 
   if @traces.size > 1 {
-    add("\nAll {@traces.size} traces\n\n{report.totals_table(@video.value, totals)}")
+    add("\n{@plan.overall_heading(@traces)}\n")
+    @write_totals(overall, add)
   }
+}
+
+fn Study.new_totals(self) -> List<Totals> {
+  @policies.map(rule => Totals(@video.value, policy_text.name(rule, @settings.max_buffer)))
+}
+
+fn Study.write_viewing(self, trials: [Player], add: fn([u8]) fails io.Error) {
+  add("\n{report.viewing_table(trials)}\n{report.bytes_table(trials)}")
+  lead_up = @lead_up else return
+  for trial in trials {
+    for number in 0..trial.stalls.size { add(explain.one_stall(trial, number, @actions, lead_up)) }
+  }
+}
+
+fn Study.write_totals(self, totals: [Totals], add: fn([u8]) fails io.Error) {
+  add("\n{report.totals_table(@video.value, totals)}")
 }

@@ -55,6 +55,7 @@ pub data Session {
   lead_up: Int?,           // None leaves the option out.
   is_summary: Bool,
   start: Int? = none,
+  interval: Int? = none,  // For --every.
   laps: Int? = none,
 }
 
@@ -165,9 +166,14 @@ pub fn generate_planned_session(seed: u64) -> Session {
   var dice = Dice { rng: random.new(~seed), is_round: seed % 2 == 0 }
   session = generate_session(seed)
   lengths = session.traces.map(stretches => length_of(stretches)).sorted()
+
+  // That's up to a dozen starts or so, since the slow player has to watch from each.
+  interval =
+    (lengths.sum() / (1 + dice.below(12)) + 1).round_up(if dice.is_round { 250 } else { 1 })
   Session {
     ..session,
     start: if dice.below(3) == 0 { none } else { dice.amount(100, 250) % lengths[0] },
+    interval: if dice.below(2) == 0 { none } else { interval },
     laps: if dice.below(2) == 0 { none } else { 1 + dice.below(3) },
   }
 }
