@@ -18,6 +18,8 @@ pub fn report(session: Session) -> Text {
     viewings = starts.map(start => {
       cut = worlds.cut_by_hand(stretches, start, session.laps)
       Viewing {
+        trace: number,
+        start,
         trials: policies.map(rule => model.play(World {
           ..session.world,
           stretches: cut,
@@ -32,7 +34,7 @@ pub fn report(session: Session) -> Text {
       if session.interval is none {
         one_viewing(session, viewings[0].trials)
       } else {
-        totals_table(viewings)
+        "{totals_table(viewings)}\n{ranking_table(viewings, names_traces: false)}"
       }
     )
 
@@ -43,11 +45,15 @@ pub fn report(session: Session) -> Text {
   text.add("\nAll {session.traces.size} traces")
   if session.interval is not none { text.add(", {counted(everywhere.size, "start")}") }
   text.add("\n\n{totals_table(everywhere)}")
+  if session.interval is not none {
+    text.add("\n{ranking_table(everywhere, names_traces: true)}")
+  }
+
   text
 }
 
 // Each policy's trial from one start.
-data Viewing { trials: List<Model> }
+data Viewing { trace: Int, start: Int, trials: List<Model> }
 
 fn starts_in(session: Session, length: Int) -> List<Int> {
   var starts: List<Int> = [session.start else 0]
@@ -124,9 +130,53 @@ fn totals_table(viewings: [Viewing]) -> Text {
   lay_out(header, rows)
 }
 
-// For one or more trials of the same policy.
-fn viewing_cells(trials: [Model]) -> Text {
-  startup = trials.sum(trial => trial.time_in(:waited(:startup))) / trials.size
+data Standing { waiting: Int, bitrate: Int, cells: Text }
+
+fn ranking_table(viewings: [Viewing], names_traces: Bool) -> Text {
+  var ranked = List<Standing>()
+  for row in 0..viewings[0].trials.size {
+    next = standing(viewings, row, names_traces)
+    beaten = ranked.find_where(other => {
+      next.waiting < other.waiting
+        or (next.waiting == other.waiting and next.bitrate > other.bitrate)
+    })
+
+    ranked.insert(beaten else ranked.size, next)
+  }
+
+  header = "policy|waiting|bitrate|with a stall|median stalled|90th|worst|worst start"
+  lay_out(header, ranked.map(row => copy row.cells))
+}
+
+fn standing(viewings: [Viewing], row: Int, names_traces: Bool) -> Standing {
+  trials = viewings.map(viewing => copy viewing.trials[row])
+  (watched, bits) = on_screen(trials)
+  waited = trials.sum(trial => trial.ticks.count(tick => tick is :waited(_)))
+  total = waited + watched
+  waiting = if total == 0 { 0 } else { (waited * 20_000 + total) / (total * 2) }
+
+  stalled = trials.map(trial => trial.time_in(:waited(:stall)))
+  sorted = stalled.sorted()
+  count = sorted.size
+  most = sorted[count - 1]
+  worst = viewings[stalled.find(most) else panic("it's one of them")]
+  place = if names_traces { " in trace{worst.trace}.csv" } else { "" }
+  cells: List<Text> = [
+    trials[0].world.policy_name(),
+    if total == 0 { "-" } else { "{waiting / 100}.{waiting / 10 % 10}{waiting % 10}%" },
+    if watched == 0 { "-" } else { kbps(bits / watched) },
+    "{trials.count(trial => trial.stalls.size > 0)}",
+    seconds(sorted[(count + 1) / 2 - 1]),
+    seconds(sorted[(9 * count + 9) / 10 - 1]),
+    seconds(most),
+    if most == 0 { "-" } else { "{seconds(worst.start)}{place}" },
+  ]
+  bitrate = cells[2].trim_suffix(" kbps").replace(",", "").to_int() else 0
+  Standing { waiting, bitrate, cells: cells.join("|") }
+}
+
+// The time watched, and the sum of the bitrates in each millisecond of it.
+fn on_screen(trials: [Model]) -> (Int, Int) {
   var watched = 0, bits = 0
   for trial in trials {
     for quality, column in trial.ladder {
@@ -136,6 +186,13 @@ fn viewing_cells(trials: [Model]) -> Text {
     }
   }
 
+  (watched, bits)
+}
+
+// For one or more trials of the same policy.
+fn viewing_cells(trials: [Model]) -> Text {
+  startup = trials.sum(trial => trial.time_in(:waited(:startup))) / trials.size
+  (watched, bits) = on_screen(trials)
   cells: List<Text> = [
     trials[0].world.policy_name(),
     "{if trials.any(trial => trial.wait == :startup) { ">" } else { "" }}{seconds(startup)}",

@@ -2,6 +2,7 @@
 import unicode
 import ./player { Player }
 import ./policy_text
+import ./ranking { Origin, Score, Viewing }
 import ./units { kbps, seconds }
 import ./video { Video }
 
@@ -61,7 +62,6 @@ pub fn bytes_table(trials: [Player]) -> Text {
 // One policy's trials on several traces or from several starts, added up.
 pub type Totals {
   policy_name: Text,
-  trials: Int = 0,
   startup: Int = 0,
   has_unfinished_startup: Bool = false,
   stalls: Int = 0,
@@ -72,24 +72,26 @@ pub type Totals {
   downloaded: i128 = 0,
   wasted: i128 = 0,
   cut_short: Int = 0,  // The trials that ran out of trace.
+  viewings: List<Viewing> = [],
 }
 
 pub fn Totals.new(movie: Video, take policy_name: Text) -> Totals {
   Totals { policy_name, time_at_quality: List.filled(movie.qualities.size, 0) }
 }
 
-pub fn Totals.add(edit self, trial: Player) {
+pub fn Totals.add(edit self, trial: Player, origin: Origin) {
   // A trial is cut short just if the viewer was still there, with some of the video left.
   spec was_watching =
     not trial.has_quit and trial.buffer.position < trial.buffer.video.value.length()
   claim @cut_short == old @cut_short + if was_watching { 1 } else { 0 }
 
   ledger = trial.buffer.ledger()
-  @trials += 1
+  stalled = trial.stalls.sum(stall => stall.length)
+  @viewings.push(Viewing { origin, stalled })
   @startup += trial.startup
   if trial.phase is :starting { @has_unfinished_startup = true }
   @stalls += trial.stalls.size
-  @stalled += trial.stalls.sum(stall => stall.length)
+  @stalled += stalled
   @seek_wait += trial.seek_wait
   @switches += trial.switches
   for quality, time in trial.time_at_quality { @time_at_quality[quality] += time }
@@ -108,7 +110,7 @@ pub fn totals_table(movie: Video, all_totals: [Totals]) -> Text {
   for totals in all_totals {
     rows.push([
       totals.policy_name,
-      startup(totals.startup / totals.trials, totals.has_unfinished_startup),
+      startup(totals.startup / totals.viewings.size, totals.has_unfinished_startup),
       "{totals.stalls}",
       seconds(totals.stalled),
       seconds(totals.seek_wait),
@@ -123,18 +125,60 @@ pub fn totals_table(movie: Video, all_totals: [Totals]) -> Text {
   lay_out(rows)
 }
 
+fn Totals.score(self, movie: Video) -> Score {
+  waited = @startup + @stalled + @seek_wait
+  Score {
+    waiting: waited.mul_div(10_000, waited + @time_at_quality.sum(), :half_up),
+    kbps: mean_bitrate(movie, @time_at_quality).map(mean => units.nearest_kbps(mean)),
+  }
+}
+
+// `describe` writes a worst start.
+pub fn ranking_table(movie: Video, all_totals: [Totals], describe: fn(Origin) -> Text) -> Text {
+  var rows: List<List<Text>> = [
+    [
+      "policy", "waiting", "bitrate", "with a stall", "median stalled", "90th", "worst",
+      "worst start",
+    ],
+  ]
+  scores = all_totals.map(totals => totals.score(movie))
+  for at in ranking.best_first(scores) {
+    totals = all_totals[at]
+    rows.push([
+      totals.policy_name,
+      if scores[at].waiting is some(share) {
+        "{share / 100}.{(share % 100).zero_pad(2)}%"
+      } else {
+        "-"
+      },
+      bitrate(movie, totals.time_at_quality),
+      "{totals.viewings.count(viewing => viewing.stalled > 0)}",
+      seconds(ranking.stalled_percentile(totals.viewings, 50)),
+      seconds(ranking.stalled_percentile(totals.viewings, 90)),
+      seconds(ranking.stalled_percentile(totals.viewings, 100)),
+      if ranking.worst(totals.viewings) is some(worst) { describe(worst.origin) } else { "-" },
+    ])
+  }
+
+  lay_out(rows)
+}
+
 // If a trial ended while it was still starting, the delay is only known to be longer than that.
 fn startup(millis: Int, is_unfinished: Bool) -> Text {
   if is_unfinished { ">{seconds(millis)}" } else { seconds(millis) }
 }
 
-// The qualities' average bitrates, weighted by their time on screen.
 fn bitrate(movie: Video, time_at_quality: [Int]) -> Text {
+  if mean_bitrate(movie, time_at_quality) is some(mean) { kbps(mean) } else { "-" }
+}
+
+// The qualities' average bitrates, weighted by their time on screen.
+fn mean_bitrate(movie: Video, time_at_quality: [Int]) -> Int? {
   watched = time_at_quality.sum()
-  if watched == 0 { return "-" }
+  if watched == 0 { return none }
   var total: i128 = 0
   for at, quality in movie.qualities { total += i128(quality.bitrate) * time_at_quality[at] }
-  kbps(Int(total / watched))
+  Int(total / watched)
 }
 
 fn percent(part: i128, whole: i128) -> Text {

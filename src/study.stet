@@ -5,10 +5,11 @@ import ./plan { Plan }
 import ./player { Player, Settings }
 import ./policy { Policy }
 import ./policy_text
+import ./ranking { Origin }
 import ./report { Totals }
 import ./routes { Route, Trace }
 import ./timeline { Timeline }
-import ./units { Millis }
+import ./units { Millis, seconds }
 import ./video { Video }
 import ./viewer { TimedAction }
 
@@ -46,25 +47,26 @@ pub fn Study.write_report(self, add: fn([u8]) fails io.Error) {
 
   add(report.describe_video(@video.value))
   var overall = @new_totals()
-  for recording in @traces {
+  for number, recording in @traces {
     add("\n{@plan.heading(recording)}\n")
     var on_trace = @new_totals()
     for start in @plan.starts(recording) {
       trials = @trials_on(recording, start)
+      origin = Origin { trace: number, start }
       for at, trial in trials {
-        on_trace[at].add(trial)
-        overall[at].add(trial)
+        on_trace[at].add(trial, origin)
+        overall[at].add(trial, origin)
       }
 
       if @plan.interval is none { @write_viewing(trials, add) }
     }
 
-    if @plan.interval is not none { @write_totals(on_trace, add) }
+    if @plan.interval is not none { @write_totals(on_trace, add, names_traces: false) }
   }
 
   if @traces.size > 1 {
     add("\n{@plan.overall_heading(@traces)}\n")
-    @write_totals(overall, add)
+    @write_totals(overall, add, names_traces: true)
   }
 }
 
@@ -80,6 +82,13 @@ fn Study.write_viewing(self, trials: [Player], add: fn([u8]) fails io.Error) {
   }
 }
 
-fn Study.write_totals(self, totals: [Totals], add: fn([u8]) fails io.Error) {
+fn Study.write_totals(self, totals: [Totals], add: fn([u8]) fails io.Error, names_traces: Bool) {
   add("\n{report.totals_table(@video.value, totals)}")
+  if @plan.interval is none { return }
+  ranked = report.ranking_table(@video.value, totals, origin => {
+    start = seconds(origin.start)
+    if names_traces { "{start} in {@traces[origin.trace].name}" } else { start }
+  })
+
+  add("\n{ranked}")
 }

@@ -33,9 +33,9 @@ pub fn seconds(millis: Int) -> Text {
   "{millis / 1000}.{(millis % 1000).zero_pad(3)} s"
 }
 
-pub fn kbps(bits_per_second: Int) -> Text {
-  "{((bits_per_second + 500) / 1000).with_commas()} kbps"
-}
+pub fn nearest_kbps(bits_per_second: Int) -> Int { (bits_per_second + 500) / 1000 }
+
+pub fn kbps(bits_per_second: Int) -> Text { "{nearest_kbps(bits_per_second).with_commas()} kbps" }
 
 test "numbers are rounded to thousandths" {
   expect read_thousandths("2.002") == 2002
