@@ -258,6 +258,11 @@ test "a name can't send a control character to the terminal" with scenarios {
     expect report.contains("Trace: sl\u{fffd}ow.csv\n")
     expect report.contains("Asking then for segment 3 in lo\u{fffd}w,")
     expect not report.contains("\u{1b}")
+
+    ranked = report_of("odd.csv sl\u{1b}ow.csv short.csv --every 100s")
+    expect ranked.contains("0.000 s in sl\u{fffd}ow.csv\n") and not ranked.contains("\u{1b}")
+    refused = run_command("odd.csv sl\u{1b}ow.csv --start 100s")
+    expect refused.exit_code == 2 and not refused.stderr.contains("\u{1b}")
   })
 }
 
@@ -754,5 +759,61 @@ test "a viewing that never starts is all waiting" with scenarios {
       buffer  100.00%        -             0         0.000 s  0.000 s  0.000 s            -
 
       """
+  })
+}
+
+// The cells of a row of a table.
+fn cells(line: Str) -> List<Text> {
+  line.split_text("  ").map(cell => copy cell.trim()).filter(cell => cell != "")
+}
+
+test "a worst start, given to --start, shows the same stalled time" (seed: u64) with scenarios {
+  drawn = worlds.generate_planned_session(seed)
+  scenarios.run(main, autostart: false, files: [], () => {
+    report = report_of(set_up(Session { ..drawn, interval: drawn.interval else 777 }))
+    var file = "", ranked_rows = 0
+    for line in report.lines() {
+      if line.strip_prefix("Trace: ") is some(heading) { file = copy heading.cut(',').0 }
+      [name, _, _, _, _, _, worst, place] = cells(line) else continue
+      ranked_rows += 1
+      if name == "policy" or place == "-" { continue }
+
+      (start, named) = place.cut_text(" in ")
+      number = (named else file).trim_prefix("trace").trim_suffix(".csv").to_int()
+        else panic("the traces are numbered")
+      alone = Session { ..drawn, traces: [drawn.traces[number]], start: none, interval: none }
+      single = report_of("{set_up(alone)} --start '{start}'")
+      row = single.lines().filter(other => other.starts_with("{name} "))[0]
+      expect cells(row)[3] == worst
+    }
+
+    expect ranked_rows >= 2
+  })
+}
+
+test "waiting is rounded half up, leaves out pauses, and is a dash with no time" with scenarios {
+  with_tool(() => {
+    // The startup is one millisecond.
+    write_file("v.csv", "duration,only\n30,1\n")
+    (actions, waiting) = each(
+      ("20,quit,", "0.01%"),
+      ("20.001,quit,", "0.00%"),
+      ("0.004,pause,", "25.00%"),
+      ("0,pause,", "-"),
+      ("0,quit,", "-"),
+    )
+    write_file("a.csv", "time,action,position\n{actions}\n")
+    report = report_of("v.csv tunnel.csv --viewer a.csv --every 100s -p speed")
+    expect cells(report.lines().last_items(1)[0])[1] == waiting
+  })
+}
+
+test "bitrates that print the same are a tie" with scenarios {
+  with_tool(() => {
+    // Only speed takes the second segment in high, for a mean of 100.498 or 100.5 kbps.
+    (size, expected) = each((25_249, ["buffer", "speed"]), (25_250, ["speed", "buffer"]))
+    write_file("v.csv", "duration,low,high\n{"2,25000,{size}\n".repeat(2)}")
+    report = report_of("v.csv tunnel.csv --every 100s --min-buffer 2s -p buffer -p speed")
+    expect report.lines().last_items(2).map(line => line.cut(' ').0) == expected
   })
 }

@@ -386,3 +386,12 @@ test "the random sessions reach every kind of line in a report" {
   ]
   expect phrases.filter(phrase => reports.count(text => text.contains(phrase)) < 5) == []
 }
+
+test "the planned sessions reach every kind of heading and worst start" {
+  reports = List.filled_by(200, seed => report(worlds.generate_planned_session(u64(seed))))
+  phrases: List<Str> = [
+    ", from ", " 1 start", " starts\n", " starts, ", " 1 lap\n", " laps\n", " traces, ",
+    " in trace1",
+  ]
+  expect phrases.filter(phrase => reports.count(text => text.contains(phrase)) < 5) == []
+}
