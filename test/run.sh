@@ -67,3 +67,24 @@ expect_balanced 6
 stalls=$(awk '/ s +trace$/ { total += $4 } END { print total }' out)
 [ "$stalls" -gt 10000 ]
 [ "$(grep -c '^Stall ' out)" = "$stalls" ]
+
+echo "the film from every 10 s of a day's trace"
+head -86401 trace.csv > day.csv
+"$PROGRAM" "$examples/film.csv" day.csv --every 10s --laps 2 > out
+expect_row 'Trace: day.csv, 8,640 starts, 2 laps'
+
+echo "a viewing that wraps around that day is the same as on a file that's cut by hand"
+{ head -1 day.csv; tail -100 day.csv; sed -n '2,86301p' day.csv; } > cut.csv
+"$PROGRAM" "$examples/film.csv" cut.csv | grep -v '^Trace' > by_hand
+"$PROGRAM" "$examples/film.csv" day.csv --start 86300s --laps 1 | grep -v '^Trace' | cmp - by_hand
+
+# Each of these takes about a second. If a viewing so much as stepped over the rows, laps or actions
+# that it never reaches, there would be 10^10 steps or more.
+echo "the most starts, on the most rows and then with the most laps"
+printf 'duration,only\n1,1000\n' > video.csv
+awk 'BEGIN { print "time,action,position"; while (n++ < 500000) print n + 100 ",resume," }' > viewer.csv
+timeout 30 "$PROGRAM" video.csv trace.csv --viewer viewer.csv --every 10s --laps 1 > out
+expect_row 'Trace: trace.csv, 100,000 starts, 1 lap'
+head -1001 trace.csv > lap.csv
+timeout 30 "$PROGRAM" video.csv lap.csv --every 10ms --laps 1000 > out
+expect_row 'Trace: lap.csv, 100,000 starts, 1,000 laps'
