@@ -40,7 +40,8 @@ Options is cli.Cli {
 
 type BadInput { message: Text }
 
-fn load<T: Owned>(file: cli.File, parse: fn(Str) -> T fails sheet.Mistake) -> T {
+// It's inline so that a proof can use what `parse` claims.
+inline fn load<T: Owned>(file: cli.File, parse: fn(Str) -> T fails sheet.Mistake) -> T {
   text = io.read_text(file.path()) catch e { fail BadInput { message: "{e.unquoted()}" } }
   parse(text) catch e {
     fail BadInput { message: "{file.text()}:{e.line}: {e.message}" }
@@ -67,6 +68,8 @@ fn nearest_millis(time: Duration) -> Int { (time + 500us).ms() }
 
 // Every file is read before anything is printed, so a mistake can't leave half a report.
 fn read_study(options: Options) -> Study {
+  claim if succeeds { result.is_valid() }
+
   movie = load(options.video, video.parse)
   actions = if options.viewer is some(file) {
     load(file, text => viewer.parse(text, movie.length()))

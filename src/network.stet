@@ -19,6 +19,14 @@ pub spec fn speeds(stretches: [Stretch]) -> [Speed] {
   speeds(stretches[..stretches.size - 1]) + steady(last.speed, last.duration)
 }
 
+// Later rows don't change the speeds of earlier ones.
+pub proof fn rows_stay_put(stretches: [Stretch], rows: Int) {
+  require 0 <= rows <= stretches.size
+  claim speeds(stretches[..rows]).is_prefix_of(speeds(stretches))
+
+  if rows < stretches.size { rows_stay_put(stretches[..stretches.size - 1], rows) }
+}
+
 // Reads the header "duration,kbps", and then a row for each stretch.
 pub fn parse(text: Str) -> List<Stretch> {
   claim if succeeds { result.sum(stretch => stretch.duration) <= units.max_millis }

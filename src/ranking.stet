@@ -9,13 +9,31 @@ pub data Viewing { origin: Origin, stalled: Millis }
 // The least stalled time that this percentage of the viewings don't exceed.
 pub fn stalled_percentile(viewings: [Viewing], percent: Int) -> Millis {
   require not viewings.is_empty() and 1 <= percent <= 100
+  claim viewings.count(viewing => viewing.stalled <= result) * 100 >= viewings.size * percent
+  claim viewings.count(viewing => viewing.stalled < result) * 100 < viewings.size * percent
 
-  times = viewings.map(viewing => viewing.stalled).sorted()
-  times[(times.size * percent).ceil_div(100) - 1]
+  sorted = viewings.sorted_by(viewing => viewing.stalled)
+  at = (sorted.size * percent).ceil_div(100) - 1
+  time = sorted[at].stalled
+  prove sorted[..at + 1].count(viewing => viewing.stalled <= time) == at + 1
+  prove sorted[at..].count(viewing => viewing.stalled < time) == 0
+  time
 }
 
 // The viewing that stalled for longest, or none if nothing stalled.
 pub fn worst(viewings: [Viewing]) -> Viewing? {
+  claim (result is none) == viewings.all(viewing => viewing.stalled == 0)
+
+  // It really happened, and a tie goes to the first trace and then to the earliest start.
+  claim if result is some(chosen) {
+    viewings.has(chosen) and every other in viewings {
+      other.stalled < chosen.stalled
+        or (other.stalled == chosen.stalled
+          and (chosen.origin.trace, chosen.origin.start)
+            <= (other.origin.trace, other.origin.start))
+    }
+  }
+
   found =
     try viewings.min_by(viewing => (-viewing.stalled, viewing.origin.trace, viewing.origin.start))
   if found.stalled == 0 { none } else { found }
@@ -27,8 +45,21 @@ pub data Score {
   kbps: Int?,
 }
 
+spec fn beats(scores: [Score], winner: Int, loser: Int) -> Bool {
+  (some(a), some(b)) = (scores.get(winner), scores.get(loser)) else return false
+  if (a.waiting else 0) != (b.waiting else 0) { return (a.waiting else 0) < (b.waiting else 0) }
+  if (a.kbps else 0) != (b.kbps else 0) { return (a.kbps else 0) > (b.kbps else 0) }
+  winner < loser
+}
+
 // The scores' positions, with the best first.
 pub fn best_first(scores: [Score]) -> List<Int> {
+  // No policy is left out or shown twice, and none is above one that beats it.
+  claim is_permutation(result, range_list(0, scores.size))
+  claim every lower in 0..result.size {
+    every higher in 0..lower { beats(scores, result[higher], result[lower]) }
+  }
+
   positions = List.filled_by(scores.size, at => at)
   positions.sorted_by(at => (scores[at].waiting else 0, -(scores[at].kbps else 0)))
 }

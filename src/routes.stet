@@ -22,7 +22,11 @@ pub fn Trace.new(take name: Text, take stretches: List<Stretch>) -> Trace {
   Trace { name, stretches, ends }
 }
 
-pub spec fn Trace.speeds(self) -> [Speed] { network.speeds(@stretches) }
+pub spec fn Trace.speeds(self) -> [Speed] {
+  claim result.size > 0
+
+  network.speeds(@stretches)
+}
 
 pub fn Trace.length(self) -> Span {
   claim result == @speeds().size
@@ -32,6 +36,16 @@ pub fn Trace.length(self) -> Span {
 
 pub type Laps = Int where 1 <= it <= 1000
 
+// The speed in each millisecond of the trace, if it were cut and repeated by hand.
+pub spec fn Trace.cut(self, start: Millis, laps: Laps?) -> [Speed] {
+  // Without laps, nothing comes from before the start.
+  claim if laps is none and start < @speeds().size { result == @speeds()[start..] }
+
+  lap = @speeds()
+  end = if laps is some(count) { start + count * lap.size } else { lap.size }
+  range_list(start, end).map(time => lap[time % lap.size])
+}
+
 pub type Route {
   recording: read Trace,
   start: Millis,
@@ -40,10 +54,14 @@ pub type Route {
   position: Millis,              // The same time, in the trace.
   row: Size,                     // The one that `position` is in.
 }
+  claim @now <= @length and @position == (@start + @now) % @recording.speeds().size
+  claim @row < @recording.ends.size
+  claim 0 < @recording.ends[@row] - @position <= @recording.stretches[@row].duration
 
 // With `laps`, it wraps from the trace's end to its beginning. Without, it stops there.
 pub fn Route.new(recording: Trace, start: Millis = 0, laps: Laps? = none) -> Route {
   require start < recording.length()
+  claim result.speeds() == recording.cut(start, laps)
 
   Route {
     recording,
@@ -67,7 +85,10 @@ pub spec fn Route.speeds(self) -> [Speed] {
 // Moves on to the time `until`, or to the end of the row or the route if that's sooner.
 pub fn Route.advance(edit self, until: Millis) -> Stretch {
   require @now < until and @now < @length
+  claim @now == old @now + result.duration <= until and @speeds() == (old self).speeds()
+  claim @speeds()[old @now..@now] == network.steady(result.speed, result.duration)
 
+  proof network.rows_stay_put(@recording.stretches, @row + 1)
   speed = @recording.stretches[@row].speed
   row_end = @recording.ends[@row]
   duration = min(min(until, @length) - @now, row_end - @position)

@@ -23,16 +23,17 @@ pub data Study {
   lead_up: Int?,  // How many choices to show before a stall, or none for no explanations.
 }
 
-spec fn Study.is_valid(self) -> Bool {
-  viewer.is_in_order(@actions) and every rule in @policies { rule.fits_in(@settings.max_buffer) }
+pub spec fn Study.is_valid(self) -> Bool {
+  @plan.suits(@traces)
+    and viewer.is_in_order(@actions)
+    and every rule in @policies { rule.fits_in(@settings.max_buffer) }
 }
 
 fn Study.trials_on(self, recording: Trace, start: Millis) -> List<Player> {
-  proved require @is_valid()
+  proved require @is_valid() and start < recording.length()
   claim result.size == @policies.size
   claim every at, trial in result {
-    trial.policy == @policies[at]
-      and player.lived_through(trial, Route(recording, start, @plan.laps).speeds())
+    trial.policy == @policies[at] and player.lived_through(trial, recording.cut(start, @plan.laps))
   }
 
   @policies.map(rule => {
