@@ -13,11 +13,7 @@ pub fn stalled_percentile(viewings: [Viewing], percent: Int) -> Millis {
   claim viewings.count(viewing => viewing.stalled < result) * 100 < viewings.size * percent
 
   sorted = viewings.sorted_by(viewing => viewing.stalled)
-  at = (sorted.size * percent).ceil_div(100) - 1
-  time = sorted[at].stalled
-  prove sorted[..at + 1].count(viewing => viewing.stalled <= time) == at + 1
-  prove sorted[at..].count(viewing => viewing.stalled < time) == 0
-  time
+  sorted[(sorted.size * percent).ceil_div(100) - 1].stalled
 }
 
 // The viewing that stalled for longest, or none if nothing stalled.
