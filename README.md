@@ -38,6 +38,36 @@ It exits with 2 for a mistake in an option or a file, and with 3 if its output w
 any option but `-p` twice is a mistake, and so is giving a setting twice in one policy, even with the
 same value. A trace or a whole policy that's given twice is tried twice.
 
+## Many starts
+In one viewing, the tunnel always meets the same segment. These options work alone or together.
+
+| Option | What it does |
+|-|-|
+| `--start TIME` | Begins the viewing that far into each trace, even inside a row. |
+| `--laps N` | Wraps from the trace's end to its beginning. The trace then runs out after N times its length, wherever the viewing started. N is from 1 to 1,000. |
+| `--every TIME` | Tries each policy from `--start`, or else 0, and again every TIME (1ms or more) that's before the trace's end. Laps add no starts. |
+
+A start at or past the end of any trace is refused. So are laps that make a trace longer than
+1,000,000 s, and more than 100,000 starts over all traces.
+
+With `--every`, there are no tables for single viewings and no explanations. Each trace gets its
+totals and a ranking, and several traces end with both tables for all of them together.
+
+    tmp/buffer-trials examples/film.csv examples/tunnel.csv --every 10s --laps 2
+
+That ranking begins:
+
+    policy          waiting     bitrate  with a stall  median stalled      90th     worst  worst start
+    buffer,abandon    4.12%  3,790 kbps            25        10.298 s  16.582 s  30.596 s    150.000 s
+    hybrid,abandon    4.69%  3,918 kbps            26        10.474 s  22.703 s  30.596 s    150.000 s
+
+- **Waiting** is all startup, stalled time and seek wait, as a share of that plus the time watched.
+  The least comes first, and then the highest bitrate.
+- **Median stalled**, **90th** and **worst** are of each viewing's total stalled time. With n viewings
+  sorted from least, they're numbers n/2, 9n/10 and n, rounded up.
+- **Worst start** is the earliest that gave the worst. To have its stalls explained, give it to
+  `--start` on that trace, without `--every` and with the same other options.
+
 ## The inputs
 Each is a CSV file, with times in seconds. The ones in examples/ are made up.
 
@@ -47,8 +77,8 @@ Each is a CSV file, with times in seconds. The ones in examples/ are made up.
 | TRACE | `duration,kbps` | a speed, and how long it lasts. 0 is an outage |
 | `--viewer` | `time,action,position` | `20,seek,60`, `115,pause,`, `125,resume,` or `215,quit,` |
 
-An action's time is on the trace's clock, and a seek's position is in the video. A trial stops when
-the video ends, the viewer quits or the trace runs out, and "ended by" says which.
+An action's time counts from the viewing's start, and a seek's position is in the video. A trial stops
+when the video ends, the viewer quits or the trace runs out, and "ended by" says which.
 
 ## The policies
 With no `-p`, all three are tried, each with and without `abandon`.
@@ -83,7 +113,9 @@ have their defaults, but under 20 s they show both levels, as in `buffer,low=2,h
 
 ## What's proved, and what's tested
 The proofs start from the files as they've been read, and end at the figures before they're added up
-and printed. They hold for every input, unless the program panics.
+and printed. Those about the ranking start again from the added-up figures. They all hold for every
+input, unless the program panics. With `--start` or `--laps`, a trial's "trace" is the one that's been
+cut and repeated.
 
 | Proved | Where it stops, and tests take over |
 |-|-|
@@ -96,6 +128,9 @@ and printed. They hold for every input, unless the program panics.
 | **`speed` picks the best quality that would keep up** at its share of the estimate, or else the lowest. `hybrid` picks the lowest, or one that it expects within half of the buffer. | The estimate, the buffer level, the rest of `buffer`'s and `hybrid`'s picks, and that the player requests what was picked. |
 | **No trial runs with a `high` above `--max-buffer`,** whether it was given or is a default. A request that `buffer` makes with a full buffer is for the highest quality, unless it replaces an abandoned one. | The defaults' values, that every `high` that fits is accepted, and that a policy's name reads back as that policy. |
 | **No setting is replaced by a later one.** A policy that has the same setting twice is never accepted. | That each setting is then used, and that an option that's given twice is refused. |
+| **A viewing gets just the speeds of its trace, cut and repeated,** millisecond for millisecond. It begins with a new player, so nothing carries over. | That its figures are those from a file that's cut by hand, and that it doesn't pay for rows and laps that it never reaches. |
+| **The starts are evenly spaced from the first, and go on for just as long as the trace does.** Once the three options are read, they're refused just if a start is too late, the laps are too long or there are too many starts. | Reading and rounding those options, the messages, and that each start is tried once. |
+| **The ranking's order has every policy once,** by least waiting, then highest bitrate, then the order given. The median, 90th and worst are the right ones of the stalled times. The worst start is that of a viewing that stalled longest, with ties going to the first trace and the earliest start. | Working out and rounding waiting and bitrate, recording each viewing's stalled time and start, filling in the table, and that a worst start gives the same time with `--start`. |
 
 Also only tested: reading the files, the rest of reading the options, ranking the qualities,
 switches, bitrates, the explanations and all printing. Indexes and overflow are checked at run time,
@@ -103,7 +138,11 @@ and it isn't proved that those checks never fail.
 
 The main test runs the whole command on random files and options, with one to five qualities, up to
 three traces and up to six policies. Its output has to match, byte for byte, a report that's worked
-out from a separate player that ticks through every millisecond. Those viewings last under 40
-seconds, so the limits, the refusals and exact ties have fixed tests. Random viewings are also rerun
-with a different future. A script checks the sample above, and runs a million seconds of trace
-against half a million segments, which takes a few seconds and about 500 MB.
+out from a separate player that ticks through every millisecond. A second run adds `--start`,
+`--laps` and `--every`, and gives that player traces that are cut and repeated row by row. Those traces
+last under 40 seconds, with up to three laps, so the limits, the refusals and exact ties have fixed
+tests. Random viewings are also rerun with a different future, and from their worst starts.
+
+A script checks the samples above, and runs a million seconds of trace against half a million
+segments, which takes a few seconds and about 500 MB. It also runs 100,000 starts, and the film from
+every 10 s of a day's trace, which takes about a second.

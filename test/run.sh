@@ -30,6 +30,11 @@ sed -n '/^Part of what that prints/,/^With several/s/^    //p' "$examples/../REA
 [ -s shown ]
 if grep -vxFf out shown; then echo "those lines aren't printed"; exit 1; fi
 
+echo "the ranking that README.md shows"
+"$PROGRAM" "$examples/film.csv" "$examples/tunnel.csv" --every 10s --laps 2 > out
+sed -n '/^That ranking begins/,/^- /s/^    //p' "$examples/../README.md" > shown
+tail -7 out | head -3 | cmp - shown
+
 echo "the film with a small buffer, on a fast network"
 printf 'duration,kbps\n1000,100000\n' > trace.csv
 "$PROGRAM" "$examples/film.csv" trace.csv --max-buffer 8s -p buffer > out
