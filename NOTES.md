@@ -19,6 +19,8 @@ None.
 11. A worst start, given to `--start` on its trace without `--every` and with the same other options,
     shows that same stalled time.
 12. A viewing doesn't pay, in time or memory, for rows and laps that it never reaches.
+13. No byte of a request arrives before its wait is over.
+14. `--latency 0ms` changes only the traces' headings.
 
 ## Other rules
 - Times are rounded to the millisecond, with a half going up, and speeds to the bit per second.
@@ -33,11 +35,17 @@ None.
   most 1,000. Anything more is refused.
 - Qualities are ranked by their average bitrate, whatever the order of their columns. Only an exact
   tie is left in that order.
-- A request has no latency, and a download ends on a whole millisecond.
+- A download ends on a whole millisecond.
+- `--latency` is checked against 0 and 10s as it's written, and then rounded, so 10.0004s is refused.
+- "The network averaged" is the trace's own average from the first try at the late segment until the
+  stall, and so includes what it could have carried during the waits.
+- "Would have been in time" is about one request, made at that first try and kept to. It waits once,
+  however many tries the policy made.
 - Within a millisecond, a segment arrives first, then the viewer acts, and then the policy chooses.
   So a segment that arrives just as it's needed isn't a stall.
 - The first segment is fetched in the lowest quality. Downloads that were abandoned or cut off count
-  toward the speed estimate, and time with nothing to download doesn't.
+  toward the speed estimate, even if they never got past their wait, and time with nothing to
+  download doesn't.
 - While the player is waiting or paused, a download isn't abandoned if it should end within one
   segment's length.
 - A seek keeps the buffer if it lands in a buffered segment or the next one. Nothing is kept behind
