@@ -103,6 +103,14 @@ pub fn Buffer.request(edit self, quality: Size) {
   @download = Download(segment, quality, @video.segments[segment].sizes[quality])
 }
 
+// Time passes for the download, and nothing arrives.
+pub fn Buffer.wait(edit self, duration: Span) {
+  claim identical(self, Buffer { ..old self, download: @download })
+
+  edit request = @download else panic("there's no download to wait for")
+  request.wait(duration)
+}
+
 // Returns the download if this completes it.
 pub fn Buffer.receive(edit self, speed: Speed, duration: Span) -> Download? {
   // Bytes are counted as the network carries them, give or take one that's partly there.

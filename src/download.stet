@@ -10,7 +10,7 @@ pub type Download {
   pub readonly quality: Size,
   pub readonly size: SegmentBytes,
   pub readonly millibits: Size = 0,
-  pub readonly elapsed: Millis = 0,
+  pub readonly elapsed: Millis = 0,  // This includes the wait for its first byte.
 }
   claim @millibits <= @size * millibits_per_byte
 
@@ -41,6 +41,8 @@ pub fn Download.time_left(self, speed: Speed) -> Int? {
   if speed == 0 { return none }
   (@size * millibits_per_byte - @millibits).ceil_div(speed)
 }
+
+pub fn Download.wait(edit self, duration: Millis) { @elapsed += duration }
 
 pub fn Download.receive(edit self, speed: Speed, duration: Millis) {
   // A download gets just what the network carries in that time, until it's complete.

@@ -112,7 +112,8 @@ fn Model.fetch(edit self, segment: Int, quality: Int, basis: Basis) {
 
 fn Model.maybe_abandon(edit self) {
   current = @fetches[@fetches.size - 1]
-  if current.ticks % 1000 != 0 { return }
+  first_check = current.at + @world.settings.latency + 1000
+  if @ticks.size < first_check or (@ticks.size - first_check) % 1000 != 0 { return }
   speed = (current.bytes() - @bytes_a_second_ago) * 8
   @bytes_a_second_ago = current.bytes()
 
@@ -164,6 +165,7 @@ fn Model.tick(edit self, speed: Int) {
   last = @fetches.size - 1
   edit current = @fetches[last]
   current.ticks += 1
+  if current.ticks <= @world.settings.latency { return }
   current.bits = min(current.bits + speed, current.size * 8000)
   if current.bytes() == current.size {
     current.fate = :waiting
@@ -214,7 +216,7 @@ pub fn Model.switches(self) -> Int {
 }
 
 test "the player agrees with one that ticks through every millisecond" (seed: u64) {
-  world = worlds.generate(seed)
+  world = each(worlds.generate(seed), worlds.generate_with_latency(seed))
   trial = world.run()
   model = play(world)
 
@@ -249,4 +251,16 @@ test "the random worlds reach every quality, and every way of losing time or byt
     expect trials.count(trial => trial.time_at_quality.size == quality + 1) >= 10
     expect trials.count(trial => (trial.time_at_quality.get(quality) else 0) > 0) >= 10
   }
+}
+
+test "the random latencies meet seeks, stalls and abandoning" {
+  trials = List.filled_by(300, seed => worlds.generate_with_latency(u64(seed)).run())
+  expect trials.count(trial => trial.buffer.ledger().abandoned > 0) >= 10
+  expect trials.count(trial => {
+    trial.history.any(attempt => attempt.download.elapsed < trial.settings.latency)
+  }) >= 10
+
+  expect trials.count(trial => {
+    trial.stalls.any(stall => stall.late.elapsed < trial.settings.latency)
+  }) >= 10
 }

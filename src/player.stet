@@ -5,13 +5,14 @@ import ./download { Attempt, Download }
 import ./network { Stretch }
 import ./policy { Decision, Policy, View }
 import ./timeline { Event, Timeline }
-import ./units { Millis, Span, Speed }
+import ./units { Latency, Millis, Span, Speed }
 import ./video { Video }
 import ./viewer { Action }
 
 pub data Settings {
-  min_buffer: Span,  // Playback starts or resumes when this much is buffered.
-  max_buffer: Span,  // Nothing is requested while more than this is buffered.
+  min_buffer: Span,      // Playback starts or resumes when this much is buffered.
+  max_buffer: Span,      // Nothing is requested while more than this is buffered.
+  latency: Latency = 0,  // Each request waits this long for its first byte.
 } where min_buffer <= max_buffer
 
 // In each phase but `playing`, the player is waiting for its buffer to fill.
@@ -337,13 +338,17 @@ fn Player.update_phase(edit self) {
 
 fn Player.reconsider(edit self) {
   current = @buffer.download else return
-  if not @policy.abandons or current.elapsed % policy.check_interval != 0 { return }
+  receiving = current.elapsed - @settings.latency
+  if not @policy.abandons or receiving <= 0 or receiving % policy.check_interval != 0 { return }
 
   speed = (current.received() - @received_at_check) * 8000 / policy.check_interval
   @received_at_check = current.received()
   decision = @policy.reconsider(@view(), current, speed) else return
   @request(decision)
 }
+
+// How much longer the download has to wait for its first byte, if there's one that does.
+fn Player.wait_left(self) -> Span? { Span.of(@settings.latency - (try @buffer.download).elapsed) }
 
 fn Player.wants_more(self) -> Bool { @buffer.download is none and not @buffer.has_the_rest() }
 
@@ -381,10 +386,13 @@ fn Player.request(edit self, decision: Decision) {
 // How far time can jump before something may need a reaction, up to `limit`.
 fn Player.time_to_next_event(self, speed: Speed, limit: Span) -> Span {
   var time: Int = limit
-  if @buffer.download is some(current) {
+  if @wait_left() is some(left) {
+    time = min(time, left)
+  } else if @buffer.download is some(current) {
     if current.time_left(speed) is some(left) { time = min(time, left) }
     if @policy.abandons {
-      time = min(time, policy.check_interval - current.elapsed % policy.check_interval)
+      receiving = current.elapsed - @settings.latency
+      time = min(time, policy.check_interval - receiving % policy.check_interval)
     }
   }
 
@@ -423,7 +431,9 @@ fn Player.advance(edit self, speed: Speed, duration: Span) {
     }
   }
 
-  if @buffer.receive(speed, duration) is some(arrived) {
+  if @wait_left() is not none {
+    @buffer.wait(duration)
+  } else if @buffer.receive(speed, duration) is some(arrived) {
     @history.push(Attempt { download: arrived, outcome: :arrived })
   }
 

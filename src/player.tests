@@ -1,9 +1,14 @@
 import ./worlds { World }
 
 // Five segments of two seconds, at 100 and 400 kbps.
-fn start(rule: Policy, min_buffer: Int = 2000, max_buffer: Int = 30_000) -> Player {
+fn start(
+  rule: Policy,
+  min_buffer: Int = 2000,
+  max_buffer: Int = 30_000,
+  latency: Int = 0,
+) -> Player {
   movie = video.parse("duration,low,high\n{"2,25000,100000\n".repeat(5)}")
-  Player(Frozen.of(movie), rule, Settings { min_buffer, max_buffer })
+  Player(Frozen.of(movie), rule, Settings { min_buffer, max_buffer, latency })
 }
 
 fn Player.pass(edit self, millis: Int, kbps: Int) {
@@ -111,6 +116,47 @@ test "abandoning a slow download can prevent a stall" {
   expect player.buffer.ledger().abandoned == if abandons { 20_000 } else { 0 }
 }
 
+test "a request gets nothing during its wait, which counts in the estimate" {
+  var player = start(by_speed, latency: 250)
+  player.pass(250, 100_000)
+  expect player.buffer.downloaded == 0
+  player.pass(1, 1600)
+  expect player.buffer.downloaded == 200
+  player.pass(200, 1600)
+  expect player.startup == 375 and player.choices[1].estimate == 533_333
+}
+
+test "a seek or a pause that keeps a download doesn't restart its wait" {
+  var player = start(by_speed, latency: 400)
+  player.pass(300, 800)
+  player.act(each(:seek(500), :pause))
+  player.pass(1000, 800)
+  expect player.choices.map(choice => choice.at) == [0, 650]
+}
+
+test "a download that's cut off in its wait has nothing, and the next waits in full" {
+  var player = start(by_speed, latency: 400)
+  player.pass(300, 800)
+  player.act(:seek(8000))
+  player.pass(60_000, 800)
+  expect player.history.map(attempt => (attempt.download.elapsed, attempt.download.received()))
+    == [(300, 0), (650, 25_000)]
+}
+
+test "the checks come each second after the wait, and a replacement waits too" {
+  (latency, good_seconds) = (each(300, 1000, 2500), each(0, 1))
+  var player = start(Policy { ..by_speed, abandons: true, safety: 1000 }, latency: latency)
+  player.act(:pause)
+  player.pass(latency + 25, 8000)
+
+  // The second segment is in high. It's left alone at 400 kbps, and given up after a dead second.
+  player.pass(latency + good_seconds * 1000, 400)
+  player.pass(1000, 0)
+  player.pass(latency + 25, 8000)
+  expect player.history[1..].map(attempt => (attempt.outcome, attempt.download.elapsed))
+    == [(:abandoned, latency + (good_seconds + 1) * 1000), (:arrived, latency + 25)]
+}
+
 // The same world until the time `cut`. From then on its speeds are `other`'s, and after that so are
 // its viewer's actions.
 fn World.with_future_of(self, other: World, cut: Int) -> World {
@@ -127,7 +173,7 @@ fn World.with_future_of(self, other: World, cut: Int) -> World {
 }
 
 test "changing the future never changes a choice" (seed: u64, other_seed: u64) {
-  world = worlds.generate(seed)
+  world = each(worlds.generate(seed), worlds.generate_with_latency(seed))
   choices = world.run().choices
 
   // The future changes in the very millisecond of each choice, where a peek would show.
@@ -138,7 +184,7 @@ test "changing the future never changes a choice" (seed: u64, other_seed: u64) {
 }
 
 test "splitting a trace's rows changes nothing at all" (seed: u64, part: u8) {
-  world = worlds.generate(seed)
+  world = each(worlds.generate(seed), worlds.generate_with_latency(seed))
   var stretches = List<Stretch>()
   for stretch in world.stretches {
     first = stretch.duration * part / 256

@@ -95,7 +95,7 @@ pub fn Policy.choose(self, view: View) -> Decision {
   }
 }
 
-// A download is reconsidered each time that it has run for this many milliseconds.
+// A download is reconsidered this many milliseconds after its wait ends, and as often from then on.
 pub const check_interval = 1000
 
 // Returns what to fetch instead, if this download should be abandoned. `speed` is what it has had

@@ -5,6 +5,7 @@ pub const max_millis = 1_000_000_000
 
 pub type Millis = Int where 0 <= it <= max_millis
 pub type Span = Int where 1 <= it <= max_millis  // A length of time that isn't empty.
+pub type Latency = Int where 0 <= it <= 10_000   // In milliseconds.
 pub type SegmentBytes = Int where 1 <= it <= 1_000_000_000_000
 pub type Speed = Int where 0 <= it <= 100_000_000_000  // In bits per second.
 

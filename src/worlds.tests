@@ -214,6 +214,20 @@ pub fn generate(seed: u64) -> World {
   World { ..world, policy: fitted(world.policy, world.settings.max_buffer) }
 }
 
+// The same world, but its requests wait. Most waits are short, so that the video still plays.
+pub fn generate_with_latency(seed: u64) -> World {
+  var dice = Dice { rng: random.new(seed +% 1), is_round: seed % 2 == 0 }
+  var world = generate(seed)
+  world.settings.latency = dice.amount([1, 2, 4, 4, 10, 40][dice.below(6)], 250)
+
+  // Waits hold the estimate down, so it takes a bolder policy to have anything to abandon.
+  if dice.below(2) == 0 {
+    world.policy = Policy { ..world.policy, abandons: true, safety: 1000 }
+  }
+
+  world
+}
+
 // From one to five qualities, whose sizes overlap, so a higher one is sometimes the smaller.
 fn random_columns(edit dice: Dice, segments: Size) -> List<Column> {
   var largest: List<Int> = [2, 4, 6, 16, 24]
