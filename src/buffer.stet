@@ -104,11 +104,11 @@ pub fn Buffer.request(edit self, quality: Size) {
 }
 
 // Time passes for the download, and nothing arrives.
-pub fn Buffer.wait(edit self, duration: Span) {
+pub fn Buffer.wait(edit self, speed: Speed, duration: Span) {
   claim identical(self, Buffer { ..old self, download: @download })
 
   edit request = @download else panic("there's no download to wait for")
-  request.wait(duration)
+  request.wait(speed, duration)
 }
 
 // Returns the download if this completes it.

@@ -10,6 +10,7 @@ pub type Download {
   pub readonly quality: Size,
   pub readonly size: SegmentBytes,
   pub readonly millibits: Size = 0,
+  pub readonly missed: Size = 0,  // The millibits that the network could have carried in its wait.
   pub readonly elapsed: Millis = 0,  // This includes the wait for its first byte.
 }
   claim @millibits <= @size * millibits_per_byte
@@ -42,7 +43,10 @@ pub fn Download.time_left(self, speed: Speed) -> Int? {
   (@size * millibits_per_byte - @millibits).ceil_div(speed)
 }
 
-pub fn Download.wait(edit self, duration: Millis) { @elapsed += duration }
+pub fn Download.wait(edit self, speed: Speed, duration: Millis) {
+  @missed += speed * duration
+  @elapsed += duration
+}
 
 pub fn Download.receive(edit self, speed: Speed, duration: Millis) {
   // A download gets just what the network carries in that time, until it's complete.

@@ -12,12 +12,12 @@ import ./viewer { Action, TimedAction }
 // With hindsight, the time from the first request for the late segment until the stall.
 pub data Hindsight {
   first_request: Size,  // Its position among the choices.
-  millibits: i128,      // What the network carried in that time.
-  in_time: Size?,       // The highest quality that would have arrived in it.
+  millibits: i128,      // What the network could carry in that time, waits included.
+  in_time: Size?,       // The highest quality that would have arrived in it, after one wait.
 }
 
-// The network was never idle in that time, since a download that's abandoned is replaced at once.
-// So what those downloads received is all that it could carry.
+// There was always a download in that time, since one that's abandoned is replaced at once. So what
+// those downloads received, and missed while they waited, is all that the network could carry.
 pub fn hindsight(trial: Player, stall: Stall) -> Hindsight {
   proved require trial.stalls.has(stall)
 
@@ -32,23 +32,30 @@ pub fn hindsight(trial: Player, stall: Stall) -> Hindsight {
 
   claim result.millibits == trial.speeds[trial.choices[result.first_request].at..stall.at].sum()
 
-  // A quality that it names would have arrived in that time, and no higher one would.
+  // A quality that it names would have arrived between the end of the first try's wait and the
+  // stall, and no higher one would.
+  spec first_byte = min(trial.choices[result.first_request].at + trial.settings.latency, stall.at)
+  spec usable = trial.speeds[first_byte..stall.at].sum()
   spec ladder = trial.buffer.video.segments[stall.late.segment].sizes
-  claim if result.in_time is some(best) { ladder[best] * 8000 <= result.millibits }
+  claim if result.in_time is some(best) { ladder[best] * 8000 <= usable }
   claim every quality, size in ladder {
-    if size * 8000 <= result.millibits { result.in_time is some(best) and best >= quality }
+    if size * 8000 <= usable { result.in_time is some(best) and best >= quality }
   }
 
-  var first = stall.choices_before - 1, millibits = i128(stall.late.millibits)
+  var first = stall.choices_before - 1, first_try = stall.late
+  var millibits = i128(first_try.missed) + first_try.millibits
   while first > 0 and trial.history[first - 1].outcome is :abandoned {
     invariant millibits == trial.speeds[trial.choices[first].at..stall.at].sum()
 
     first -= 1
-    millibits += trial.history[first].download.millibits
+    first_try = trial.history[first].download
+    millibits += i128(first_try.missed) + first_try.millibits
   }
 
+  // A request that was kept to would have had the first try's wait, but none of the later ones.
   sizes = trial.buffer.video.segments[stall.late.segment].sizes
-  Hindsight { first_request: first, millibits, in_time: best_within(sizes, millibits) }
+  in_time = best_within(sizes, millibits - first_try.missed)
+  Hindsight { first_request: first, millibits, in_time }
 }
 
 fn best_within(sizes: [SegmentBytes], millibits: i128) -> Size? {

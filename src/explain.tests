@@ -8,12 +8,12 @@ fn stalls(trial: Player, actions: [TimedAction], lead_up: Int) -> Text {
 }
 
 // Five segments of two seconds, at 100 and 400 kbps.
-fn explained(rule: Str, speeds: Str, deeds: Str = "", lead_up: Int = 1) -> Text {
+fn explained(rule: Str, speeds: Str, deeds: Str = "", lead_up: Int = 1, latency: Int = 0) -> Text {
   movie = video.parse("duration,low,high\n{"2,25000,100000\n".repeat(5)}")
   actions = viewer.parse("time,action,position\n{deeds}", movie.length())
   recording = Trace("", network.parse("duration,kbps\n{speeds}"))
   var events = Timeline(Route(recording), actions)
-  settings = player.Settings { min_buffer: 2000, max_buffer: 30_000 }
+  settings = player.Settings { min_buffer: 2000, max_buffer: 30_000, latency }
   chosen = policy_text.parse(rule, settings.max_buffer)
   trial = player.run(Frozen.of(movie), chosen, settings, edit events)
   stalls(trial, actions, lead_up)
@@ -107,6 +107,28 @@ test "a quality that would have arrived just as it was needed is in time" {
   expect explained("speed", "1.25,800\n1,199.999\n9,0").contains("No quality of segment 3")
 }
 
+test "what the network could have carried in the wait is in its average, but helps no quality" {
+  // The second segment is asked for at 0.75 s, and only its wait is fast.
+  text = explained("buffer", "1.25,800\n9,0", latency: 500)
+  expect text.contains("From 0.750 s until the stall, the network averaged 200 kbps.")
+  expect text.contains("No quality of segment 2")
+}
+
+test "a request that's kept to would have had the replacement's wait to arrive in" {
+  // High is asked for at 0.75 s and replaced at 2.25 s. Low needs 0.5 s at 400 kbps.
+  (kbps, advice) = each(("400", "Asking then for segment 2 in low"), ("399.999", "No quality"))
+  text = explained("speed,abandon,safety=400", "0.75,800\n1.5,0\n0.5,{kbps}\n9,0", latency: 500)
+  expect text.contains("abandoned after 1.500 s, with 0 of 100,000 bytes received")
+  expect text.contains("2.750 s  the buffer runs out, with 0 of 25,000 bytes received")
+  expect text.contains("From 0.750 s until the stall, the network averaged 100 kbps.")
+  expect text.contains(advice)
+}
+
+test "no quality is in time if the wait outlasts the buffer" {
+  text = explained("buffer", "60,8000", latency: each(2000, 2001, 10_000))
+  expect text.contains("the network averaged 8,000 kbps.\n  No quality of segment 2")
+}
+
 test "an action in the same millisecond as the stall is shown before it" {
   expect explained("speed", "0.25,800\n9,0", "2.25,pause,\n3,resume,")
     .contains("  3.000 s  the viewer resumes\n  3.000 s  the buffer runs out")
@@ -120,7 +142,7 @@ test "a buffer that's just at a policy's limit has reached it" {
 expect explained("speed", "60,800") == ""
 
 test "hindsight agrees with adding up the trace" (seed: u64, lead_up: u8) {
-  world = worlds.generate(seed)
+  world = each(worlds.generate(seed), worlds.generate_with_latency(seed))
   trial = world.run()
   speeds = world.speeds()
   for stall in trial.stalls {
@@ -128,8 +150,9 @@ test "hindsight agrees with adding up the trace" (seed: u64, lead_up: u8) {
     first = trial.choices[view.first_request]
     expect first.segment == stall.late.segment and first.decision.reason is not :replacement(_)
 
-    capacity = speeds[first.at..stall.at].sum()
-    expect view.millibits == capacity
+    meanwhile = speeds[first.at..stall.at]
+    expect view.millibits == meanwhile.sum()
+    capacity = meanwhile.sum() - meanwhile.first_items(world.settings.latency).sum()
     expect view.in_time == trial.buffer.video.segments[first.segment].sizes.find_last_where(
       size => size * 8000 <= capacity
     )

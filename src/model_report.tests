@@ -316,7 +316,8 @@ fn progress(received: Int, fetch: Fetch) -> Text {
 fn verdict(trial: Model, stall: Stop, first_try: Fetch) -> Text {
   speeds = copy trial.world.speeds()[first_try.at..stall.at]
   segment = "segment {first_try.segment + 1}"
-  best = trial.ladder.last_where(column => column.sizes[first_try.segment] * 8000 <= speeds.sum())
+  after_wait = speeds[min(trial.world.settings.latency, speeds.size)..].sum()
+  best = trial.ladder.last_where(column => column.sizes[first_try.segment] * 8000 <= after_wait)
   advice = if best is some(column) {
     "Asking then for {segment} in {column.name}, and keeping to it, would have been in time."
   } else {

@@ -432,7 +432,7 @@ fn Player.advance(edit self, speed: Speed, duration: Span) {
   }
 
   if @wait_left() is not none {
-    @buffer.wait(duration)
+    @buffer.wait(speed, duration)
   } else if @buffer.receive(speed, duration) is some(arrived) {
     @history.push(Attempt { download: arrived, outcome: :arrived })
   }
