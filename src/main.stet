@@ -22,6 +22,7 @@ data Options {
   policies: List<Text>,  // speed, buffer or hybrid, and settings, as in hybrid,abandon,safety=70
   min_buffer: BufferTime = 4s,  // playback starts or resumes when this much is buffered
   max_buffer: BufferTime = 30s,  // nothing is requested while more than this is buffered
+  latency: WaitTime?,  // each request waits this long for its first byte (0 by default)
   start: Duration?,  // begin the viewing this far into each trace
   interval: Interval?,  // start again this often along each trace, and rank the policies
   laps: Laps?,  // wrap around at the trace's end, for N times its length in all
@@ -32,6 +33,7 @@ data Options {
 type Traces = List<cli.File> where it.size > 0
 type LeadUp = Int where it >= 1
 type BufferTime = Duration where 1ms <= it <= 1_000_000s, "has to be from 1ms to 1000000s"
+type WaitTime = Duration where 0s <= it <= 10s, "has to be from 0 to 10s"
 type Interval = Duration where it >= 1ms, "has to be 1ms or more"
 
 Options is cli.Cli {
@@ -80,6 +82,7 @@ fn read_study(options: Options) -> Study {
   settings = Settings {
     min_buffer: nearest_millis(options.min_buffer),
     max_buffer: nearest_millis(options.max_buffer),
+    latency: nearest_millis(options.latency else 0s),
   }
 
   traces = options.traces.map(file => Trace(file.text(), load(file, network.parse)))
@@ -98,6 +101,7 @@ fn read_study(options: Options) -> Study {
     actions,
     policies: read_policies(options.policies, settings.max_buffer),
     settings,
+    shows_latency: options.latency is not none,
     lead_up: if options.summary { none } else { options.lead_up },
   }
 }

@@ -177,6 +177,7 @@ fn set_up(session: Session) -> Text {
   if session.start is some(start) { command.add(" --start {start}ms") }
   if session.interval is some(interval) { command.add(" --every {interval}ms") }
   if session.laps is some(laps) { command.add(" --laps {laps}") }
+  if session.gives_latency { command.add(" --latency {settings.latency}ms") }
   if session.is_summary { command.add(" --summary") }
   "{command} --min-buffer {settings.min_buffer}ms --max-buffer {settings.max_buffer}ms"
 }
@@ -768,7 +769,7 @@ fn cells(line: Str) -> List<Text> {
 }
 
 test "a worst start, given to --start, shows the same stalled time" (seed: u64) with scenarios {
-  drawn = worlds.generate_planned_session(seed)
+  drawn = each(worlds.generate_planned_session(seed), worlds.generate_session_with_latency(seed))
   scenarios.run(main, autostart: false, files: [], () => {
     report = report_of(set_up(Session { ..drawn, interval: drawn.interval else 777 }))
     var file = "", ranked_rows = 0
@@ -815,5 +816,51 @@ test "bitrates that print the same are a tie" with scenarios {
     write_file("v.csv", "duration,low,high\n{"2,25000,{size}\n".repeat(2)}")
     report = report_of("v.csv tunnel.csv --every 100s --min-buffer 2s -p buffer -p speed")
     expect report.lines().last_items(2).map(line => line.cut(' ').0) == expected
+  })
+}
+
+test "with a latency, the report is still just the slow player's" (seed: u64) with scenarios {
+  session = worlds.generate_session_with_latency(seed)
+  scenarios.run(main, autostart: false, files: [], () => {
+    expect run_command(set_up(session))
+      == CommandResult { exit_code: 0, stdout: model_report.report(session) }
+  })
+}
+
+test "a latency of 0 changes only the traces' headings" (seed: u64) with scenarios {
+  session = worlds.generate_planned_session(seed)
+  scenarios.run(main, autostart: false, files: [], () => {
+    command = set_up(session)
+    without = report_of(command)
+    expect report_of("{command} --latency 0ms").lines().map(line => copy line)
+      == without.lines().map(line => {
+        "{line}{if line.starts_with("Trace: ") { ", 0.000 s latency" } else { "" }}"
+      })
+  })
+}
+
+test "a latency is rounded to the millisecond, and ends the heading" with scenarios {
+  with_tool(() => {
+    (time, shown) = each(
+      ("0", "0.000"),
+      ("0.499ms", "0.000"),
+      ("0.5ms", "0.001"),
+      ("9.9995s", "10.000"),
+      ("10s", "10.000"),
+    )
+    expect rows("video.csv short.csv --latency {time} --laps 2", "Trace:")
+      == ["Trace: short.csv, 2 laps, {shown} s latency"]
+  })
+}
+
+test "a latency that's out of range, or given twice, is refused" with scenarios {
+  with_tool(() => {
+    command = "video.csv tunnel.csv --latency"
+    expect run_command("{command} {each("10001ms", "10.0004s")}")
+      == refusal("--latency: has to be from 0 to 10s (see --help)")
+    expect run_command("{command}={each("-1ms", "-0.1ms", "250")}")
+      == refusal("--latency has to be a length of time, such as 250ms, 30s or 1h30m (see --help)")
+    expect run_command("{command} 0ms --latency 0ms")
+      == refusal("--latency was given twice (see --help)")
   })
 }

@@ -79,6 +79,10 @@ fn heading(session: Session, number: Int, starts: Int) -> Text {
   if session.start is some(start) { parts.push("from {seconds(start)}") }
   if session.interval is not none { parts.push(counted(starts, "start")) }
   if session.laps is some(laps) { parts.push(counted(laps, "lap")) }
+  if session.gives_latency {
+    parts.push("{seconds(session.world.settings.latency)} latency")
+  }
+
   parts.join(", ")
 }
 

@@ -20,7 +20,8 @@ pub data Study {
   actions: List<TimedAction>,
   policies: List<Policy>,
   settings: Settings,
-  lead_up: Int?,  // How many choices to show before a stall, or none for no explanations.
+  shows_latency: Bool,  // In each trace's heading.
+  lead_up: Int?,        // How many choices to show before a stall, or none for no explanations.
 }
 
 pub spec fn Study.is_valid(self) -> Bool {
@@ -47,9 +48,10 @@ pub fn Study.write_report(self, add: fn([u8]) fails io.Error) {
   proved require @is_valid()
 
   add(report.describe_video(@video.value))
+  latency: Text = if @shows_latency { ", {seconds(@settings.latency)} latency" } else { "" }
   var overall = @new_totals()
   for number, recording in @traces {
-    add("\n{@plan.heading(recording)}\n")
+    add("\n{@plan.heading(recording)}{latency}\n")
     var on_trace = @new_totals()
     for start in @plan.starts(recording) {
       trials = @trials_on(recording, start)

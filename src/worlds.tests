@@ -57,6 +57,7 @@ pub data Session {
   start: Int? = none,
   interval: Int? = none,  // For --every.
   laps: Int? = none,
+  gives_latency: Bool = false,  // Whether the world's is given to --latency.
 }
 
 // The trace that a viewing gets, as someone would cut and repeat its file by hand.
@@ -176,6 +177,19 @@ pub fn generate_planned_session(seed: u64) -> Session {
     interval: if dice.below(2) == 0 { none } else { interval },
     laps: if dice.below(2) == 0 { none } else { 1 + dice.below(3) },
   }
+}
+
+// A session with --latency, and half of the time with those other options too.
+pub fn generate_session_with_latency(seed: u64) -> Session {
+  var session = if seed % 4 < 2 { generate_session(seed) } else { generate_planned_session(seed) }
+  delayed = generate_with_latency(seed)
+  session.world.settings.latency = delayed.settings.latency
+  session.gives_latency = true
+  if session.policies.size > 0 {
+    session.policies[0] = fitted(delayed.policy, session.world.settings.max_buffer)
+  }
+
+  session
 }
 
 type Dice { rng: random.Rng, is_round: Bool }
