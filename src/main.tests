@@ -864,3 +864,167 @@ test "a latency that's out of range, or given twice, is refused" with scenarios 
       == refusal("--latency was given twice (see --help)")
   })
 }
+
+// The report, without its description of the video.
+fn from_first_trace(command: Str) -> Text {
+  report = report_of(command)
+  report[report.find_bytes("Trace: ") else 0..]
+}
+
+test "the wait holds back the startup and the estimate" with scenarios {
+  with_tool(() => {
+    write_easy_viewing(6)
+    write_file("t.csv", "duration,kbps\n60,1600\n")
+    expect from_first_trace("v.csv t.csv -p speed -p buffer --latency 250ms") == """
+      Trace: t.csv, 0.250 s latency
+
+      policy  startup  stalls  stalled  seek wait  switches   bitrate   watched  ended by
+      speed   1.125 s       0  0.000 s    0.000 s         1  350 kbps  12.000 s     video
+      buffer  0.750 s       0  0.000 s    0.000 s         0  100 kbps  12.000 s     video
+
+      policy  downloaded  = played  + abandoned  + skipped  + buffered  wasted
+      speed      525,000   525,000            0          0           0    0.0%
+      buffer     150,000   150,000            0          0           0    0.0%
+
+      """
+  })
+}
+
+test "the trace goes on during a wait, and may end in it" with scenarios {
+  with_tool(() => {
+    write_easy_viewing(2)
+    write_file("t.csv", "duration,kbps\n0.5,8000\n0.5,400\n0.5,0\n10,800\n")
+    write_file("u.csv", "duration,kbps\n0.4,8000\n")
+    expect from_first_trace("v.csv t.csv u.csv -p speed --latency 499.5ms") == """
+      Trace: t.csv, 0.500 s latency
+
+      policy  startup  stalls  stalled  seek wait  switches   bitrate  watched  ended by
+      speed   1.750 s       0  0.000 s    0.000 s         0  100 kbps  4.000 s     video
+
+      policy  downloaded  = played  + abandoned  + skipped  + buffered  wasted
+      speed       50,000    50,000            0          0           0    0.0%
+
+      Trace: u.csv, 0.500 s latency
+
+      policy   startup  stalls  stalled  seek wait  switches  bitrate  watched  ended by
+      speed   >0.400 s       0  0.000 s    0.000 s         0        -  0.000 s     trace
+
+      policy  downloaded  = played  + abandoned  + skipped  + buffered  wasted
+      speed            0         0            0          0           0       -
+
+      All 2 traces
+
+      policy  mean startup  stalls  stalled  seek wait  switches   bitrate  watched  wasted  cut short
+      speed       >1.075 s       0  0.000 s    0.000 s         0  100 kbps  4.000 s    0.0%          1
+
+      """
+  })
+}
+
+test "a download that replaces an abandoned one waits again" with scenarios {
+  with_tool(() => {
+    write_easy_viewing(6)
+    write_file("t.csv", "duration,kbps\n2.6,20000\n30,200\n")
+    expect from_first_trace(
+      "v.csv t.csv --summary -p speed,safety=400 -p speed,abandon,safety=400 --latency 1.2s"
+    ) == """
+      Trace: t.csv, 1.200 s latency
+
+      policy                    startup  stalls   stalled  seek wait  switches   bitrate   watched  ended by
+      speed,safety=400          2.450 s       2  18.800 s    0.000 s         3  453 kbps  11.350 s     trace
+      speed,abandon,safety=400  2.450 s       2   7.400 s    0.000 s         2  150 kbps  12.000 s     video
+
+      policy                    downloaded  = played  + abandoned  + skipped  + buffered  wasted
+      speed,safety=400             675,000   675,000            0          0           0    0.0%
+      speed,abandon,safety=400     300,000   225,000       75,000          0           0   25.0%
+
+      """
+  })
+}
+
+test "the viewer goes on during a wait" with scenarios {
+  with_tool(() => {
+    write_easy_viewing(8)
+    write_file("t.csv", "duration,kbps\n60,1600\n")
+    write_file("a.csv", "time,action,position\n0.2,seek,0.5\n1.7,seek,12\n1.8,pause,\n2,resume,\n")
+    expect from_first_trace("v.csv t.csv --summary --viewer a.csv -p buffer --latency 400ms") == """
+      Trace: t.csv, 0.400 s latency
+
+      policy  startup  stalls  stalled  seek wait  switches   bitrate  watched  ended by
+      buffer  1.575 s       0  0.000 s    0.850 s         0  100 kbps  4.125 s     video
+
+      policy  downloaded  = played  + abandoned  + skipped  + buffered  wasted
+      buffer     125,000    75,000            0     50,000           0   40.0%
+
+      """
+  })
+}
+
+test "the wait is part of a download's result" with scenarios {
+  with_tool(() => {
+    write_easy_viewing(3)
+    write_file("t.csv", "duration,kbps\n0.4,2000\n5.6,0\n10,2000\n")
+    expect from_first_trace("v.csv t.csv -p buffer --latency 100ms") == """
+      Trace: t.csv, 0.100 s latency
+
+      policy  startup  stalls  stalled  seek wait  switches   bitrate  watched  ended by
+      buffer  0.400 s       1  1.700 s    0.000 s         0  100 kbps  6.000 s     video
+
+      policy  downloaded  = played  + abandoned  + skipped  + buffered  wasted
+      buffer      75,000    75,000            0          0           0    0.0%
+
+      Stall 1 of 1 with buffer: at 4.400 s for 1.700 s
+        0.000 s  asks for segment 1 in lo (100 kbps), with 0.000 s buffered
+                   why: the buffer is at most 5.000 s
+                   result: arrived after 0.200 s, at 1,000 kbps
+        0.200 s  asks for segment 2 in lo (100 kbps), with 2.000 s buffered
+                   why: the buffer is at most 5.000 s
+                   result: arrived after 0.200 s, at 1,000 kbps
+        0.400 s  asks for segment 3 in lo (100 kbps), with 4.000 s buffered
+                   why: the buffer is at most 5.000 s
+                   result: arrived after 5.700 s, at 35 kbps
+        4.400 s  the buffer runs out, with 0 of 25,000 bytes received
+        From 0.400 s until the stall, the network averaged 0 kbps.
+        No quality of segment 3 would have arrived in time.
+
+      """
+  })
+}
+
+test "a latency works with starts and laps" with scenarios {
+  with_tool(() => {
+    write_easy_viewing(3)
+    write_file("t.csv", "duration,kbps\n1,2000\n3.701,0\n3.299,2000\n")
+    expect from_first_trace(
+      "v.csv t.csv --laps 2 --start 0ms --every 2000ms -p buffer -p speed,abandon --latency 300ms"
+    ) == """
+      Trace: t.csv, from 0.000 s, 4 starts, 2 laps, 0.300 s latency
+
+      policy         mean startup  stalls  stalled  seek wait  switches   bitrate   watched  wasted  cut short
+      buffer              1.500 s       1  0.001 s    0.000 s         0  100 kbps  24.000 s    0.0%          0
+      speed,abandon       2.575 s       0  0.000 s    0.000 s         3  175 kbps  24.000 s    0.0%          0
+
+      policy         waiting   bitrate  with a stall  median stalled     90th    worst  worst start
+      buffer          20.01%  100 kbps             1         0.000 s  0.001 s  0.001 s      0.000 s
+      speed,abandon   30.04%  175 kbps             0         0.000 s  0.000 s  0.000 s            -
+
+      """
+  })
+}
+
+test "a latency of 0 is shown in the heading" with scenarios {
+  with_tool(() => {
+    write_easy_viewing(3)
+    write_file("t.csv", "duration,kbps\n60,1600\n")
+    expect from_first_trace("v.csv t.csv -p speed --latency 0ms") == """
+      Trace: t.csv, 0.000 s latency
+
+      policy  startup  stalls  stalled  seek wait  switches   bitrate  watched  ended by
+      speed   1.375 s       0  0.000 s    0.000 s         1  700 kbps  6.000 s     video
+
+      policy  downloaded  = played  + abandoned  + skipped  + buffered  wasted
+      speed      525,000   525,000            0          0           0    0.0%
+
+      """
+  })
+}
