@@ -66,18 +66,32 @@ pub type Player {
       and (@phase is :starting or (@phase is :playing and not @buffer.is_empty()))
   }
 
-  // Each choice has a download, which gets what the network carries, and ends before the next.
+  // Each choice has a download, which gets what the network carries after its wait, and ends before
+  // the next.
   claim @choices.size == @history.size + if @buffer.download is none { 0 } else { 1 }
   claim @speeds.size == @now
   claim every at, attempt in @history {
-    follows_from(attempt.download, @choices[at], @speeds)
+    follows_from(attempt.download, @choices[at], @settings.latency, @speeds)
       and (attempt.outcome is :arrived) == attempt.download.is_complete()
       and end_of(attempt.download, @choices[at]) <= (@choices.get(at + 1)?.at else @now)
   }
   claim if @buffer.download is some(current) {
-    follows_from(current, @choices[@history.size], @speeds)
+    follows_from(current, @choices[@history.size], @settings.latency, @speeds)
       and not current.is_complete()
       and end_of(current, @choices[@history.size]) == @now
+  }
+
+  // No byte of a request arrives before its wait is over.
+  claim every attempt in @history {
+    if attempt.download.received() > 0 { attempt.download.elapsed > @settings.latency }
+  }
+  claim if @buffer.download is some(current) and current.received() > 0 {
+    @now > @choices[@history.size].at + @settings.latency
+  }
+
+  // A download is only abandoned a whole number of seconds after its wait, and at least one.
+  claim every attempt in @history {
+    if attempt.outcome is :abandoned { is_checked_now(attempt.download, @settings.latency) }
   }
 
   // The ledger counts just those downloads, and as abandoned just the ones that were given up.
@@ -102,20 +116,27 @@ pub type Player {
   // A stall keeps the latest download, unfinished, as it was at that time.
   claim every stall in @stalls {
     @choices.get(stall.choices_before - 1) is some(latest)
-      and follows_from(stall.late, latest, @speeds)
+      and follows_from(stall.late, latest, @settings.latency, @speeds)
       and not stall.late.is_complete()
       and end_of(stall.late, latest) == stall.at
   }
 
 spec fn end_of(request: Download, choice: Choice) -> Int { choice.at + request.elapsed }
 
-// It's what was chosen, and it has all that the network carried since then, until it was complete.
-spec fn follows_from(request: Download, choice: Choice, speeds: [Speed]) -> Bool {
+// It's what was chosen. It missed all that the network carried in its wait, and has all that it
+// carried since then, until it was complete.
+spec fn follows_from(request: Download, choice: Choice, latency: Latency, speeds: [Speed]) -> Bool {
+  end = end_of(request, choice)
+  first_byte = min(choice.at + latency, end)
   request.segment == choice.segment
     and request.quality == choice.decision.quality
-    and end_of(request, choice) <= speeds.size
-    and request.millibits
-      == min(speeds[choice.at..end_of(request, choice)].sum(), request.size * 8000)
+    and end <= speeds.size
+    and request.missed == speeds[choice.at..first_byte].sum()
+    and request.millibits == min(speeds[first_byte..end].sum(), request.size * 8000)
+}
+
+spec fn is_checked_now(request: Download, latency: Int) -> Bool {
+  request.elapsed >= latency + 1000 and (request.elapsed - latency) % 1000 == 0
 }
 
 spec fn leaves_less(decision: Decision, request: Download, movie: Video) -> Bool {
@@ -142,7 +163,8 @@ pub fn run(
   edit events: Timeline,
 ) -> Player {
   proved require rule.fits_in(settings.max_buffer) and events.past.is_empty()
-  claim result.policy == rule and lived_through(result, (old events).route.speeds())
+  claim result.policy == rule and result.settings == settings
+  claim lived_through(result, (old events).route.speeds())
 
   // It never looks ahead: it ends up just as a new one that's told a single event at a time.
   claim replay(Player(movie, rule, settings), events.past) is some(told) and identical(result, told)
@@ -365,6 +387,7 @@ fn Player.view(self) -> View {
 fn Player.request(edit self, decision: Decision) {
   proved require if @buffer.download is some(current) {
     leaves_less(decision, current, @buffer.video.value)
+      and is_checked_now(current, @settings.latency)
   }
 
   if @buffer.download is not none {
@@ -405,6 +428,8 @@ fn Player.time_to_next_event(self, speed: Speed, limit: Span) -> Span {
 }
 
 fn Player.advance(edit self, speed: Speed, duration: Span) {
+  proved require if @wait_left() is some(left) { duration <= left }
+
   // Playback uses only what had arrived before this time began, so it has to go first.
   claim if @buffer.position != old @buffer.position {
     not (old @buffer).is_empty() and duration <= (old @buffer).left_in_segment()
@@ -418,6 +443,7 @@ fn Player.advance(edit self, speed: Speed, duration: Span) {
     == old @buffer.position + if (old self).is_draining() { duration } else { 0 }
   claim if not @is_paused and @phase is :seeking { @seek_wait == old @seek_wait + duration }
 
+  is_before_first_byte = @wait_left() is not none
   match @phase {
     _ if @is_paused => @paused += duration
     :starting => @startup += duration
@@ -431,7 +457,7 @@ fn Player.advance(edit self, speed: Speed, duration: Span) {
     }
   }
 
-  if @wait_left() is not none {
+  if is_before_first_byte {
     @buffer.wait(speed, duration)
   } else if @buffer.receive(speed, duration) is some(arrived) {
     @history.push(Attempt { download: arrived, outcome: :arrived })

@@ -34,7 +34,9 @@ fn Study.trials_on(self, recording: Trace, start: Millis) -> List<Player> {
   proved require @is_valid() and start < recording.length()
   claim result.size == @policies.size
   claim every at, trial in result {
-    trial.policy == @policies[at] and player.lived_through(trial, recording.cut(start, @plan.laps))
+    trial.policy == @policies[at]
+      and trial.settings == @settings
+      and player.lived_through(trial, recording.cut(start, @plan.laps))
   }
 
   @policies.map(rule => {
