@@ -40,6 +40,14 @@ printf 'duration,kbps\n1000,100000\n' > trace.csv
 "$PROGRAM" "$examples/film.csv" trace.csv --max-buffer 8s -p buffer > out
 expect_row 'buffer,low=2,high=8 0.015 s 0 0.000 s 0.000 s 3 4,615 kbps 240.000 s video'
 
+echo "the longest wait at the highest speed"
+printf 'duration,only\n1,1\n1,1\n' > video.csv
+printf 'duration,kbps\n100,100000000\n' > trace.csv
+"$PROGRAM" video.csv trace.csv --min-buffer 1s --latency 10s -p speed > out
+expect_row 'speed 10.001 s 1 9.001 s 0.000 s 0 0 kbps 2.000 s video'
+expect_row ' From 10.001 s until the stall, the network averaged 100,000,000 kbps.'
+expect_row ' No quality of segment 2 would have arrived in time.'
+
 echo "a full disk isn't success"
 if [ -w /dev/full ]; then
   code=0
@@ -72,6 +80,15 @@ expect_balanced 6
 stalls=$(awk '/ s +trace$/ { total += $4 } END { print total }' out)
 [ "$stalls" -gt 10000 ]
 [ "$(grep -c '^Stall ' out)" = "$stalls" ]
+
+echo "that viewing with no latency, a phone's and the most"
+"$PROGRAM" video.csv trace.csv --viewer viewer.csv --latency 0ms \
+  | sed '/^Trace/s/, 0.000 s latency$//' | cmp - out
+for latency in 0.300 10.000; do
+  "$PROGRAM" video.csv trace.csv --viewer viewer.csv --latency "${latency}s" > out
+  expect_row "Trace: trace.csv, $latency s latency"
+  expect_balanced 6
+done
 
 echo "the film from every 10 s of a day's trace"
 head -86401 trace.csv > day.csv
