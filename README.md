@@ -68,6 +68,20 @@ That ranking begins:
 - **Worst start** is the earliest that gave the worst. To have its stalls explained, give it to
   `--start` on that trace, without `--every` and with the same other options.
 
+## Latency
+With `--latency TIME`, from 0 (the default) to 10s, every request receives nothing for that long, and
+then gets the trace's speed. That includes the first, one after a seek, and one that replaces an
+abandoned download. It works with all of the other options, and each trace's heading ends with it, as
+in `Trace: t.csv, 4 starts, 2 laps, 0.300 s latency`.
+
+- The trace, playback and the viewer go on meanwhile, and what the trace could have carried is lost.
+  A seek or a pause that keeps a download doesn't restart its wait.
+- The wait is part of a download's time, in the speed estimate and in its "result" line. With
+  `--latency 250ms` at 1,600 kbps, 25,000 bytes arrive after 0.375 s, at 533 kbps.
+- Policies aren't told the latency. With `abandon`, the first check is a second after the wait ends.
+- In an explanation, "the network averaged" is the trace's speed, waits included. "Would have been in
+  time" allows for one wait, so a fast network can still have no quality that's in time.
+
 ## The inputs
 Each is a CSV file, with times in seconds. The ones in examples/ are made up.
 
@@ -120,11 +134,12 @@ cut and repeated.
 | Proved | Where it stops, and tests take over |
 |-|-|
 | **A policy sees only the past.** After the same speeds and actions, its choices up to and including that millisecond are the same whatever comes next. | That each action reaches the player at its time, and that splitting a trace's row changes nothing. |
-| **A segment is shown only after every byte of it has arrived.** Downloads run one at a time, and each gets just what the trace carried between its request and its end, up to its size. | That a download ends in the first millisecond that it could. |
+| **A segment is shown only after every byte of it has arrived.** Downloads run one at a time, and each gets just what the trace carried between the end of its wait and its own end, up to its size. | That a download ends in the first millisecond that it could. |
+| **No byte of a request arrives before its wait is over.** Every request has the same wait, counted from when it was made, whatever the viewer does. A download is only abandoned a whole number of seconds after its wait, and at least one. | Reading and rounding `--latency`, the headings, that 0 changes nothing else, that no check is missed, and that the estimate and the "result" line include the wait. |
 | **Downloaded bytes equal played, abandoned, skipped and buffered bytes exactly.** They're the sum of what each download received. A segment's bytes are played when it's first shown, the abandoned bytes are just those of the downloads that a policy gave up, and the wasted bytes are all that are neither played nor buffered. | The wasted percentage, and the totals over several traces. |
 | **No waiting is hidden.** Startup, playing, pauses, seek waits and stalls add up to the trial's length, which is the trace's unless the video ends or the viewer quits. Startup is all of the unpaused time before the first picture, and no more. Paused time is only counted during a pause, and seek wait between a seek and the next picture. | That a wait ends and a request is made as soon as they're due, and which stall a millisecond belongs to. |
 | **Abandoning leaves less to fetch.** The download is replaced at once, by the same segment in a lower quality. Asked during playback, a policy with `abandon` gives up just if the download would be late and a lower quality leaves less. | When it's asked, the speed and buffer level that it's told, which lower quality it takes, and that the player acts on its answer. |
-| **"Would have been in time" is true.** The quality that's found is the highest whose bytes the trace carried between the first try at that segment and the stall. If none is found, none fitted. | The sentence that reports it. |
+| **"Would have been in time" is true.** The quality that's found is the highest whose bytes the trace carried between the end of the first try's wait and the stall. If none is found, none fitted. The network's average is taken from all that it carried since that try was made. | Dividing for that average, and the sentences that report them. |
 | **`speed` picks the best quality that would keep up** at its share of the estimate, or else the lowest. `hybrid` picks the lowest, or one that it expects within half of the buffer. | The estimate, the buffer level, the rest of `buffer`'s and `hybrid`'s picks, and that the player requests what was picked. |
 | **No trial runs with a `high` above `--max-buffer`,** whether it was given or is a default. A request that `buffer` makes with a full buffer is for the highest quality, unless it replaces an abandoned one. | The defaults' values, that every `high` that fits is accepted, and that a policy's name reads back as that policy. |
 | **No setting is replaced by a later one.** A policy that has the same setting twice is never accepted. | That each setting is then used, and that an option that's given twice is refused. |
@@ -139,10 +154,11 @@ and it isn't proved that those checks never fail.
 The main test runs the whole command on random files and options, with one to five qualities, up to
 three traces and up to six policies. Its output has to match, byte for byte, a report that's worked
 out from a separate player that ticks through every millisecond. A second run adds `--start`,
-`--laps` and `--every`, and gives that player traces that are cut and repeated row by row. Those traces
-last under 40 seconds, with up to three laps, so the limits, the refusals and exact ties have fixed
-tests. Random viewings are also rerun with a different future, and from their worst starts.
+`--laps` and `--every`, and gives that player traces that are cut and repeated row by row, and a third adds
+`--latency`. Those traces last under 40 seconds, with up to three laps, so the limits, the refusals and
+exact ties have fixed tests. Random viewings are also rerun with a different future, and from their
+worst starts.
 
 A script checks the samples above, and runs a million seconds of trace against half a million
-segments, which takes a few seconds and about 500 MB. It also runs 100,000 starts, and the film from
-every 10 s of a day's trace, which takes about a second.
+segments, with and without a latency, which takes a few seconds and about 500 MB. It also runs 100,000
+starts, and the film from every 10 s of a day's trace, which takes about a second.
