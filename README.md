@@ -126,30 +126,32 @@ have their defaults, but under 20 s they show both levels, as in `buffer,low=2,h
   downloading at the end. **Wasted** is the share that was abandoned or skipped.
 
 ## What's proved, and what's tested
-The proofs start from the files as they've been read, and end at the figures before they're added up
-and printed. Those about the ranking start again from the added-up figures. They all hold for every
-input, unless the program panics. With `--start` or `--laps`, a trial's "trace" is the one that's been
-cut and repeated.
+Each rule on the left is proved for every input, unless the program panics. Indexes and overflow are
+checked at run time, and it isn't proved that those checks never fail.
 
-| Proved | Where it stops, and tests take over |
+The rules rely on some jobs that are only tested:
+- reading the files and most of the options, and putting the qualities in order
+- handing each of the viewer's actions to the player, once and at its time
+- counting switches, working out bitrates, and adding up several viewings
+- wording the explanations, and all printing
+
+With `--start` or `--laps`, "the trace" below is the one that's been cut and repeated.
+
+| Proved | Only tested |
 |-|-|
-| **A policy sees only the past.** After the same speeds and actions, its choices up to and including that millisecond are the same whatever comes next. | That each action reaches the player at its time, and that splitting a trace's row changes nothing. |
-| **A segment is shown only after every byte of it has arrived.** Downloads run one at a time, and each gets just what the trace carried between the end of its wait and its own end, up to its size. | That a download ends in the first millisecond that it could. |
-| **No byte of a request arrives before its wait is over.** Every request has the same wait, counted from when it was made, whatever the viewer does. A download is only abandoned a whole number of seconds after its wait, and at least one. | Reading and rounding `--latency`, the headings, that 0 changes nothing else, that no check is missed, and that the estimate and the "result" line include the wait. |
-| **Downloaded bytes equal played, abandoned, skipped and buffered bytes exactly.** They're the sum of what each download received. A segment's bytes are played when it's first shown, the abandoned bytes are just those of the downloads that a policy gave up, and the wasted bytes are all that are neither played nor buffered. | The wasted percentage, and the totals over several traces. |
-| **No waiting is hidden.** Startup, playing, pauses, seek waits and stalls add up to the trial's length, which is the trace's unless the video ends or the viewer quits. Startup is all of the unpaused time before the first picture, and no more. Paused time is only counted during a pause, and seek wait between a seek and the next picture. | That a wait ends and a request is made as soon as they're due, and which stall a millisecond belongs to. |
-| **Abandoning leaves less to fetch.** The download is replaced at once, by the same segment in a lower quality. Asked during playback, a policy with `abandon` gives up just if the download would be late and a lower quality leaves less. | When it's asked, the speed and buffer level that it's told, which lower quality it takes, and that the player acts on its answer. |
-| **"Would have been in time" is true.** The quality that's found is the highest whose bytes the trace carried between the end of the first try's wait and the stall. If none is found, none fitted. The network's average is taken from all that it carried since that try was made. | Dividing for that average, and the sentences that report them. |
-| **`speed` picks the best quality that would keep up** at its share of the estimate, or else the lowest. `hybrid` picks the lowest, or one that it expects within half of the buffer. | The estimate, the buffer level, the rest of `buffer`'s and `hybrid`'s picks, and that the player requests what was picked. |
+| **A policy sees only the past.** After the same speeds and actions, its choices up to and including that millisecond are the same whatever comes next. | That splitting a trace's row in two changes nothing. |
+| **A segment is shown only after every byte of it has arrived.** Downloads run one at a time, and each gets just what the trace carried once its latency had passed, up to its size. | That a download ends in the first millisecond that it could. |
+| **No byte of a request arrives before its wait is over.** Every request waits for the same latency, counted from when it was made, whatever the viewer does. A download can only be abandoned 1, 2, 3 or more whole seconds after that wait. | That a latency of 0 changes only the headings, that `abandon` never misses a check, and that the estimate and the "result" line include the wait. |
+| **Downloaded bytes equal played, abandoned, skipped and buffered bytes exactly.** They're the sum of what each download received. A segment's bytes are played when it's first shown, the abandoned bytes are just those of the downloads that a policy gave up, and the wasted bytes are all that are neither played nor buffered. | The wasted percentage. |
+| **No waiting is hidden.** Startup, playing, pauses, seek waits and stalls add up to the trial's length, which is the trace's unless the video ends or the viewer quits. Startup is all of the unpaused time before the first picture, and no more. Paused time is only counted during a pause, and seek wait between a seek and the next picture. | That playback and requests begin as soon as they're due, and which stall a millisecond belongs to. |
+| **Abandoning leaves fewer bytes to fetch,** though with a latency they may take longer. The download is replaced at once, by the same segment in a lower quality. At a check during playback, `abandon` gives up if, and only if, the download looks late and a lower quality leaves fewer bytes. | The speed and buffer level that a check uses, which lower quality it takes, and that the player acts on it. |
+| **"Would have been in time" is true of the late segment.** The quality is the highest that would have arrived by the stall, if the first try had asked for it and kept to it. If there's none, none would have. Later segments could still be late. The network's average counts all that the trace carried from that try until the stall. | Dividing for that average. |
+| **`speed` picks the best quality that would keep up** at `safety` percent of the estimated speed, or else the lowest. `hybrid` picks the lowest, or one that should download in half of the buffered time. | The estimate, the buffer level, the rest of `buffer`'s and `hybrid`'s picks, and that the player requests what was picked. |
 | **No trial runs with a `high` above `--max-buffer`,** whether it was given or is a default. A request that `buffer` makes with a full buffer is for the highest quality, unless it replaces an abandoned one. | The defaults' values, that every `high` that fits is accepted, and that a policy's name reads back as that policy. |
 | **No setting is replaced by a later one.** A policy that has the same setting twice is never accepted. | That each setting is then used, and that an option that's given twice is refused. |
 | **A viewing gets just the speeds of its trace, cut and repeated,** millisecond for millisecond. It begins with a new player, so nothing carries over. | That its figures are those from a file that's cut by hand, and that it doesn't pay for rows and laps that it never reaches. |
-| **The starts are evenly spaced from the first, and go on for just as long as the trace does.** Once the three options are read, they're refused just if a start is too late, the laps are too long or there are too many starts. | Reading and rounding those options, the messages, and that each start is tried once. |
-| **The ranking's order has every policy once,** by least waiting, then highest bitrate, then the order given. The median, 90th and worst are the right ones of the stalled times. The worst start is that of a viewing that stalled longest, with ties going to the first trace and the earliest start. | Working out and rounding waiting and bitrate, recording each viewing's stalled time and start, filling in the table, and that a worst start gives the same time with `--start`. |
-
-Also only tested: reading the files, the rest of reading the options, ranking the qualities,
-switches, bitrates, the explanations and all printing. Indexes and overflow are checked at run time,
-and it isn't proved that those checks never fail.
+| **The starts are evenly spaced from the first, and go on for just as long as the trace does.** Valid values of `--start`, `--every` and `--laps` are refused if, and only if, the start is too late, the laps are too long or there are too many starts. | That each start is tried once. |
+| **The ranking has every policy once,** by least waiting, then highest bitrate, then the order given. The median, 90th and worst are picked correctly from the viewings' stalled times. The worst start is that of a viewing that stalled longest, with ties going to the first trace and the earliest start. | Working out and rounding waiting and bitrate, recording each viewing's stalled time and start, filling in the table, and that a worst start gives the same time with `--start`. |
 
 The main test runs the whole command on random files and options, with one to five qualities, up to
 three traces and up to six policies. Its output has to match, byte for byte, a report that's worked
