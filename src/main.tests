@@ -1028,3 +1028,23 @@ test "a latency of 0 is shown in the heading" with scenarios {
       """
   })
 }
+
+test "what's buffered at a quit is wasted, and is still shown as buffered" with scenarios {
+  with_tool(() => {
+    write_easy_viewing(10)
+    write_file("a.csv", "time,action,position\n5,quit,\n")
+    expect from_first_trace("v.csv t.csv --viewer a.csv --max-buffer 8000ms -p speed -p buffer")
+      == """
+        Trace: t.csv
+
+        policy               startup  stalls  stalled  seek wait  switches   bitrate  watched  ended by
+        speed                0.275 s       0  0.000 s    0.000 s         1  619 kbps  4.725 s    viewer
+        buffer,low=2,high=8  0.050 s       0  0.000 s    0.000 s         0  100 kbps  4.950 s    viewer
+
+        policy               downloaded  = played  + abandoned  + skipped  + buffered  wasted
+        speed                 1,525,000   525,000            0          0   1,000,000   65.6%
+        buffer,low=2,high=8     775,000    75,000            0          0     700,000   90.3%
+
+        """
+  })
+}

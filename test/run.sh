@@ -40,6 +40,14 @@ printf 'duration,kbps\n1000,100000\n' > trace.csv
 "$PROGRAM" "$examples/film.csv" trace.csv --max-buffer 8s -p buffer > out
 expect_row 'buffer,low=2,high=8 0.015 s 0 0.000 s 0.000 s 3 4,615 kbps 240.000 s video'
 
+echo "a larger buffer wastes more at a quit"
+printf 'duration,kbps\n1000,20000\n' > trace.csv
+printf 'time,action,position\n30,quit,\n' > viewer.csv
+"$PROGRAM" "$examples/film.csv" trace.csv --viewer viewer.csv -p speed > out
+expect_row 'speed 33,725,333 15,377,469 0 0 18,347,864 54.4%'
+"$PROGRAM" "$examples/film.csv" trace.csv --viewer viewer.csv -p speed --max-buffer 240s > out
+grep -q ' 79.5%$' out
+
 echo "the longest wait at the highest speed"
 printf 'duration,only\n1,1\n1,1\n' > video.csv
 printf 'duration,kbps\n100,100000000\n' > trace.csv
