@@ -215,8 +215,16 @@ fn ended_by(trial: Model) -> Text {
   if trial.has_quit { "viewer" } else { "trace" }
 }
 
+// Whether it was watched, or still might have been.
+fn is_useful(trial: Model, fetch: Fetch) -> Bool {
+  fetch.fate is :played or (fetch.fate is :waiting | :loading and ended_by(trial) == "trace")
+}
+
 fn wasted(trials: [Model]) -> Text {
-  lost = trials.sum(trial => trial.bytes(:abandoned) + trial.bytes(:skipped))
+  lost = trials.sum(trial => {
+    trial.fetches.filter(fetch => not is_useful(trial, fetch)).sum(fetch => fetch.bytes())
+  })
+
   total = trials.sum(trial => trial.fetches.sum(fetch => fetch.bytes()))
   if total == 0 { return "-" }
   tenths = (lost * 2000 + total) / (total * 2)

@@ -85,6 +85,11 @@ pub fn Totals.add(edit self, trial: Player, origin: Origin) {
     not trial.has_quit and trial.buffer.position < trial.buffer.video.value.length()
   claim @cut_short == old @cut_short + if was_watching { 1 } else { 0 }
 
+  // After a quit, every downloaded byte is either played or wasted.
+  claim if trial.has_quit {
+    @wasted == old @wasted + trial.buffer.downloaded - trial.buffer.played
+  }
+
   ledger = trial.buffer.ledger()
   stalled = trial.stalls.sum(stall => stall.length)
   @viewings.push(Viewing { origin, stalled })
