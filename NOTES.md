@@ -21,6 +21,7 @@ None.
 12. A viewing doesn't pay, in time or memory, for rows and laps that it never reaches.
 13. No byte of a request arrives before its wait is over.
 14. `--latency 0ms` changes only the traces' headings.
+15. After a quit, every downloaded byte is either played or wasted.
 
 ## Other rules
 - Times are rounded to the millisecond, with a half going up, and speeds to the bit per second.

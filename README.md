@@ -14,8 +14,8 @@ Part of what that prints:
     speed,abandon  0.200 s       1  10.118 s    2.639 s         7  2,643 kbps  192.043 s    viewer
 
     policy         downloaded    = played  + abandoned  + skipped  + buffered  wasted
-    speed          81,395,618  63,291,747            0  8,849,443   9,254,428   10.9%
-    speed,abandon  68,554,434  58,111,728    1,012,444  8,849,443     580,819   14.4%
+    speed          81,395,618  63,291,747            0  8,849,443   9,254,428   22.2%
+    speed,abandon  68,554,434  58,111,728    1,012,444  8,849,443     580,819   15.2%
 
     Stall 1 of 2 with speed: at 70.639 s for 20.157 s
       47.352 s  asks for segment 27 in 1080p (3,092 kbps), with 19.287 s buffered
@@ -123,7 +123,8 @@ have their defaults, but under 20 s they show both levels, as in `buffer,low=2,h
   bitrates, weighted by their time on screen.
 - A segment's bytes are **played** once any of it is shown. They're **abandoned** if the policy gave
   up on them, **skipped** if a seek dropped them unseen, and **buffered** if they were waiting or
-  downloading at the end. **Wasted** is the share that was abandoned or skipped.
+  downloading at the end. **Wasted** is the share that was abandoned or skipped, or that was buffered
+  when the viewer quit. What's buffered when the trace runs out isn't, since it might have been watched.
 
 ## What's proved, and what's tested
 Each rule on the left is proved for every input, unless the program panics. Indexes and overflow are
@@ -142,7 +143,7 @@ With `--start` or `--laps`, "the trace" below is the one that's been cut and rep
 | **A policy sees only the past.** After the same speeds and actions, its choices up to and including that millisecond are the same whatever comes next. | That splitting a trace's row in two changes nothing. |
 | **A segment is shown only after every byte of it has arrived.** Downloads run one at a time, and each gets just what the trace carried once its latency had passed, up to its size. | That a download ends in the first millisecond that it could. |
 | **No byte of a request arrives before its wait is over.** Every request waits for the same latency, counted from when it was made, whatever the viewer does. A download can only be abandoned 1, 2, 3 or more whole seconds after that wait. | That a latency of 0 changes only the headings, that `abandon` never misses a check, and that the estimate and the "result" line include the wait. |
-| **Downloaded bytes equal played, abandoned, skipped and buffered bytes exactly.** They're the sum of what each download received. A segment's bytes are played when it's first shown, the abandoned bytes are just those of the downloads that a policy gave up, and the wasted bytes are all that are neither played nor buffered. | The wasted percentage. |
+| **Downloaded bytes equal played, abandoned, skipped and buffered bytes exactly.** They're the sum of what each download received. A segment's bytes are played when it's first shown, the abandoned bytes are just those of the downloads that a policy gave up, and the wasted bytes are all that are neither played nor buffered, unless the viewer quit. **After a quit, every downloaded byte is either played or wasted.** | The wasted percentage. |
 | **No waiting is hidden.** Startup, playing, pauses, seek waits and stalls add up to the trial's length, which is the trace's unless the video ends or the viewer quits. Startup is all of the unpaused time before the first picture, and no more. Paused time is only counted during a pause, and seek wait between a seek and the next picture. | That playback and requests begin as soon as they're due, and which stall a millisecond belongs to. |
 | **Abandoning leaves fewer bytes to fetch,** though with a latency they may take longer. The download is replaced at once, by the same segment in a lower quality. At a check during playback, `abandon` gives up if, and only if, the download looks late and a lower quality leaves fewer bytes. | The speed and buffer level that a check uses, which lower quality it takes, and that the player acts on it. |
 | **"Would have been in time" is true of the late segment.** The quality is the highest that would have arrived by the stall, if the first try had asked for it and kept to it. If there's none, none would have. Later segments could still be late. The network's average counts all that the trace carried from that try until the stall. | Dividing for that average. |

@@ -14,13 +14,6 @@ pub type Ledger {
 }
   claim @downloaded == @played + @abandoned + @skipped + @buffered
 
-pub fn Ledger.wasted(self) -> Int {
-  // It's every byte that wasn't shown and never can be.
-  claim result == @downloaded - @played - @buffered
-
-  @abandoned + @skipped
-}
-
 // A segment that has arrived. Its bytes count as played as soon as any of it has been shown.
 type Held { download: Download, is_shown: Bool = false }
 

@@ -262,6 +262,15 @@ pub fn Player.is_over(self) -> Bool {
   @has_quit or @buffer.is_finished()
 }
 
+pub fn Player.wasted(self) -> Int {
+  // It's every byte that wasn't shown and never can be. After a quit, none can.
+  claim result
+    == @buffer.downloaded - @buffer.played - if @has_quit { 0 } else { @buffer.ledger().buffered }
+
+  ledger = @buffer.ledger()
+  ledger.abandoned + ledger.skipped + if @has_quit { ledger.buffered } else { 0 }
+}
+
 fn Player.is_draining(self) -> Bool { @phase is :playing and not @is_paused }
 
 fn Player.act(edit self, action: Action) {

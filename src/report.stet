@@ -52,7 +52,7 @@ pub fn bytes_table(trials: [Player]) -> Text {
       ledger.abandoned.with_commas(),
       ledger.skipped.with_commas(),
       ledger.buffered.with_commas(),
-      percent(ledger.wasted(), ledger.downloaded),
+      percent(trial.wasted(), ledger.downloaded),
     ])
   }
 
@@ -90,7 +90,6 @@ pub fn Totals.add(edit self, trial: Player, origin: Origin) {
     @wasted == old @wasted + trial.buffer.downloaded - trial.buffer.played
   }
 
-  ledger = trial.buffer.ledger()
   stalled = trial.stalls.sum(stall => stall.length)
   @viewings.push(Viewing { origin, stalled })
   @startup += trial.startup
@@ -100,8 +99,8 @@ pub fn Totals.add(edit self, trial: Player, origin: Origin) {
   @seek_wait += trial.seek_wait
   @switches += trial.switches
   for quality, time in trial.time_at_quality { @time_at_quality[quality] += time }
-  @downloaded += ledger.downloaded
-  @wasted += ledger.wasted()
+  @downloaded += trial.buffer.downloaded
+  @wasted += trial.wasted()
   if not trial.is_over() { @cut_short += 1 }
 }
 
