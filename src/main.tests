@@ -1048,3 +1048,69 @@ test "what's buffered at a quit is wasted, and is still shown as buffered" with 
         """
   })
 }
+
+// A thousand rows of 10 ms, which begin with an outage.
+fn write_fine_trace() {
+  rows = List.filled_by(1000, row => "0.01,{if row < 450 { 0 } else { 300 + row * 7919 % 2999 }}\n")
+  write_file("t.csv", "duration,kbps\n{rows.join("")}")
+}
+
+test "a pause that never ends doesn't pay for the laps that are left" with scenarios {
+  with_tool(() => {
+    write_easy_viewing(4)
+    write_fine_trace()
+    write_file("a.csv", "time,action,position\n2,pause,\n")
+    expect from_first_trace(
+      "v.csv t.csv --viewer a.csv --max-buffer 4000ms --every 20ms --laps 1000"
+    ) == """
+      Trace: t.csv, 500 starts, 1,000 laps
+
+      policy                       mean startup  stalls  stalled  seek wait  switches   bitrate    watched  wasted  cut short
+      speed                             1.525 s       0  0.000 s    0.000 s         0  100 kbps  237.162 s    0.0%        500
+      speed,abandon                     1.525 s       0  0.000 s    0.000 s         0  100 kbps  237.162 s    7.9%        500
+      buffer,low=1,high=4               0.907 s       0  0.000 s    0.000 s         0  100 kbps  546.156 s    0.0%        500
+      buffer,abandon,low=1,high=4       0.907 s       0  0.000 s    0.000 s         0  100 kbps  546.156 s    4.0%        500
+      hybrid,low=1,high=4               1.132 s       0  0.000 s    0.000 s         0  100 kbps  433.667 s    0.0%        500
+      hybrid,abandon,low=1,high=4       1.132 s       0  0.000 s    0.000 s         0  100 kbps  433.667 s    5.6%        500
+
+      policy                       waiting   bitrate  with a stall  median stalled     90th    worst  worst start
+      buffer,low=1,high=4           45.38%  100 kbps             0         0.000 s  0.000 s  0.000 s            -
+      buffer,abandon,low=1,high=4   45.38%  100 kbps             0         0.000 s  0.000 s  0.000 s            -
+      hybrid,low=1,high=4           56.63%  100 kbps             0         0.000 s  0.000 s  0.000 s            -
+      hybrid,abandon,low=1,high=4   56.63%  100 kbps             0         0.000 s  0.000 s  0.000 s            -
+      speed                         76.28%  100 kbps             0         0.000 s  0.000 s  0.000 s            -
+      speed,abandon                 76.28%  100 kbps             0         0.000 s  0.000 s  0.000 s            -
+
+      """
+  })
+}
+
+test "a long pause doesn't pay for its laps, and ends at the right place in a row" with scenarios {
+  with_tool(() => {
+    write_easy_viewing(5)
+    write_fine_trace()
+    write_file("a.csv", "time,action,position\n2,pause,\n9003.005,resume,\n")
+    expect from_first_trace(
+      "v.csv t.csv --viewer a.csv --max-buffer 4000ms --every 20ms --laps 1000"
+    ) == """
+      Trace: t.csv, 500 starts, 1,000 laps
+
+      policy                       mean startup  stalls    stalled  seek wait  switches   bitrate     watched  wasted  cut short
+      speed                             1.525 s     208  300.547 s    0.000 s       621  399 kbps  5000.000 s    0.0%          0
+      speed,abandon                     1.525 s     148  162.235 s    0.000 s       694  280 kbps  5000.000 s   10.2%          0
+      buffer,low=1,high=4               0.907 s     326  457.670 s    0.000 s       706  571 kbps  5000.000 s    0.0%          0
+      buffer,abandon,low=1,high=4       0.907 s     263  239.789 s    0.000 s       882  426 kbps  5000.000 s    7.8%          0
+      hybrid,low=1,high=4               1.132 s     241  297.311 s    0.000 s       893  343 kbps  5000.000 s    0.0%          0
+      hybrid,abandon,low=1,high=4       1.132 s     178  147.606 s    0.000 s       833  236 kbps  5000.000 s    9.5%          0
+
+      policy                       waiting   bitrate  with a stall  median stalled     90th    worst  worst start
+      buffer,abandon,low=1,high=4   12.18%  426 kbps           263         0.180 s  1.298 s  1.735 s      5.760 s
+      hybrid,abandon,low=1,high=4   12.49%  236 kbps           178         0.000 s  0.884 s  1.738 s      5.320 s
+      hybrid,low=1,high=4           14.73%  343 kbps           241         0.000 s  1.717 s  1.739 s      5.940 s
+      buffer,low=1,high=4           15.42%  571 kbps           326         1.174 s  1.717 s  1.737 s      6.300 s
+      speed,abandon                 15.61%  280 kbps           148         0.000 s  1.147 s  2.073 s      4.660 s
+      speed                         17.54%  399 kbps           208         0.000 s  2.054 s  2.074 s      5.180 s
+
+      """
+  })
+}

@@ -118,3 +118,17 @@ expect_row 'Trace: trace.csv, 100,000 starts, 1 lap'
 head -1001 trace.csv > lap.csv
 timeout 30 "$PROGRAM" video.csv lap.csv --every 10ms --laps 1000 > out
 expect_row 'Trace: lap.csv, 100,000 starts, 1,000 laps'
+
+# Each of these takes under a second. Stepping over the rows in the pause would take 10^9 steps or more.
+echo "a long pause, from every 10 s of a day's trace"
+awk 'BEGIN { print "duration,kbps"; while (n++ < 86400) print "1," 2000 + n * 7919 % 4999 }' > day.csv
+pause_and_then() {
+  printf 'time,action,position\n100,pause,\n%s\n' "$1" > viewer.csv
+  timeout 15 "$PROGRAM" "$examples/film.csv" day.csv --viewer viewer.csv --every 10s --laps 4 > out
+}
+pause_and_then ''
+expect_row 'speed 0.360 s 691 177.202 s 0.000 s 37126 2,608 kbps 860711.153 s 0.0% 8640'
+pause_and_then '80000,resume,'
+expect_row 'speed 0.360 s 691 177.202 s 0.000 s 61647 2,581 kbps 2073600.000 s 0.0% 0'
+pause_and_then '100,quit,'
+expect_row 'speed 0.38% 2,608 kbps 691 0.000 s 0.000 s 0.556 s 34990.000 s'
