@@ -192,11 +192,38 @@ test "splitting a trace's rows changes nothing at all" (seed: u64, part: u8) {
     stretches.push(Stretch { ..stretch, duration: stretch.duration - first })
   }
 
-  whole = world.run()
-  split = World { ..world, stretches }.run()
+  expect_alike(World { ..world, stretches }.run(), world.run())
+}
+
+fn expect_alike(split: Player, whole: Player) {
   expect split.choices == whole.choices and split.history == whole.history
   expect split.buffer == whole.buffer and split.stalls == whole.stalls
   expect split.time_at_quality == whole.time_at_quality and split.switches == whole.switches
   expect (split.now, split.phase, split.startup, split.seek_wait, split.paused, split.has_quit)
     == (whole.now, whole.phase, whole.startup, whole.seek_wait, whole.paused, whole.has_quit)
+}
+
+// Each viewing has 50 million rows. If even a few were stepped through, that would go past the
+// test's limit on steps.
+test "no pause pays for its rows, once there's nothing to download" {
+  (has_latency, resumes) = (each(false, true), each(false, true))
+  rows = List.filled(50_000, Stretch { duration: 1, speed: 1_000_000 })
+  for seed in 0..200 {
+    var world = if has_latency {
+      worlds.generate_with_latency(u64(seed))
+    } else {
+      worlds.generate(u64(seed))
+    }
+
+    paused_at = seed % 50 * 250
+    world.actions.retain(timed => timed.at <= paused_at)
+    world.actions.push(viewer.TimedAction { at: paused_at, action: :pause })
+    if resumes {
+      world.actions.push(viewer.TimedAction { at: 45_000_000 + seed * 7919, action: :resume })
+    }
+
+    split = World { ..world, stretches: world.stretches + rows }
+    world.stretches.push(Stretch { duration: 50_000, speed: 1_000_000 })
+    expect_alike(split.run(laps: 1000), world.run(laps: 1000))
+  }
 }

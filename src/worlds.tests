@@ -36,9 +36,9 @@ pub fn World.video_file(self) -> Text {
 
 pub fn World.video(self) -> Video { video.parse(@video_file()) }
 
-pub fn World.run(self) -> Player {
+pub fn World.run(self, laps: routes.Laps? = none) -> Player {
   recording = Trace("", @stretches)
-  var events = Timeline(Route(recording), @actions)
+  var events = Timeline(Route(recording, laps: laps), @actions)
   player.run(Frozen.of(@video()), @policy, @settings, edit events)
 }
 
