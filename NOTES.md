@@ -18,7 +18,8 @@ None.
     Nothing carries over from another viewing, or from before its start.
 11. A worst start, given to `--start` on its trace without `--every` and with the same other options,
     shows that same stalled time.
-12. A viewing doesn't pay, in time or memory, for rows and laps that it never reaches.
+12. A viewing doesn't pay, in time or memory, for rows and laps that it never reaches, nor for those
+    that pass while it's paused with nothing to download.
 13. No byte of a request arrives before its wait is over.
 14. `--latency 0ms` changes only the traces' headings.
 15. After a quit, every downloaded byte is either played or wasted.

@@ -150,7 +150,7 @@ With `--start` or `--laps`, "the trace" below is the one that's been cut and rep
 | **`speed` picks the best quality that would keep up** at `safety` percent of the estimated speed, or else the lowest. `hybrid` picks the lowest, or one that should download in half of the buffered time. | The estimate, the buffer level, the rest of `buffer`'s and `hybrid`'s picks, and that the player requests what was picked. |
 | **No trial runs with a `high` above `--max-buffer`,** whether it was given or is a default. A request that `buffer` makes with a full buffer is for the highest quality, unless it replaces an abandoned one. | The defaults' values, that every `high` that fits is accepted, and that a policy's name reads back as that policy. |
 | **No setting is replaced by a later one.** A policy that has the same setting twice is never accepted. | That each setting is then used, and that an option that's given twice is refused. |
-| **A viewing gets just the speeds of its trace, cut and repeated,** millisecond for millisecond. It begins with a new player, so nothing carries over. | That its figures are those from a file that's cut by hand, and that it doesn't pay for rows and laps that it never reaches. |
+| **A viewing gets just the speeds of its trace, cut and repeated,** millisecond for millisecond. It begins with a new player, so nothing carries over. | That its figures are those from a file that's cut by hand, and that it doesn't pay for rows and laps that it never reaches, or that pass while it's paused with nothing to download. |
 | **The starts are evenly spaced from the first, and go on for just as long as the trace does.** Valid values of `--start`, `--every` and `--laps` are refused if, and only if, the start is too late, the laps are too long or there are too many starts. | That each start is tried once. |
 | **The ranking has every policy once,** by least waiting, then highest bitrate, then the order given. The median, 90th and worst are picked correctly from the viewings' stalled times. The worst start is that of a viewing that stalled longest, with ties going to the first trace and the earliest start. | Working out and rounding waiting and bitrate, recording each viewing's stalled time and start, filling in the table, and that a worst start gives the same time with `--start`. |
 
@@ -164,4 +164,4 @@ worst starts.
 
 A script checks the samples above, and runs a million seconds of trace against half a million
 segments, with and without a latency, which takes a few seconds and about 500 MB. It also runs 100,000
-starts, and the film from every 10 s of a day's trace, which takes about a second.
+starts, and the film from every 10 s of a day's trace, which takes about a second, even with a long pause.

@@ -4,6 +4,7 @@ import ./buffer { Buffer }
 import ./download { Attempt, Download }
 import ./network { Stretch }
 import ./policy { Decision, Policy, View }
+import ./routes { Gap }
 import ./timeline { Event, Timeline }
 import ./units { Latency, Millis, Span, Speed }
 import ./video { Video }
@@ -211,7 +212,7 @@ spec fn replay(start: Player, events: [Event]) -> Player? {
 // A policy sees only the past. Whatever the future is, the choices up to and including the
 // millisecond in which it begins are those that follow from the past alone.
 pub proof fn future_is_unseen(start: Player, past: [Event], future: [Event]) {
-  require future.first() is some(:elapse(_))
+  require future.first() is some(:elapse(_) | :idle(_))
   claim if replay(start, past) is some(present)
       and not present.is_over()
       and replay(start, past + future) is some(last) {
@@ -227,7 +228,7 @@ fn Player.follow(edit self, edit events: Timeline) {
   // A policy sees only the past. The choices up to and including this millisecond are the same
   // whatever speed comes next, however long it lasts and whatever happens after that.
   claim continues(@choices, old @choices, old @now)
-  claim if events.past.first() is some(:elapse(_)) {
+  claim if events.past.first() is some(:elapse(_) | :idle(_)) {
     continues(@choices, (old self).choices_by_now(), old @now + 1)
   }
 
@@ -239,11 +240,11 @@ fn Player.follow(edit self, edit events: Timeline) {
     invariant lived_through(self, old @speeds + timeline.speeds(events.past))
     invariant @now >= old @now and continues(@choices, old @choices, old @now)
     invariant if events.past.is_empty() { identical(self, old self) }
-    invariant if events.past.first() is some(:elapse(_)) {
+    invariant if events.past.first() is some(:elapse(_) | :idle(_)) {
       @now > old @now and continues(@choices, (old self).choices_by_now(), old @now + 1)
     }
 
-    event = events.next() else return
+    event = events.next(@is_idle()) else return
     @handle(event)
   }
 }
@@ -252,6 +253,7 @@ fn Player.handle(edit self, event: Event) {
   if @is_over() { return }
   match event {
     :elapse(stretch) => @elapse(stretch)
+    :idle(gap) => @idle(gap)
     :act(action) => @act(action)
   }
 }
@@ -272,6 +274,11 @@ pub fn Player.wasted(self) -> Int {
 }
 
 fn Player.is_draining(self) -> Bool { @phase is :playing and not @is_paused }
+
+// Until the viewer acts, it will neither play nor download, whatever the network does.
+fn Player.is_idle(self) -> Bool {
+  @is_paused and @buffer.download is none and not @is_request_due()
+}
 
 fn Player.act(edit self, action: Action) {
   // The viewer alone pauses or ends a trial early, and only a seek changes the kind of wait.
@@ -328,6 +335,17 @@ fn Player.elapse(edit self, stretch: Stretch) {
   }
 }
 
+fn Player.idle(edit self, gap: Gap) {
+  require @is_idle()
+  claim @now == old @now + gap.duration and @speeds == old @speeds + gap.speeds
+  claim @choices == old @choices and counts_waits(old self, self)
+
+  @react()  // The last download may just have ended a wait.
+  @paused += gap.duration
+  @now += gap.duration
+  @speeds = proof_only(@speeds + gap.speeds)
+}
+
 // Makes the decisions that are due now.
 fn Player.react(edit self) {
   claim @now == old @now and continues(@choices, old @choices, @now)
@@ -354,7 +372,7 @@ fn Player.react(edit self) {
 
   @update_phase()
   @reconsider()
-  if @wants_more() and @buffer.level() <= @settings.max_buffer { @request(@policy.choose(@view())) }
+  if @is_request_due() { @request(@policy.choose(@view())) }
 }
 
 fn Player.update_phase(edit self) {
@@ -382,6 +400,8 @@ fn Player.reconsider(edit self) {
 fn Player.wait_left(self) -> Span? { Span.of(@settings.latency - (try @buffer.download).elapsed) }
 
 fn Player.wants_more(self) -> Bool { @buffer.download is none and not @buffer.has_the_rest() }
+
+fn Player.is_request_due(self) -> Bool { @wants_more() and @buffer.level() <= @settings.max_buffer }
 
 fn Player.view(self) -> View {
   View {

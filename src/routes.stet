@@ -34,6 +34,8 @@ pub fn Trace.length(self) -> Span {
   @ends[@ends.size - 1]
 }
 
+fn Trace.row_at(self, position: Millis) -> Size { @ends.partition_point(end => end <= position) }
+
 pub type Laps = Int where 1 <= it <= 1000
 
 // The speed in each millisecond of the trace, if it were cut and repeated by hand.
@@ -72,7 +74,7 @@ pub fn Route.new(recording: Trace, start: Millis = 0, laps: Laps? = none) -> Rou
       recording.length() - start
     },
     position: start,
-    row: recording.ends.partition_point(end => end <= start),
+    row: recording.row_at(start),
   }
 }
 
@@ -101,4 +103,22 @@ pub fn Route.advance(edit self, until: Millis) -> Stretch {
   }
 
   Stretch { duration, speed }
+}
+
+// A part of a route whose rows were never read. Only proofs know the speed in each millisecond.
+pub type Gap { pub readonly duration: Span, pub readonly speeds: ProofOnly<List<Speed>> }
+  claim @speeds.size == @duration
+
+// Jumps to the time `until`, or to the route's end if that's sooner, over any number of rows.
+pub fn Route.skip(edit self, until: Millis) -> Gap {
+  require @now < until and @now < @length
+  claim @now == min(until, @length) and @speeds() == (old self).speeds()
+  claim result.speeds == @speeds()[old @now..@now]
+
+  end = min(until, @length)
+  gap = Gap { duration: end - @now, speeds: proof_only(@speeds()[@now..end]) }
+  @now = end
+  @position = (@start + end) % @recording.length()
+  @row = @recording.row_at(@position)
+  gap
 }

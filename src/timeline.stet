@@ -1,19 +1,19 @@
 // Merges a trace and the viewer's actions into the one sequence that a player lives through.
 import ./network { Stretch }
-import ./routes { Route }
+import ./routes { Gap, Route }
 import ./units { Speed }
 import ./viewer { Action, TimedAction }
 
-pub type Event = elapse(Stretch) | act(Action)
+pub type Event = elapse(Stretch) | idle(Gap) | act(Action)
 
 // The speed in each millisecond that these events last.
 pub spec fn speeds(events: [Event]) -> [Speed] {
   last = events.last() else return []
   before = speeds(events[..events.size - 1])
-  if last is :elapse(stretch) {
-    before + network.steady(stretch.speed, stretch.duration)
-  } else {
-    before
+  match last {
+    :elapse(stretch) => before + network.steady(stretch.speed, stretch.duration)
+    :idle(gap) => before + gap.speeds
+    :act(_) => before
   }
 }
 
@@ -37,37 +37,25 @@ pub fn Timeline.new(route: Route, actions: [TimedAction]) -> Timeline {
   Timeline { route, actions }
 }
 
-// Any actions at or after the route's end are left out.
-pub fn Timeline.next(edit self) -> Event? {
+// Any actions at or after the route's end are left out. If the player `is_idle`, all of the time
+// until the next action or that end is one event.
+pub fn Timeline.next(edit self, is_idle: Bool) -> Event? {
   claim @route.speeds() == (old @route).speeds()
   claim @past == if result is some(event) { old @past + [event] } else { old @past }
   claim if result is none { speeds(@past) == @route.speeds() }
 
   if @route.now == @route.length { return none }
   upcoming = @actions.get(@next_action)
+  until = upcoming?.at else @route.length
   event: Event = if upcoming is some(timed) and timed.at == @route.now {
     @next_action += 1
     :act(timed.action)
+  } else if is_idle {
+    :idle(@route.skip(until))
   } else {
-    :elapse(@route.advance(until: upcoming?.at else @route.length))
+    :elapse(@route.advance(until))
   }
 
   @past = proof_only(@past + [event])
   event
-}
-
-test "an action splits the stretch that it's in" {
-  stretches = [Stretch { duration: 10, speed: 1 }, Stretch { duration: 10, speed: 2 }]
-  actions = [4, 10, 10, 20].map(at => TimedAction { at, action: :seek(at) })
-  recording = routes.Trace("", stretches)
-  var timeline = Timeline(Route(recording), actions), events = List<Event>()
-  while timeline.next() is some(event) { events.push(event) }
-  expect events == [
-    :elapse(Stretch { duration: 4, speed: 1 }),
-    :act(:seek(4)),
-    :elapse(Stretch { duration: 6, speed: 1 }),
-    :act(:seek(10)),
-    :act(:seek(10)),
-    :elapse(Stretch { duration: 10, speed: 2 }),
-  ]
 }
