@@ -1114,3 +1114,56 @@ test "a long pause doesn't pay for its laps, and ends at the right place in a ro
       """
   })
 }
+
+test "a request that's cut off in its wait isn't in the estimate, but is explained" with scenarios {
+  with_tool(() => {
+    write_easy_viewing(20)
+    write_file("t.csv", "duration,kbps\n3,8000\n6,0\n30,8000\n")
+    write_file(
+      "a.csv",
+      "time,action,position\n1,seek,12\n1.1,seek,18\n1.4,seek,24\n1.701,seek,34\n",
+    )
+    expect from_first_trace(
+      "v.csv t.csv --viewer a.csv --min-buffer 2000ms --latency 300ms --lead-up 7 -p speed,window=2"
+    ) == """
+      Trace: t.csv, 0.300 s latency
+
+      policy          startup  stalls  stalled  seek wait  switches   bitrate  watched  ended by
+      speed,window=2  0.325 s       1  2.950 s    1.101 s         2  549 kbps  6.675 s     video
+
+      policy          downloaded  = played  + abandoned  + skipped  + buffered  wasted
+      speed,window=2     576,000   475,000            0    101,000           0   17.5%
+
+      Stall 1 of 1 with speed,window=2: at 6.101 s for 2.950 s
+        0.725 s  asks for segment 3 in hi (1,000 kbps), with 3.600 s buffered
+                   why: it's the best that fits in 85% of the estimated 1,379 kbps
+                   result: cut off by a seek after 0.275 s
+        1.000 s  the viewer seeks to 12.000 s
+        1.000 s  asks for segment 7 in hi (1,000 kbps), with 0.000 s buffered
+                   why: it's the best that fits in 85% of the estimated 1,379 kbps
+                   result: cut off by a seek after 0.100 s
+        1.100 s  the viewer seeks to 18.000 s
+        1.100 s  asks for segment 10 in hi (1,000 kbps), with 0.000 s buffered
+                   why: it's the best that fits in 85% of the estimated 1,379 kbps
+                   result: cut off by a seek after 0.300 s
+        1.400 s  the viewer seeks to 24.000 s
+        1.400 s  asks for segment 13 in hi (1,000 kbps), with 0.000 s buffered
+                   why: it's the best that fits in 85% of the estimated 1,379 kbps
+                   result: cut off by a seek after 0.301 s
+        1.701 s  the viewer seeks to 34.000 s
+        1.701 s  asks for segment 18 in mid (400 kbps), with 0.000 s buffered
+                   why: it's the best that fits in 85% of the estimated 1,153 kbps
+                   result: arrived after 0.400 s, at 2,000 kbps
+        2.101 s  asks for segment 19 in mid (400 kbps), with 2.000 s buffered
+                   why: it's the best that fits in 85% of the estimated 1,153 kbps
+                   result: arrived after 0.400 s, at 2,000 kbps
+        2.501 s  asks for segment 20 in hi (1,000 kbps), with 3.600 s buffered
+                   why: it's the best that fits in 85% of the estimated 2,000 kbps
+                   result: arrived after 6.550 s, at 305 kbps
+        6.101 s  the buffer runs out, with 199,000 of 250,000 bytes received
+        From 2.501 s until the stall, the network averaged 1,109 kbps.
+        Asking then for segment 20 in mid, and keeping to it, would have been in time.
+
+      """
+  })
+}

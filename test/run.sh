@@ -48,6 +48,15 @@ expect_row 'speed 33,725,333 15,377,469 0 0 18,347,864 54.4%'
 "$PROGRAM" "$examples/film.csv" trace.csv --viewer viewer.csv -p speed --max-buffer 240s > out
 grep -q ' 79.5%$' out
 
+echo "quick seeks don't make that network look slow"
+awk 'BEGIN {
+  print "time,action,position"
+  for (n = 0; n < 6; n++) print 20 + n / 5 ",seek," 100 + n * 10
+  print "41,quit,"
+}' > viewer.csv
+"$PROGRAM" "$examples/film.csv" trace.csv --viewer viewer.csv -p speed --latency 300ms > out
+tr -s ' ' < out | grep -qF ' 3.404 s 2 4,061 kbps '
+
 echo "the longest wait at the highest speed"
 printf 'duration,only\n1,1\n1,1\n' > video.csv
 printf 'duration,kbps\n100,100000000\n' > trace.csv
