@@ -91,9 +91,10 @@ fn Model.pick(self, segment: Int) -> (Int, Basis) {
     .filled_by(steps, below => below + 1)
     .count(step => (@level() - rule.low) * steps >= (rule.high - rule.low) * step)
   if rule.kind is :buffer { return (by_buffer, :level_alone) }
-  if @fetches.is_empty() { return (0, :nothing_measured) }
+  counted = @fetches.filter(past => past.ticks > @world.settings.latency)
+  if counted.is_empty() { return (0, :nothing_measured) }
 
-  recent = @fetches.last_items(rule.window)
+  recent = counted.last_items(rule.window)
   estimate = recent.sum(past => past.bytes()) * 8000 / recent.sum(past => past.ticks)
   speed = estimate * rule.safety / 100
   by_speed = highest_in_time(@sizes(segment), @ladder.size, speed, @world.lengths[segment])
@@ -223,6 +224,11 @@ test "the player agrees with one that ticks through every millisecond" (seed: u6
   expect trial.choices.map(
     choice => (Int(choice.at), Int(choice.segment), Int(choice.decision.quality))
   ) == model.fetches.map(fetch => (fetch.at, fetch.segment, fetch.quality))
+  for at, fetch in model.fetches {
+    if fetch.basis is :nothing_measured { expect trial.choices[at].estimate is none }
+    if fetch.basis is :measured(estimate, _, _) { expect trial.choices[at].estimate == estimate }
+  }
+
   expect trial.now == model.ticks.size
   expect trial.startup == model.time_in(:waited(:startup))
   expect trial.seek_wait == model.time_in(:waited(:seek))
@@ -256,6 +262,15 @@ test "the random worlds reach every quality, and every way of losing time or byt
 test "the random latencies meet seeks, stalls and abandoning" {
   trials = List.filled_by(300, seed => worlds.generate_with_latency(u64(seed)).run())
   expect trials.count(trial => trial.buffer.ledger().abandoned > 0) >= 10
+  for past_the_wait in [0, 1] {
+    expect trials.count(trial => {
+      trial.history.any(attempt => {
+        attempt.outcome is :cut_off_by_seek
+          and attempt.download.elapsed == trial.settings.latency + past_the_wait
+      })
+    }) >= 10
+  }
+
   expect trials.count(trial => {
     trial.history.any(attempt => attempt.download.elapsed < trial.settings.latency)
   }) >= 10

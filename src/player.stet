@@ -404,6 +404,10 @@ fn Player.wants_more(self) -> Bool { @buffer.download is none and not @buffer.ha
 fn Player.is_request_due(self) -> Bool { @wants_more() and @buffer.level() <= @settings.max_buffer }
 
 fn Player.view(self) -> View {
+  // A request that never got past its wait has no place in the window, and every other one has.
+  spec measured = @history.filter(attempt => attempt.download.elapsed > @settings.latency)
+  claim result.history.last_items(@policy.window) == measured.last_items(@policy.window)
+
   View {
     segment: @buffer.video.segments[@buffer.next_segment()],
     level: @buffer.level(),

@@ -184,6 +184,7 @@ pub fn generate_session_with_latency(seed: u64) -> Session {
   var session = if seed % 4 < 2 { generate_session(seed) } else { generate_planned_session(seed) }
   delayed = generate_with_latency(seed)
   session.world.settings.latency = delayed.settings.latency
+  session.world.actions = delayed.actions
   session.gives_latency = true
   if session.policies.size > 0 {
     session.policies[0] = fitted(delayed.policy, session.world.settings.max_buffer)
@@ -239,6 +240,18 @@ pub fn generate_with_latency(seed: u64) -> World {
     world.policy = Policy { ..world.policy, abandons: true, safety: 1000 }
   }
 
+  // Quick seeks cut requests off on either side of the end of their wait.
+  latency = world.settings.latency
+  var at = dice.below(12) * 250
+  for _ in 0..[0, 0, 3, 6][dice.below(4)] {
+    at += [latency / 2, latency, latency, latency + 1][dice.below(4)]
+    world.actions.push(TimedAction {
+      at,
+      action: :seek(dice.amount(50, 250) % world.lengths.sum()),
+    })
+  }
+
+  world.actions.sort_by(timed => timed.at)
   world
 }
 
