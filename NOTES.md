@@ -23,6 +23,7 @@ None.
 13. No byte of a request arrives before its wait is over.
 14. `--latency 0ms` changes only the traces' headings.
 15. After a quit, every downloaded byte is either played or wasted.
+16. A request that never got past its wait doesn't change the speed estimate.
 
 ## Other rules
 - Times are rounded to the millisecond, with a half going up, and speeds to the bit per second.
@@ -46,8 +47,7 @@ None.
 - Within a millisecond, a segment arrives first, then the viewer acts, and then the policy chooses.
   So a segment that arrives just as it's needed isn't a stall.
 - The first segment is fetched in the lowest quality. Downloads that were abandoned or cut off count
-  toward the speed estimate, even if they never got past their wait, and time with nothing to
-  download doesn't.
+  toward the speed estimate if they got past their wait, and time with nothing to download doesn't.
 - While the player is waiting or paused, a download isn't abandoned if it should end within one
   segment's length.
 - A seek keeps the buffer if it lands in a buffered segment or the next one. Nothing is kept behind

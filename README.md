@@ -78,6 +78,9 @@ in `Trace: t.csv, 4 starts, 2 laps, 0.300 s latency`.
   A seek or a pause that keeps a download doesn't restart its wait.
 - The wait is part of a download's time, in the speed estimate and in its "result" line. With
   `--latency 250ms` at 1,600 kbps, 25,000 bytes arrive after 0.375 s, at 533 kbps.
+- A request that a seek cuts off during its wait, or just as that ends, has measured nothing. It isn't
+  in the estimate and takes no place in `window`, though explanations show it. One that got a
+  millisecond further counts, even with 0 bytes.
 - Policies aren't told the latency. With `abandon`, the first check is a second after the wait ends.
 - In an explanation, "the network averaged" is the trace's speed, waits included. "Would have been in
   time" allows for one wait, so a fast network can still have no quality that's in time.

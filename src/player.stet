@@ -2,6 +2,7 @@
 // event at a time, and all of its decisions are made in `react`, which isn't told the speed.
 import ./buffer { Buffer }
 import ./download { Attempt, Download }
+import ./meter { Meter }
 import ./network { Stretch }
 import ./policy { Decision, Policy, View }
 import ./routes { Gap }
@@ -39,7 +40,8 @@ pub type Player {
   pub readonly has_quit: Bool = false,
   pub readonly choices: List<Choice> = [],
   pub readonly history: List<Attempt> = [],  // How each choice turned out, once that's known.
-  received_at_check: Size = 0,               // What the download had when it was last reconsidered.
+  meter: Meter,
+  received_at_check: Size = 0,  // What the download had when it was last reconsidered.
   pub readonly startup: Millis = 0,
   pub readonly seek_wait: Millis = 0,
   pub readonly paused: Millis = 0,
@@ -153,6 +155,7 @@ fn Player.new(movie: Frozen<Video>, rule: Policy, settings: Settings) -> Player 
     policy: rule,
     settings,
     buffer: Buffer(movie),
+    meter: Meter(rule.window, settings.latency),
     time_at_quality: List.filled(movie.qualities.size, 0),
   }
 }
@@ -293,7 +296,9 @@ fn Player.act(edit self, action: Action) {
     :quit => @has_quit = true
     :seek(position) => {
       if @buffer.seek(position) is some(cut_off) {
-        @history.push(Attempt { download: cut_off, outcome: :cut_off_by_seek })
+        attempt = Attempt { download: cut_off, outcome: :cut_off_by_seek }
+        @history.push(attempt)
+        @meter.add(attempt)
       }
 
       // The buffer may have filled during a pause, so the phase can't say if anything was shown.
@@ -412,7 +417,7 @@ fn Player.view(self) -> View {
     segment: @buffer.video.segments[@buffer.next_segment()],
     level: @buffer.level(),
     is_draining: @is_draining(),
-    history: @history,
+    history: @meter.recent,
   }
 }
 
@@ -424,14 +429,16 @@ fn Player.request(edit self, decision: Decision) {
   }
 
   if @buffer.download is not none {
-    @history.push(Attempt { download: @buffer.abandon(), outcome: :abandoned })
+    attempt = Attempt { download: @buffer.abandon(), outcome: :abandoned }
+    @history.push(attempt)
+    @meter.add(attempt)
   }
 
   @choices.push(Choice {
     at: @now,
     segment: @buffer.next_segment(),
     level: @buffer.level(),
-    estimate: @policy.estimate(@history),
+    estimate: @policy.estimate(@meter.recent),
     decision,
   })
 
@@ -493,7 +500,9 @@ fn Player.advance(edit self, speed: Speed, duration: Span) {
   if is_before_first_byte {
     @buffer.wait(speed, duration)
   } else if @buffer.receive(speed, duration) is some(arrived) {
-    @history.push(Attempt { download: arrived, outcome: :arrived })
+    attempt = Attempt { download: arrived, outcome: :arrived }
+    @history.push(attempt)
+    @meter.add(attempt)
   }
 
   @now += duration

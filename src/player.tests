@@ -143,6 +143,16 @@ test "a download that's cut off in its wait has nothing, and the next waits in f
     == [(300, 0), (650, 25_000)]
 }
 
+test "a request counts from the first millisecond after its wait, even with nothing" {
+  (cut_at, estimate) = each((399, none), (400, none), (401, some(0)))
+  var player = start(by_speed, latency: 400)
+  player.pass(cut_at, 0)
+  player.act(:seek(8000))
+  player.pass(1, 800)
+  expect player.choices[1].estimate == estimate
+  expect (player.choices[1].decision.reason is :no_estimate) == (estimate is none)
+}
+
 test "the checks come each second after the wait, and a replacement waits too" {
   (latency, good_seconds) = (each(300, 1000, 2500), each(0, 1))
   var player = start(Policy { ..by_speed, abandons: true, safety: 1000 }, latency: latency)

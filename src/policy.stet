@@ -37,7 +37,7 @@ pub data View {
   segment: read Segment,  // The one to fetch.
   level: Millis,          // The buffered time.
   is_draining: Bool,      // Whether playback is using it up.
-  history: [Attempt],     // Oldest first.
+  history: [Attempt],     // The latest downloads that measured a speed, oldest first.
 }
 
 pub type Reason =

@@ -1,0 +1,20 @@
+// Keeps the downloads that a speed estimate is taken from, so that a policy needn't know the
+// latency.
+import ./download { Attempt }
+import ./policy { Window }
+import ./units { Latency }
+
+pub type Meter {
+  pub readonly window: Window,
+  pub readonly latency: Latency,
+  pub readonly recent: List<Attempt> = [],  // Oldest first.
+}
+
+pub fn Meter.new(window: Window, latency: Latency) -> Meter { Meter { window, latency } }
+
+// A request that never got past its wait has measured nothing.
+pub fn Meter.add(edit self, attempt: Attempt) {
+  if attempt.download.elapsed <= @latency { return }
+  if @recent.size == @window { _ = @recent.remove(0) }
+  @recent.push(attempt)
+}
