@@ -1167,3 +1167,65 @@ test "a request that's cut off in its wait isn't in the estimate, but is explain
       """
   })
 }
+
+test "a stall lists the viewer's actions up to the moment that enough has arrived" with scenarios {
+  with_tool(() => {
+    write_easy_viewing(6)
+    write_file("t.csv", "duration,kbps\n0.3,8000\n12,0\n30,8000\n")
+    write_file("a.csv", "time,action,position\n6,pause,\n10.5,resume,\n12.55,pause,\n13,resume,\n")
+    expect from_first_trace("v.csv t.csv --viewer a.csv -p speed") == """
+      Trace: t.csv
+
+      policy  startup  stalls  stalled  seek wait  switches   bitrate   watched  ended by
+      speed   0.275 s       1  3.775 s    0.000 s         2  400 kbps  12.000 s     video
+
+      policy  downloaded  = played  + abandoned  + skipped  + buffered  wasted
+      speed      600,000   600,000            0          0           0    0.0%
+
+      Stall 1 of 1 with speed: at 4.275 s for 3.775 s
+         0.000 s  asks for segment 1 in lo (100 kbps), with 0.000 s buffered
+                    why: no speed has been measured yet
+                    result: arrived after 0.025 s, at 8,000 kbps
+         0.025 s  asks for segment 2 in hi (1,000 kbps), with 2.000 s buffered
+                    why: it's the best that fits in 85% of the estimated 8,000 kbps
+                    result: arrived after 0.250 s, at 8,000 kbps
+         0.275 s  asks for segment 3 in hi (1,000 kbps), with 4.000 s buffered
+                    why: it's the best that fits in 85% of the estimated 8,000 kbps
+                    result: arrived after 12.250 s, at 163 kbps
+         4.275 s  the buffer runs out, with 25,000 of 250,000 bytes received
+         6.000 s  the viewer pauses
+        10.500 s  the viewer resumes
+        12.550 s  the viewer pauses
+        From 0.275 s until the stall, the network averaged 50 kbps.
+        Asking then for segment 3 in lo, and keeping to it, would have been in time.
+
+      """
+  })
+}
+
+test "a seek that ends a stall is the last action listed" with scenarios {
+  with_tool(() => {
+    write_easy_viewing(8)
+    write_file("t.csv", "duration,kbps\n0.3,8000\n12,0\n30,8000\n")
+    write_file("a.csv", "time,action,position\n5,seek,4.5\n5,pause,\n6,resume,\n")
+    expect from_first_trace("v.csv t.csv --viewer a.csv --lead-up 1 -p speed") == """
+      Trace: t.csv
+
+      policy  startup  stalls  stalled  seek wait  switches   bitrate   watched  ended by
+      speed   0.275 s       1  0.725 s    6.575 s         2  303 kbps  15.500 s     video
+
+      policy  downloaded  = played  + abandoned  + skipped  + buffered  wasted
+      speed      650,000   650,000            0          0           0    0.0%
+
+      Stall 1 of 1 with speed: at 4.275 s for 0.725 s
+        0.275 s  asks for segment 3 in hi (1,000 kbps), with 4.000 s buffered
+                   why: it's the best that fits in 85% of the estimated 8,000 kbps
+                   result: arrived after 12.250 s, at 163 kbps
+        4.275 s  the buffer runs out, with 25,000 of 250,000 bytes received
+        5.000 s  the viewer seeks to 4.500 s
+        From 0.275 s until the stall, the network averaged 50 kbps.
+        Asking then for segment 3 in lo, and keeping to it, would have been in time.
+
+      """
+  })
+}

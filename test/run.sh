@@ -30,6 +30,12 @@ sed -n '/^Part of what that prints/,/^With several/s/^    //p' "$examples/../REA
 [ -s shown ]
 if grep -vxFf out shown; then echo "those lines aren't printed"; exit 1; fi
 
+echo "a pause during the tunnel's stall"
+printf 'time,action,position\n20,seek,60\n75,pause,\n85,resume,\n' > viewer.csv
+"$PROGRAM" "$examples/film.csv" "$examples/tunnel.csv" --viewer viewer.csv -p speed > out
+printf '  %s\n' '75.000 s  the viewer pauses' '85.000 s  the viewer resumes' > shown
+grep -A2 '70.639 s  the buffer runs out' out | tail -2 | cmp - shown
+
 echo "the ranking that README.md shows"
 "$PROGRAM" "$examples/film.csv" "$examples/tunnel.csv" --every 10s --laps 2 > out
 sed -n '/^That ranking begins/,/^- /s/^    //p' "$examples/../README.md" > shown
