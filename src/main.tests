@@ -1229,3 +1229,12 @@ test "a seek that ends a stall is the last action listed" with scenarios {
       """
   })
 }
+
+test "whatever the viewer does in a stall, the report is the slow player's" (seed: u64)
+    with scenarios {
+  session = worlds.generate_impatient_session(seed)
+  scenarios.run(main, autostart: false, files: [], () => {
+    expect run_command(set_up(session))
+      == CommandResult { exit_code: 0, stdout: model_report.report(session) }
+  })
+}

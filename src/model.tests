@@ -24,7 +24,13 @@ pub type Basis =
   | slowed_to(speed: Int)
 
 // `received` is what the last of those fetches had when the stall began.
-pub data Stop { at: Int, length: Int = 0, fetches_before: Int, received: Int }
+pub data Stop {
+  at: Int,
+  length: Int = 0,
+  fetches_before: Int,
+  received: Int,
+  refilled_at: Int? = none,  // When enough had arrived to play again, if that's what ended it.
+}
 
 pub type Wait = startup | seek | stall
 
@@ -142,7 +148,11 @@ fn Model.tick(edit self, speed: Int) {
     @stalls.push(Stop { at: @ticks.size, fetches_before: @fetches.size, received })
   }
 
-  if @level() >= @world.settings.min_buffer or @needed() is none { @wait = none }
+  if @level() >= @world.settings.min_buffer or @needed() is none {
+    if @wait == :stall { @stalls[@stalls.size - 1].refilled_at = @ticks.size }
+    @wait = none
+  }
+
   if @is_loading() {
     if @world.policy.abandons { @maybe_abandon() }
   } else if @needed() is some(segment) and @level() <= @world.settings.max_buffer {

@@ -2,7 +2,7 @@
 // program's code, not even to print a number, so that a slip there can't be made here too.
 import ./model { Fetch, Model, Stop }
 import ./policy { Kind, Policy }
-import ./viewer { Action }
+import ./viewer { Action, TimedAction }
 import ./worlds { Column, Session, World, thousandths }
 
 pub fn report(session: Session) -> Text {
@@ -264,9 +264,27 @@ fn story(trial: Model, stall: Stop, shown: [Fetch]) -> Text {
     lines.push(("", "  result: {outcome(fetch)}"))
   }
 
-  end = seconds(stall.at)
-  lines.push((end, "the buffer runs out, with {progress(stall.received, shown[shown.size - 1])}"))
-  lines.map(((time, line)) => "  {time.pad_start(end.size)}  {line}\n").join("")
+  late = progress(stall.received, shown[shown.size - 1])
+  lines.push((seconds(stall.at), "the buffer runs out, with {late}"))
+  for timed in during(trial, stall) {
+    lines.push((seconds(timed.at), "the viewer {deed(timed.action)}"))
+  }
+
+  width = lines[lines.size - 1].0.size
+  lines.map(((time, line)) => "  {time.pad_start(width)}  {line}\n").join("")
+}
+
+fn during(trial: Model, stall: Stop) -> List<TimedAction> {
+  trace_end = worlds.length_of(trial.world.stretches)
+  var listed = List<TimedAction>()
+  for timed in trial.world.actions {
+    if timed.at <= stall.at or timed.at > (stall.refilled_at else trace_end) { continue }
+    if timed.at == trace_end { continue }
+    listed.push(timed)
+    if timed.action is :seek(_) | :quit { break }
+  }
+
+  listed
 }
 
 fn deed(action: Action) -> Text {
@@ -274,7 +292,7 @@ fn deed(action: Action) -> Text {
     :seek(position) => "seeks to {seconds(position)}"
     :pause => "pauses"
     :resume => "resumes"
-    :quit => panic("nothing stalls after the viewer quits")
+    :quit => "quits"
   }
 }
 
@@ -407,4 +425,23 @@ test "the planned sessions reach every kind of heading and worst start" {
     " in trace1",
   ]
   expect phrases.filter(phrase => reports.count(text => text.contains(phrase)) < 5) == []
+}
+
+test "the impatient viewers do everything in a stall, and at the moment that it ends" {
+  var within = List<Text>(), at_the_end = List<Text>()
+  for seed in 0..300 {
+    trial = model.play(worlds.generate_impatient_session(u64(seed)).world)
+    for stall in trial.stalls {
+      for timed in during(trial, stall) {
+        edit found = if timed.at == stall.refilled_at { at_the_end } else { within }
+        found.push(deed(timed.action))
+      }
+    }
+  }
+
+  for verb in ["seeks", "pauses", "resumes", "quits"] {
+    expect within.count(text => text.starts_with(verb)) >= 5
+  }
+
+  expect at_the_end.size >= 5
 }

@@ -47,6 +47,25 @@ pub fn World.speeds(self) -> List<Int> {
   @stretches.flat_map(stretch => List.filled(stretch.duration, Int(stretch.speed)))
 }
 
+// Adds actions in and around one of its stalls, where random times would seldom fall. The stall is
+// found with the real player, which only decides what's tried.
+pub fn World.with_actions_in_a_stall(self, seed: u64) -> World {
+  var dice = Dice { rng: random.new(seed), is_round: false }, world = copy self
+  trial = @run()
+  if trial.stalls.is_empty() { return world }
+
+  stall = trial.stalls[dice.below(trial.stalls.size)]
+  for _ in 0..1 + dice.below(4) {
+    end = stall.at + stall.length
+    at = [stall.at + dice.below(stall.length + 1), end - 1, end, end, end + 1][dice.below(5)]
+    actions: List<Action> = [:pause, :pause, :resume, :quit, :seek(dice.below(@lengths.sum()))]
+    world.actions.push(TimedAction { at, action: actions[dice.below(5)] })
+  }
+
+  world.actions.sort_by(timed => timed.at)
+  world
+}
+
 // What one run of the command is given. The traces and policies take the place of the world's own.
 pub data Session {
   world: World,
@@ -191,6 +210,20 @@ pub fn generate_session_with_latency(seed: u64) -> Session {
   }
 
   session
+}
+
+// One trace and one policy, with a viewer who acts during a stall if there is one.
+pub fn generate_impatient_session(seed: u64) -> Session {
+  calm = if seed % 4 < 2 { generate(seed) } else { generate_with_latency(seed) }
+  world = calm.with_actions_in_a_stall(~seed)
+  Session {
+    world,
+    traces: [world.stretches],
+    policies: [world.policy],
+    lead_up: none,
+    is_summary: false,
+    gives_latency: true,
+  }
 }
 
 type Dice { rng: random.Rng, is_round: Bool }
