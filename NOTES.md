@@ -68,7 +68,8 @@ None.
   printed, with `-` counting as 0, and then in the order given. A tie for the worst start goes to the
   trace that was given first, and then to the earliest start.
 - Actions that are out of order, or a seek to the video's end or beyond, are refused. Actions after
-  the trial has ended are ignored, and so are a second pause and a resume with no pause.
+  the trial has ended are ignored, and so are a second pause and a resume with no pause, though an
+  explanation lists those two like any other action.
 - `--help` prints the help however often it's given.
 - A setting that a policy wouldn't use is refused, and so is a video whose only quality is "kbps",
   which is taken for a trace.

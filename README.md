@@ -28,6 +28,10 @@ Part of what that prints:
       From 51.261 s until the stall, the network averaged 441 kbps.
       Asking then for segment 28 in 480p, and keeping to it, would have been in time.
 
+An explanation also lists what the viewer did, both among those choices and during the stall. A seek
+or a quit that ends the stall is the last action listed. Otherwise the list goes up to and including
+the millisecond in which enough has arrived to play again, even if the player is paused.
+
 With several traces it ends with totals for each policy. Their last column, "cut short", counts the
 trials that ran out of trace, and so may have had more stalls to come. Those trials still count in the
 other totals. `--summary` leaves out the explanations.
@@ -137,7 +141,7 @@ The rules rely on some jobs that are only tested:
 - reading the files and most of the options, and putting the qualities in order
 - handing each of the viewer's actions to the player, once and at its time
 - counting switches, working out bitrates, and adding up several viewings
-- wording the explanations, and all printing
+- wording the explanations, choosing the actions that they list, and all printing
 
 With `--start` or `--laps`, "the trace" below is the one that's been cut and repeated.
 

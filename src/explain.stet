@@ -85,12 +85,12 @@ fn heading(trial: Player, number: Size) -> Text {
 
 type Entry { at: Int, lines: List<Text> }
 
-// The choices from `first` on, and what the viewer did among them.
+// The choices from `first` on, and what the viewer did among them and then during the stall.
 fn story(trial: Player, stall: Stall, first: Size, actions: [TimedAction]) -> Text {
   movie = trial.buffer.video.value
   from = actions.partition_point(timed => timed.at < trial.choices[first].at)
   to = actions.partition_point(timed => timed.at <= stall.at)
-  var entries = actions[from..to].map(timed => Entry { at: timed.at, lines: [deed(timed.action)] })
+  var entries = actions[from..to].map(action_entry)
   for index in first..stall.choices_before {
     choice = trial.choices[index]
     lines: List<Text> = [
@@ -104,6 +104,7 @@ fn story(trial: Player, stall: Stall, first: Size, actions: [TimedAction]) -> Te
   // The sort is stable, so an action stays ahead of the choice that it caused.
   entries.sort_by(entry => entry.at)
   entries.push(Entry { at: stall.at, lines: ["the buffer runs out, with {progress(stall.late)}"] })
+  entries.append(stall.actions.map(action_entry))
 
   var rows = List<List<Text>>()
   for entry in entries {
@@ -114,6 +115,8 @@ fn story(trial: Player, stall: Stall, first: Size, actions: [TimedAction]) -> Te
 
   unicode.format_table(rows, [:left, :right])
 }
+
+fn action_entry(timed: TimedAction) -> Entry { Entry { at: timed.at, lines: [deed(timed.action)] } }
 
 fn deed(action: Action) -> Text {
   match action {

@@ -52,6 +52,7 @@ test "a tunnel that nothing would have got through, with every try at the late s
                  result: still downloading when the trial ended
       3.000 s  the viewer resumes
       5.250 s  the buffer runs out, with 0 of 25,000 bytes received
+      6.000 s  the viewer pauses
       From 1.250 s until the stall, the network averaged 0 kbps.
       No quality of segment 3 would have arrived in time.
 

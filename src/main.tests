@@ -131,7 +131,7 @@ test "the buffer is as large as the options say, or else from 4 to 30 seconds" w
   })
 }
 
-test "an explanation shows what the viewer did before the stall" with scenarios {
+test "an explanation shows what the viewer did before and during the stall" with scenarios {
   with_tool(() => {
     write_file("viewer.csv", "time,action,position\n2,pause,\n3,resume,\n4,seek,0\n9,quit,\n")
     lines = rows("video.csv tunnel.csv -p speed --viewer viewer.csv", "")
@@ -139,6 +139,7 @@ test "an explanation shows what the viewer did before the stall" with scenarios 
       "2.000 s the viewer pauses",
       "3.000 s the viewer resumes",
       "4.000 s the viewer seeks to 0.000 s",
+      "9.000 s the viewer quits",
     ]
   })
 }

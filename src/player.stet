@@ -9,7 +9,7 @@ import ./routes { Gap }
 import ./timeline { Event, Timeline }
 import ./units { Latency, Millis, Span, Speed }
 import ./video { Video }
-import ./viewer { Action }
+import ./viewer { Action, TimedAction }
 
 pub data Settings {
   min_buffer: Span,      // Playback starts or resumes when this much is buffered.
@@ -28,6 +28,7 @@ pub data Stall {
   length: Millis = 0,
   late: Download,  // As it was when the buffer ran out.
   choices_before: Size,
+  actions: List<TimedAction> = [],  // What the viewer did during it, including what ended it.
 }
 
 pub type Player {
@@ -289,6 +290,10 @@ fn Player.act(edit self, action: Action) {
   claim @has_quit == (action is :quit or old @has_quit)
   spec wait = if old @on_screen is none { Phase.starting } else { Phase.seeking }
   claim @phase == if action is :seek(_) { wait } else { old @phase }
+
+  if @phase is :stalled {
+    @stalls[@stalls.size - 1].actions.push(TimedAction { at: @now, action })
+  }
 
   match action {
     :pause => @is_paused = true
