@@ -201,6 +201,9 @@ fn Model.run(edit self) {
     if @has_quit { return }
     @tick(speed)
   }
+
+  if @segment_at(@position) is none { return }
+  @has_quit = actions.any(timed => timed.at == @ticks.size and timed.action is :quit)
 }
 
 pub fn play(world: World) -> Model {

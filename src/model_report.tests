@@ -279,7 +279,7 @@ fn during(trial: Model, stall: Stop) -> List<TimedAction> {
   var listed = List<TimedAction>()
   for timed in trial.world.actions {
     if timed.at <= stall.at or timed.at > (stall.refilled_at else trace_end) { continue }
-    if timed.at == trace_end { continue }
+    if timed.at == trace_end and timed.action is not :quit { continue }
     listed.push(timed)
     if timed.action is :seek(_) | :quit { break }
   }

@@ -39,6 +39,14 @@ fn Study.trials_on(self, recording: Trace, start: Millis) -> List<Player> {
       and player.lived_through(trial, recording.cut(start, @plan.laps))
   }
 
+  // No quit is missed, up to and including the moment that the trace runs out.
+  spec length = recording.cut(start, @plan.laps).size
+  claim every trial in result {
+    every timed in @actions {
+      if timed.action is :quit and timed.at <= length { trial.is_over() and trial.now <= timed.at }
+    }
+  }
+
   @policies.map(rule => {
     var events = Timeline(Route(recording, start, @plan.laps), @actions)
     player.run(@video, rule, @settings, edit events)

@@ -47,25 +47,6 @@ pub fn World.speeds(self) -> List<Int> {
   @stretches.flat_map(stretch => List.filled(stretch.duration, Int(stretch.speed)))
 }
 
-// Adds actions in and around one of its stalls, where random times would seldom fall. The stall is
-// found with the real player, which only decides what's tried.
-pub fn World.with_actions_in_a_stall(self, seed: u64) -> World {
-  var dice = Dice { rng: random.new(seed), is_round: false }, world = copy self
-  trial = @run()
-  if trial.stalls.is_empty() { return world }
-
-  stall = trial.stalls[dice.below(trial.stalls.size)]
-  for _ in 0..1 + dice.below(4) {
-    end = stall.at + stall.length
-    at = [stall.at + dice.below(stall.length + 1), end - 1, end, end, end + 1][dice.below(5)]
-    actions: List<Action> = [:pause, :pause, :resume, :quit, :seek(dice.below(@lengths.sum()))]
-    world.actions.push(TimedAction { at, action: actions[dice.below(5)] })
-  }
-
-  world.actions.sort_by(timed => timed.at)
-  world
-}
-
 // What one run of the command is given. The traces and policies take the place of the world's own.
 pub data Session {
   world: World,
@@ -190,12 +171,19 @@ pub fn generate_planned_session(seed: u64) -> Session {
   // That's up to a dozen starts or so, since the slow player has to watch from each.
   interval =
     (lengths.sum() / (1 + dice.below(12)) + 1).round_up(if dice.is_round { 250 } else { 1 })
-  Session {
+  var planned = Session {
     ..session,
     start: if dice.below(3) == 0 { none } else { dice.amount(100, 250) % lengths[0] },
     interval: if dice.below(2) == 0 { none } else { interval },
     laps: if dice.below(2) == 0 { none } else { 1 + dice.below(3) },
   }
+
+  if dice.below(2) == 0 {
+    end = length_of(cut_by_hand(planned.traces[0], planned.start else 0, planned.laps))
+    planned.world.add_actions(edit dice, [end - 1, end, end, end, end + 1])
+  }
+
+  planned
 }
 
 // A session with --latency, and half of the time with those other options too.
@@ -214,8 +202,16 @@ pub fn generate_session_with_latency(seed: u64) -> Session {
 
 // One trace and one policy, with a viewer who acts during a stall if there is one.
 pub fn generate_impatient_session(seed: u64) -> Session {
-  calm = if seed % 4 < 2 { generate(seed) } else { generate_with_latency(seed) }
-  world = calm.with_actions_in_a_stall(~seed)
+  var dice = Dice { rng: random.new(~seed), is_round: false }
+  var world = if seed % 4 < 2 { generate(seed) } else { generate_with_latency(seed) }
+
+  // The stall is found with the real player, which only decides what's tried.
+  if dice.rng.choice(world.run().stalls) is some(stall) {
+    end = stall.at + stall.length
+    inside = List.filled_by(2, _ => stall.at + dice.below(stall.length + 1))
+    world.add_actions(edit dice, inside + [end - 1, end, end, end + 1])
+  }
+
   Session {
     world,
     traces: [world.stretches],
@@ -311,4 +307,14 @@ fn random_actions(edit dice: Dice, video_length: Int) -> List<TimedAction> {
   })
 
   actions.sorted_by(timed => timed.at)
+}
+
+// A few more actions of any kind, at times that chance would seldom pick.
+fn World.add_actions(edit self, edit dice: Dice, times: [Int]) {
+  for _ in 0..1 + dice.below(4) {
+    actions: List<Action> = [:pause, :pause, :resume, :quit, :seek(dice.below(@lengths.sum()))]
+    @actions.push(TimedAction { at: times[dice.below(times.size)], action: actions[dice.below(5)] })
+  }
+
+  @actions.sort_by(timed => timed.at)
 }
