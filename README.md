@@ -99,7 +99,9 @@ Each is a CSV file, with times in seconds. The ones in examples/ are made up.
 | `--viewer` | `time,action,position` | `20,seek,60`, `115,pause,`, `125,resume,` or `215,quit,` |
 
 An action's time counts from the viewing's start, and a seek's position is in the video. A trial stops
-when the video ends, the viewer quits or the trace runs out, and "ended by" says which.
+when the video ends, the viewer quits or the trace runs out, and "ended by" says which. A quit at the
+very moment that the trace runs out counts, unless the video ends then too. Other actions at that
+moment are ignored, and aren't listed.
 
 ## The policies
 With no `-p`, all three are tried, each with and without `abandon`.

@@ -37,14 +37,20 @@ pub fn Timeline.new(route: Route, actions: [TimedAction]) -> Timeline {
   Timeline { route, actions }
 }
 
-// Any actions at or after the route's end are left out. If the player `is_idle`, all of the time
-// until the next action or that end is one event.
+// At the route's end only a quit counts, and later actions are left out. If the player `is_idle`,
+// all of the time until the next action or that end is one event.
 pub fn Timeline.next(edit self, is_idle: Bool) -> Event? {
   claim @route.speeds() == (old @route).speeds()
   claim @past == if result is some(event) { old @past + [event] } else { old @past }
   claim if result is none { speeds(@past) == @route.speeds() }
 
-  if @route.now == @route.length { return none }
+  while @route.now == @route.length {
+    timed = try @actions.get(@next_action)
+    if timed.at > @route.now { return none }
+    if timed.action is :quit { break }
+    @next_action += 1
+  }
+
   upcoming = @actions.get(@next_action)
   until = upcoming?.at else @route.length
   event: Event = if upcoming is some(timed) and timed.at == @route.now {
