@@ -10,6 +10,10 @@ pub type Meter {
   pub readonly recent: List<Attempt> = [],  // Oldest first.
 }
 
+pub spec fn measured(history: [Attempt], latency: Int) -> [Attempt] {
+  history.filter(attempt => attempt.download.elapsed > latency)
+}
+
 pub fn Meter.new(window: Window, latency: Latency) -> Meter { Meter { window, latency } }
 
 // A request that never got past its wait has measured nothing.

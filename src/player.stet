@@ -117,6 +117,10 @@ pub type Player {
     }
   }
 
+  // A request that never got past its wait doesn't change what the speed is estimated from.
+  claim @meter.window == @policy.window and @meter.latency == @settings.latency
+  claim @meter.recent == meter.measured(@history, @settings.latency).last_items(@policy.window)
+
   // A stall keeps the latest download, unfinished, as it was at that time.
   claim every stall in @stalls {
     @choices.get(stall.choices_before - 1) is some(latest)

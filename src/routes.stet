@@ -34,7 +34,12 @@ pub fn Trace.length(self) -> Span {
   @ends[@ends.size - 1]
 }
 
-fn Trace.row_at(self, position: Millis) -> Size { @ends.partition_point(end => end <= position) }
+fn Trace.row_at(self, position: Millis) -> Size {
+  require position < @length()
+  claim result < @ends.size and 0 < @ends[result] - position <= @stretches[result].duration
+
+  @ends.partition_point(end => end <= position)
+}
 
 pub type Laps = Int where 1 <= it <= 1000
 
