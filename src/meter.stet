@@ -10,6 +10,7 @@ pub type Meter {
   pub readonly recent: List<Attempt> = [],  // Oldest first.
 }
 
+// The requests that got past their wait.
 pub spec fn measured(history: [Attempt], latency: Int) -> [Attempt] {
   history.filter(attempt => attempt.download.elapsed > latency)
 }

@@ -172,7 +172,9 @@ pub fn run(
   edit events: Timeline,
 ) -> Player {
   proved require rule.fits_in(settings.max_buffer) and events.past.is_empty()
+  proved require events.is_before_quits()
   claim result.policy == rule and result.settings == settings
+  claim heeded_quits(result, (old events).actions, (old events).route.length)
   claim lived_through(result, (old events).route.speeds())
 
   // It never looks ahead: it ends up just as a new one that's told a single event at a time.
@@ -188,6 +190,13 @@ pub spec fn lived_through(trial: Player, speeds: [Speed]) -> Bool {
   trial.now <= speeds.size
     and trial.speeds == speeds[..trial.now]
     and (trial.now == speeds.size or trial.is_over())
+}
+
+// The trial didn't go on after any quit, up to and including the moment that its trace ran out.
+pub spec fn heeded_quits(trial: Player, actions: [TimedAction], length: Int) -> Bool {
+  every timed in actions {
+    if timed.action is :quit and timed.at <= length { trial.is_over() and trial.now <= timed.at }
+  }
 }
 
 // `choices` begins with `earlier`, and none of the rest were made before the time `from`.
@@ -231,7 +240,8 @@ pub proof fn future_is_unseen(start: Player, past: [Event], future: [Event]) {
 }
 
 fn Player.follow(edit self, edit events: Timeline) {
-  proved require events.past.is_empty()
+  proved require events.past.is_empty() and events.is_before_quits() and @now == 0
+  claim heeded_quits(self, (old events).actions, (old events).route.length)
 
   // A policy sees only the past. The choices up to and including this millisecond are the same
   // whatever speed comes next, however long it lasts and whatever happens after that.
@@ -247,6 +257,12 @@ fn Player.follow(edit self, edit events: Timeline) {
     invariant replay(old self, events.past) is some(told) and identical(self, told)
     invariant lived_through(self, old @speeds + timeline.speeds(events.past))
     invariant @now >= old @now and continues(@choices, old @choices, old @now)
+    invariant events.is_before_quits() or @is_over()
+    invariant @now <= events.route.now
+    invariant every timed in events.actions {
+      if timed.action is :quit { @now <= timed.at }
+    }
+
     invariant if events.past.is_empty() { identical(self, old self) }
     invariant if events.past.first() is some(:elapse(_) | :idle(_)) {
       @now > old @now and continues(@choices, (old self).choices_by_now(), old @now + 1)
@@ -419,7 +435,7 @@ fn Player.is_request_due(self) -> Bool { @wants_more() and @buffer.level() <= @s
 
 fn Player.view(self) -> View {
   // A request that never got past its wait has no place in the window, and every other one has.
-  spec measured = @history.filter(attempt => attempt.download.elapsed > @settings.latency)
+  spec measured = meter.measured(@history, @settings.latency)
   claim result.history.last_items(@policy.window) == measured.last_items(@policy.window)
 
   View {

@@ -37,14 +37,7 @@ fn Study.trials_on(self, recording: Trace, start: Millis) -> List<Player> {
     trial.policy == @policies[at]
       and trial.settings == @settings
       and player.lived_through(trial, recording.cut(start, @plan.laps))
-  }
-
-  // No quit is missed, up to and including the moment that the trace runs out.
-  spec length = recording.cut(start, @plan.laps).size
-  claim every trial in result {
-    every timed in @actions {
-      if timed.action is :quit and timed.at <= length { trial.is_over() and trial.now <= timed.at }
-    }
+      and player.heeded_quits(trial, @actions, recording.cut(start, @plan.laps).size)
   }
 
   @policies.map(rule => {

@@ -21,7 +21,7 @@ pub spec fn speeds(events: [Event]) -> [Speed] {
 // the rest.
 pub type Timeline {
   pub readonly route: Route,
-  actions: [TimedAction],
+  pub readonly actions: [TimedAction],
   next_action: Size = 0,
   pub readonly past: ProofOnly<List<Event>> = proof_only([]),
 }
@@ -29,7 +29,14 @@ pub type Timeline {
   claim speeds(@past) == @route.speeds()[..@route.now]
 
   claim viewer.is_in_order(@actions)
-  claim if @actions.get(@next_action) is some(timed) { @route.now <= timed.at }
+  claim every index in @next_action..@actions.size { @route.now <= @actions[index].at }
+
+// Every quit is still to come.
+pub spec fn Timeline.is_before_quits(self) -> Bool {
+  every index, timed in @actions {
+    if timed.action is :quit { index >= @next_action }
+  }
+}
 
 pub fn Timeline.new(route: Route, actions: [TimedAction]) -> Timeline {
   proved require route.now == 0 and viewer.is_in_order(actions)
@@ -43,6 +50,13 @@ pub fn Timeline.next(edit self, is_idle: Bool) -> Event? {
   claim @route.speeds() == (old @route).speeds()
   claim @past == if result is some(event) { old @past + [event] } else { old @past }
   claim if result is none { speeds(@past) == @route.speeds() }
+
+  // No quit is passed over, unless it's after the route's end.
+  claim @actions == old @actions
+  claim if (old self).is_before_quits() and result is not some(:act(:quit)) { @is_before_quits() }
+  claim if result is none {
+    every index in @next_action..@actions.size { @actions[index].at > @route.length }
+  }
 
   while @route.now == @route.length {
     timed = try @actions.get(@next_action)
