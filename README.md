@@ -141,7 +141,7 @@ checked at run time, and it isn't proved that those checks never fail.
 
 The rules rely on some jobs that are only tested:
 - reading the files and most of the options, and putting the qualities in order
-- handing each of the viewer's actions to the player, once and at its time
+- handing each of the viewer's actions to the player, once and at its time, apart from missing no quit
 - counting switches, working out bitrates, and adding up several viewings
 - wording the explanations, choosing the actions that they list, and all printing
 
@@ -154,6 +154,8 @@ With `--start` or `--laps`, "the trace" below is the one that's been cut and rep
 | **No byte of a request arrives before its wait is over.** Every request waits for the same latency, counted from when it was made, whatever the viewer does. A download can only be abandoned 1, 2, 3 or more whole seconds after that wait. | That a latency of 0 changes only the headings, that `abandon` never misses a check, and that the estimate and the "result" line include the wait. |
 | **Downloaded bytes equal played, abandoned, skipped and buffered bytes exactly.** They're the sum of what each download received. A segment's bytes are played when it's first shown, the abandoned bytes are just those of the downloads that a policy gave up, and the wasted bytes are all that are neither played nor buffered, unless the viewer quit. **After a quit, every downloaded byte is either played or wasted.** | The wasted percentage. |
 | **No waiting is hidden.** Startup, playing, pauses, seek waits and stalls add up to the trial's length, which is the trace's unless the video ends or the viewer quits. Startup is all of the unpaused time before the first picture, and no more. Paused time is only counted during a pause, and seek wait between a seek and the next picture. | That playback and requests begin as soon as they're due, and which stall a millisecond belongs to. |
+| **No quit is missed.** A trial has ended by the time of any quit, even one just as the trace runs out, and so isn't counted as cut short. | That other actions at that moment are ignored, and that "ended by" is "video" if the video ends then too. |
+| **A request that never got past its wait doesn't change the speed estimate.** The estimate is taken from just the last `window` requests that did. | Working out the estimate from those. |
 | **Abandoning leaves fewer bytes to fetch,** though with a latency they may take longer. The download is replaced at once, by the same segment in a lower quality. At a check during playback, `abandon` gives up if, and only if, the download looks late and a lower quality leaves fewer bytes. | The speed and buffer level that a check uses, which lower quality it takes, and that the player acts on it. |
 | **"Would have been in time" is true of the late segment.** The quality is the highest that would have arrived by the stall, if the first try had asked for it and kept to it. If there's none, none would have. Later segments could still be late. The network's average counts all that the trace carried from that try until the stall. | Dividing for that average. |
 | **`speed` picks the best quality that would keep up** at `safety` percent of the estimated speed, or else the lowest. `hybrid` picks the lowest, or one that should download in half of the buffered time. | The estimate, the buffer level, the rest of `buffer`'s and `hybrid`'s picks, and that the player requests what was picked. |
@@ -166,10 +168,11 @@ With `--start` or `--laps`, "the trace" below is the one that's been cut and rep
 The main test runs the whole command on random files and options, with one to five qualities, up to
 three traces and up to six policies. Its output has to match, byte for byte, a report that's worked
 out from a separate player that ticks through every millisecond. A second run adds `--start`,
-`--laps` and `--every`, and gives that player traces that are cut and repeated row by row, and a third adds
-`--latency`. Those traces last under 40 seconds, with up to three laps, so the limits, the refusals and
-exact ties have fixed tests. Random viewings are also rerun with a different future, and from their
-worst starts.
+`--laps` and `--every`, and gives that player traces that are cut and repeated row by row. A third
+adds `--latency` and quick seeks, and in a fourth the viewer acts during a stall. Those traces last under
+40 seconds, with up to three laps, so the limits, the refusals and exact ties have fixed tests. Random
+viewings are also rerun with a different future, from their worst starts, and with a pause over millions
+of rows.
 
 A script checks the samples above, and runs a million seconds of trace against half a million
 segments, with and without a latency, which takes a few seconds and about 500 MB. It also runs 100,000

@@ -1,4 +1,5 @@
 # Reviews
+The slow run and cases 2, 4, 6 and 8 below have since been fixed. Cases 1, 3, 5, 7 and 9 are open.
 
 ## 2027-01-09, at cb1a05b (after `--latency`)
 **No bug was found.**
