@@ -1,35 +1,20 @@
 // These tests run the real main on a simulated machine.
 import server/scenarios { CommandResult, run_command, write_file }
+import ./command/helpers {
+  cells, fast_network, fine_trace, journey, refusal, report_of, set_up, three_qualities, with_tool,
+  write_tunnel_samples,
+}
 import ./model_report
 import ./worlds { Session }
 
-// Five segments of two seconds, at 100 and 400 kbps.
-fn with_tool(scene: fn()) {
-  scenarios.run(main, autostart: false, files: [], () => {
-    write_file("video.csv", "duration,low,high\n{"2,25000,100000\n".repeat(5)}")
-    write_file("tunnel.csv", "duration,kbps\n1.25,800\n10,0\n60,800\n")
-    write_file("short.csv", "duration,kbps\n0.1,800\n")
-    scene()
-  })
-}
-
-fn refusal(message: Str) -> CommandResult {
-  CommandResult { exit_code: 2, stderr: "buffer-trials: {message}\n" }
-}
-
-// The rows of the report that begin with `start`, without their padding.
-fn rows(command: Str, start: Str) -> List<Text> {
-  lines = run_command(command).stdout.lines().map(line => line.words().list().join(" "))
-  lines.filter(line => line.starts_with(start))
-}
-
 test "each policy is tried on the trace" with scenarios {
   with_tool(() => {
-    expect rows("video.csv tunnel.csv", "speed ") == [
+    write_tunnel_samples()
+    expect report_of("video.csv tunnel.csv").rows("speed ") == [
       "speed 1.250 s 1 7.250 s 0.000 s 2 220 kbps 10.000 s video",
       "speed 275,000 275,000 0 0 0 0.0%",
     ]
-    expect rows("video.csv tunnel.csv", "buffer ") == [
+    expect report_of("video.csv tunnel.csv").rows("buffer ") == [
       "buffer 0.500 s 0 0.000 s 0.000 s 0 100 kbps 10.000 s video",
       "buffer 125,000 125,000 0 0 0 0.0%",
     ]
@@ -38,9 +23,11 @@ test "each policy is tried on the trace" with scenarios {
 
 test "the viewer's actions are followed" with scenarios {
   with_tool(() => {
+    write_tunnel_samples()
+
     // The seek is in the tunnel, but the policy has only measured 800 kbps, and asks for high.
     write_file("viewer.csv", "time,action,position\n2,seek,8\n13,quit,\n")
-    expect rows("video.csv tunnel.csv --viewer viewer.csv", "speed ") == [
+    expect report_of("video.csv tunnel.csv --viewer viewer.csv").rows("speed ") == [
       "speed 1.250 s 0 0.000 s 10.250 s 1 250 kbps 1.500 s viewer",
       "speed 225,000 125,000 0 100,000 0 44.4%",
     ]
@@ -49,13 +36,15 @@ test "the viewer's actions are followed" with scenarios {
 
 test "a trace that ends before playback starts says so" with scenarios {
   with_tool(() => {
-    expect rows("video.csv short.csv", "speed ")
+    write_tunnel_samples()
+    expect report_of("video.csv short.csv").rows("speed ")
       == ["speed >0.100 s 0 0.000 s 0.000 s 0 - 0.000 s trace", "speed 10,000 0 0 0 10,000 0.0%"]
   })
 }
 
 test "a file that can't be used is named, and nothing else is printed" with scenarios {
   with_tool(() => {
+    write_tunnel_samples()
     write_file("bad.csv", "duration,kbps\n0,5\n")
     expect run_command("video.csv tunnel.csv bad.csv")
       == refusal("bad.csv:2: the duration has to be at least 0.001 seconds")
@@ -65,6 +54,7 @@ test "a file that can't be used is named, and nothing else is printed" with scen
 
 test "buffer sizes that can't work are refused" with scenarios {
   with_tool(() => {
+    write_tunnel_samples()
     option = each("--min-buffer 31s", "--min-buffer 0s", "--max-buffer 1000001s")
     result = run_command("video.csv tunnel.csv {option}")
     expect result.exit_code == 2 and result.stderr.contains(option.cut(' ').0)
@@ -73,7 +63,8 @@ test "buffer sizes that can't work are refused" with scenarios {
 
 test "only the policies that are named are tried, with their settings" with scenarios {
   with_tool(() => {
-    expect rows("video.csv tunnel.csv -p speed,safety=40", "speed") == [
+    write_tunnel_samples()
+    expect report_of("video.csv tunnel.csv -p speed,safety=40").rows("speed") == [
       "speed,safety=40 0.500 s 0 0.000 s 0.000 s 0 100 kbps 10.000 s video",
       "speed,safety=40 125,000 125,000 0 0 0 0.0%",
     ]
@@ -84,29 +75,34 @@ test "only the policies that are named are tried, with their settings" with scen
 
 test "stalls are explained, in as much detail as is asked for" with scenarios {
   with_tool(() => {
+    write_tunnel_samples()
     command = "video.csv tunnel.csv -p speed"
-    expect rows(command, "Stall") == ["Stall 1 of 1 with speed: at 5.250 s for 7.250 s"]
-    expect rows(command, "why:").size == 3
-    expect rows("{command} --lead-up 1", "why:").size == 1
-    expect rows("{command} --summary", "Stall") == []
+    expect report_of(command).rows("Stall") == ["Stall 1 of 1 with speed: at 5.250 s for 7.250 s"]
+    expect report_of(command).rows("why:").size == 3
+    expect report_of("{command} --lead-up 1").rows("why:").size == 1
+    expect report_of("{command} --summary").rows("Stall") == []
   })
 }
 
 test "several traces are added up at the end" with scenarios {
   with_tool(() => {
+    write_tunnel_samples()
     write_file("viewer.csv", "time,action,position\n2,seek,8\n13,quit,\n")
-    expect rows("video.csv tunnel.csv tunnel.csv short.csv", "speed ").last()
+    expect report_of("video.csv tunnel.csv tunnel.csv short.csv").rows("speed ").last()
       == "speed >0.866 s 2 14.500 s 0.000 s 4 220 kbps 20.000 s 0.0% 1"
-    expect rows("video.csv tunnel.csv tunnel.csv --viewer viewer.csv", "speed ").last()
+    expect report_of("video.csv tunnel.csv tunnel.csv --viewer viewer.csv").rows("speed ").last()
       == "speed 1.250 s 0 0.000 s 20.500 s 2 250 kbps 3.000 s 44.4% 0"
   })
 }
 
 test "abandoned bytes are wasted, on each trace and in the totals" with scenarios {
   with_tool(() => {
+    write_tunnel_samples()
+
     // The third segment is given up after a second at 160 kbps, which is 20,000 bytes.
     write_file("slow.csv", "duration,kbps\n1.25,800\n60,160\n")
-    expect rows("video.csv slow.csv slow.csv -p speed,abandon", "speed,abandon ").last_items(2) == [
+    report = report_of("video.csv slow.csv slow.csv -p speed,abandon")
+    expect report.rows("speed,abandon ").last_items(2) == [
       "speed,abandon 220,000 200,000 20,000 0 0 9.1%",
       "speed,abandon 1.250 s 0 0.000 s 0.000 s 4 160 kbps 20.000 s 9.1% 0",
     ]
@@ -121,20 +117,22 @@ test "the buffer is as large as the options say, or else from 4 to 30 seconds" w
     write_file("steady.csv", "duration,kbps\n60,8\n")
     write_file("paused.csv", "time,action,position\n0,pause,\n")
     command = "fine.csv steady.csv -p speed --min-buffer 7ms --max-buffer 40ms"
-    expect rows(command, "speed ")[0].starts_with("speed 0.007 s ")
-    expect rows("{command} --viewer paused.csv", "speed ")[1] == "speed 41 0 0 0 41 0.0%"
+    expect report_of(command).rows("speed ")[0].starts_with("speed 0.007 s ")
+    expect report_of("{command} --viewer paused.csv").rows("speed ")[1] == "speed 41 0 0 0 41 0.0%"
 
     // With 30 s buffered it asks for more, and with 30.001 s it doesn't.
     write_file("edges.csv", "duration,only\n3.999,1\n0.001,1\n26,1\n0.001,1\n9,1\n")
-    expect rows("edges.csv steady.csv", "speed ")[0].starts_with("speed 0.002 s ")
-    expect rows("edges.csv steady.csv --viewer paused.csv", "speed ")[1] == "speed 4 0 0 0 4 0.0%"
+    expect report_of("edges.csv steady.csv").rows("speed ")[0].starts_with("speed 0.002 s ")
+    expect report_of("edges.csv steady.csv --viewer paused.csv").rows("speed ")[1]
+      == "speed 4 0 0 0 4 0.0%"
   })
 }
 
 test "an explanation shows what the viewer did before and during the stall" with scenarios {
   with_tool(() => {
+    write_tunnel_samples()
     write_file("viewer.csv", "time,action,position\n2,pause,\n3,resume,\n4,seek,0\n9,quit,\n")
-    lines = rows("video.csv tunnel.csv -p speed --viewer viewer.csv", "")
+    lines = report_of("video.csv tunnel.csv -p speed --viewer viewer.csv").rows()
     expect lines.filter(line => line.contains("the viewer")) == [
       "2.000 s the viewer pauses",
       "3.000 s the viewer resumes",
@@ -146,46 +144,24 @@ test "an explanation shows what the viewer did before and during the stall" with
 
 test "the buffer's sizes are rounded to the millisecond, like the times in a file" with scenarios {
   with_tool(() => {
+    write_tunnel_samples()
+
     // One segment is enough for 2 s, and 2.001 s takes two.
     command = "video.csv tunnel.csv -p speed --min-buffer"
-    expect rows("{command} 2.0004s", "speed ")[0].starts_with("speed 0.250 s ")
-    expect rows("{command} 2.0006s", "speed ")[0].starts_with("speed 1.250 s ")
+    expect report_of("{command} 2.0004s").rows("speed ")[0].starts_with("speed 0.250 s ")
+    expect report_of("{command} 2.0006s").rows("speed ")[0].starts_with("speed 1.250 s ")
 
     // The viewer never plays anything, so a second segment is only fetched if 2 s is allowed.
     write_file("paused.csv", "time,action,position\n0,pause,\n")
     paused = "{command} 1s --viewer paused.csv --max-buffer"
-    expect rows("{paused} 1.9994s", "speed ")[1] == "speed 25,000 0 0 0 25,000 0.0%"
-    expect rows("{paused} 1.9996s", "speed ")[1] == "speed 125,000 0 0 0 125,000 0.0%"
+    expect report_of("{paused} 1.9994s").rows("speed ")[1] == "speed 25,000 0 0 0 25,000 0.0%"
+    expect report_of("{paused} 1.9996s").rows("speed ")[1] == "speed 125,000 0 0 0 125,000 0.0%"
   })
-}
-
-// Writes the session's files, and returns its command line.
-fn set_up(session: Session) -> Text {
-  write_file("video.csv", session.world.video_file())
-  write_file("viewer.csv", session.world.viewer_file())
-  var command = "video.csv --viewer viewer.csv"
-  for number, stretches in session.traces {
-    write_file("trace{number}.csv", worlds.trace_file(stretches))
-    command.add(" trace{number}.csv")
-  }
-
-  settings = session.world.settings
-  for rule in session.policies {
-    command.add(" -p {worlds.policy_option(rule, settings.max_buffer)}")
-  }
-
-  if session.lead_up is some(count) { command.add(" --lead-up {count}") }
-  if session.start is some(start) { command.add(" --start {start}ms") }
-  if session.interval is some(interval) { command.add(" --every {interval}ms") }
-  if session.laps is some(laps) { command.add(" --laps {laps}") }
-  if session.gives_latency { command.add(" --latency {settings.latency}ms") }
-  if session.is_summary { command.add(" --summary") }
-  "{command} --min-buffer {settings.min_buffer}ms --max-buffer {settings.max_buffer}ms"
 }
 
 test "the report is just what the slow player would print" (seed: u64) with scenarios {
   session = worlds.generate_session(seed)
-  scenarios.run(main, autostart: false, files: [], () => {
+  with_tool(() => {
     expect run_command(set_up(session))
       == CommandResult { exit_code: 0, stdout: model_report.report(session) }
   })
@@ -193,7 +169,7 @@ test "the report is just what the slow player would print" (seed: u64) with scen
 
 test "each viewing is the slow player's, on a trace that's cut by hand" (seed: u64) with scenarios {
   session = worlds.generate_planned_session(seed)
-  scenarios.run(main, autostart: false, files: [], () => {
+  with_tool(() => {
     expect run_command(set_up(session))
       == CommandResult { exit_code: 0, stdout: model_report.report(session) }
   })
@@ -205,7 +181,7 @@ test "each limit is accepted, and anything more is refused" with scenarios {
     write_file("fastest.csv", "duration,kbps\n999999,100000000\n1,0\n")
     write_file("latest.csv", "time,action,position\n1000000,seek,999999.999\n")
     command = "most.csv fastest.csv --viewer latest.csv --max-buffer 1000000s --min-buffer 1ms"
-    expect rows("{command} -p hybrid,safety=1000,window=1000,high=1000000", "hybrid")[1]
+    expect report_of("{command} -p hybrid,safety=1000,window=1000,high=1000000").rows("hybrid")[1]
       == "hybrid,safety=1000,window=1000,high=1000000 1,000,000,000,001 1,000,000,000,000 0 0 1 0.0%"
 
     too_long = "3: the durations add up to more than 1,000,000 seconds"
@@ -237,6 +213,7 @@ test "each limit is accepted, and anything more is refused" with scenarios {
 
 test "a seek is checked against the video that was given" with scenarios {
   with_tool(() => {
+    write_tunnel_samples()
     write_file("viewer.csv", "time,action,position\n1,seek,9.999\n2,seek,10\n")
     expect run_command("video.csv tunnel.csv --viewer viewer.csv")
       == refusal("viewer.csv:3: a seek needs a position before the video's end, 10.000 s")
@@ -245,6 +222,7 @@ test "a seek is checked against the video that was given" with scenarios {
 
 test "a command with no trace, or with no lead-up, is refused" with scenarios {
   with_tool(() => {
+    write_tunnel_samples()
     (command, named) =
       each(("video.csv", "TRACE"), ("video.csv tunnel.csv --lead-up 0", "--lead-up"))
     result = run_command(command)
@@ -254,14 +232,15 @@ test "a command with no trace, or with no lead-up, is refused" with scenarios {
 
 test "a name can't send a control character to the terminal" with scenarios {
   with_tool(() => {
+    write_tunnel_samples()
     write_file("odd.csv", "duration,lo\u{1b}w,hi\u{1b}gh\n{"2,25000,100000\n".repeat(5)}")
     write_file("sl\u{1b}ow.csv", "duration,kbps\n1.25,800\n60,160\n")
-    report = run_command("odd.csv sl\u{1b}ow.csv").stdout
-    expect report.contains("Trace: sl\u{fffd}ow.csv\n")
-    expect report.contains("Asking then for segment 3 in lo\u{fffd}w,")
-    expect not report.contains("\u{1b}")
+    text = report_of("odd.csv sl\u{1b}ow.csv").text
+    expect text.contains("Trace: sl\u{fffd}ow.csv\n")
+    expect text.contains("Asking then for segment 3 in lo\u{fffd}w,")
+    expect not text.contains("\u{1b}")
 
-    ranked = report_of("odd.csv sl\u{1b}ow.csv short.csv --every 100s")
+    ranked = report_of("odd.csv sl\u{1b}ow.csv short.csv --every 100s").text
     expect ranked.contains("0.000 s in sl\u{fffd}ow.csv\n") and not ranked.contains("\u{1b}")
     refused = run_command("odd.csv sl\u{1b}ow.csv --start 100s")
     expect refused.exit_code == 2 and not refused.stderr.contains("\u{1b}")
@@ -270,53 +249,56 @@ test "a name can't send a control character to the terminal" with scenarios {
 
 test "the wait for the first picture is startup, however full the buffer was" with scenarios {
   with_tool(() => {
+    write_tunnel_samples()
+
     // The viewer opens the video paused, and then jumps to its last segment. By then `buffer` has
     // enough to start with, and `speed` doesn't.
     write_file("viewer.csv", "time,action,position\n0,pause,\n0.6,seek,8\n0.6,resume,\n")
     write_file("steady.csv", "duration,kbps\n60,800\n")
     command = "video.csv steady.csv --viewer viewer.csv"
-    expect rows(command, "speed ")[0] == "speed 1.000 s 0 0.000 s 0.000 s 0 400 kbps 2.000 s video"
-    expect rows(command, "buffer ")[0]
+    expect report_of(command).rows("speed ")[0]
+      == "speed 1.000 s 0 0.000 s 0.000 s 0 400 kbps 2.000 s video"
+    expect report_of(command).rows("buffer ")[0]
       == "buffer 0.250 s 0 0.000 s 0.000 s 0 100 kbps 2.000 s video"
 
     write_file("steady.csv", "duration,kbps\n0.6,800\n20,0\n")
-    expect rows(command, "buffer ")[0] == "buffer >20.000 s 0 0.000 s 0.000 s 0 - 0.000 s trace"
+    expect report_of(command).rows("buffer ")[0]
+      == "buffer >20.000 s 0 0.000 s 0.000 s 0 - 0.000 s trace"
   })
 }
 
 test "half a millisecond is rounded the same way in a file and in an option" with scenarios {
   with_tool(() => {
+    write_tunnel_samples()
+
     // A segment is 15 frames at 29.97 a second, and one of them is enough to start with.
     write_file("ntsc.csv", "duration,only\n{"0.5005,25000\n".repeat(4)}")
-    expect rows("ntsc.csv tunnel.csv -p speed --min-buffer 0.5005s", "speed ")[0]
-      .starts_with("speed 0.250 s ")
+    report = report_of("ntsc.csv tunnel.csv -p speed --min-buffer 0.5005s")
+    expect report.rows("speed ")[0].starts_with("speed 0.250 s ")
   })
 }
 
 test "rows that aren't whole milliseconds don't drift" with scenarios {
   with_tool(() => {
+    write_tunnel_samples()
+
     // A minute in a tunnel, sampled 30 times a second. Nothing can arrive until it's over.
     write_file("sampled.csv", "duration,kbps\n{"0.0333333333,0\n".repeat(1800)}60,800\n")
-    expect rows("video.csv sampled.csv", "buffer ")[0].starts_with("buffer 60.500 s ")
+    expect report_of("video.csv sampled.csv").rows("buffer ")[0].starts_with("buffer 60.500 s ")
 
     write_file("ntsc.csv", "duration,only\n{"0.5005,25000\n".repeat(200)}")
     write_file("viewer.csv", "time,action,position\n1,seek,100.05\n")
-    expect rows("ntsc.csv tunnel.csv --viewer viewer.csv", "Video:")
+    expect report_of("ntsc.csv tunnel.csv --viewer viewer.csv").rows("Video:")
       == ["Video: 100.100 s in 200 segments"]
   })
 }
 
-// Segments of two seconds at 100, 400 and 1,000 kbps, and a network that's fast enough for any.
-fn write_easy_viewing(segments: Int) {
-  write_file("v.csv", "duration,lo,mid,hi\n{"2,25000,100000,250000\n".repeat(segments)}")
-  write_file("t.csv", "duration,kbps\n60,8000\n")
-}
-
 test "a small buffer sets the levels that aren't given, and names show both" with scenarios {
   with_tool(() => {
-    write_easy_viewing(10)
+    write_file("v.csv", three_qualities(10))
+    write_file("t.csv", fast_network)
     command = "v.csv t.csv --summary --max-buffer 8s -p buffer -p buffer,low=5 -p buffer,high=4"
-    expect rows(command, "buffer") == [
+    expect report_of(command).rows("buffer") == [
       "buffer,low=2,high=8 0.050 s 0 0.000 s 0.000 s 2 610 kbps 20.000 s video",
       "buffer,low=5,high=8 0.050 s 0 0.000 s 0.000 s 2 580 kbps 20.000 s video",
       "buffer,low=2,high=4 0.050 s 0 0.000 s 0.000 s 1 820 kbps 20.000 s video",
@@ -329,8 +311,9 @@ test "a small buffer sets the levels that aren't given, and names show both" wit
 
 test "a small buffer sets the levels of the policies that are tried with no -p" with scenarios {
   with_tool(() => {
-    write_easy_viewing(10)
-    lines = rows("v.csv t.csv --summary --max-buffer 10003ms", "")
+    write_file("v.csv", three_qualities(10))
+    write_file("t.csv", fast_network)
+    lines = report_of("v.csv t.csv --summary --max-buffer 10003ms").rows()
     expect lines.filter(line => line.ends_with(" video") or line.ends_with("%")) == [
       "speed 0.275 s 0 0.000 s 0.000 s 1 910 kbps 20.000 s video",
       "speed,abandon 0.275 s 0 0.000 s 0.000 s 1 910 kbps 20.000 s video",
@@ -350,10 +333,11 @@ test "a small buffer sets the levels of the policies that are tried with no -p" 
 
 test "from 20 s of buffer, the levels are 5 and 20, and names leave those out" with scenarios {
   with_tool(() => {
-    write_easy_viewing(14)
+    write_file("v.csv", three_qualities(14))
+    write_file("t.csv", fast_network)
     size = each("20s", "19.9995s")
     command = "v.csv t.csv --summary --max-buffer {size} -p buffer -p hybrid,low=4,high=20"
-    expect rows(command, "buffer") + rows(command, "hybrid") == [
+    expect report_of(command).rows("buffer") + report_of(command).rows("hybrid") == [
       "buffer 0.050 s 0 0.000 s 0.000 s 2 379 kbps 28.000 s video",
       "buffer 1,325,000 1,325,000 0 0 0 0.0%",
       "hybrid,low=4 0.275 s 0 0.000 s 0.000 s 1 936 kbps 28.000 s video",
@@ -364,6 +348,7 @@ test "from 20 s of buffer, the levels are 5 and 20, and names leave those out" w
 
 test "a high that the buffer can't reach is refused" with scenarios {
   with_tool(() => {
+    write_tunnel_samples()
     command = "video.csv tunnel.csv -p speed -p"
     expect run_command("{command} hybrid,high=20 --max-buffer 8s")
       == refusal("--policy hybrid,high=20: high, 20.000 s, is above --max-buffer, 8.000 s")
@@ -375,6 +360,7 @@ test "a high that the buffer can't reach is refused" with scenarios {
 
 test "a level that's given doesn't move the other out of its way" with scenarios {
   with_tool(() => {
+    write_tunnel_samples()
     command = "video.csv tunnel.csv --max-buffer 8s -p"
     expect run_command("{command} buffer,low=8")
       == refusal("--policy buffer,low=8: low, 8.000 s, has to be below high, 8.000 s")
@@ -391,7 +377,8 @@ test "on a fast network, buffer climbs to the top with any size of buffer" (mill
     // With two qualities, one switch is from the lowest to the highest, for good.
     write_file("long.csv", "duration,low,high\n{"2,25000,100000\n".repeat(30)}")
     write_file("fast.csv", "duration,kbps\n100,100000\n")
-    row = rows("long.csv fast.csv -p buffer --min-buffer 1ms --max-buffer {millis}ms", "buffer")[0]
+    row = report_of("long.csv fast.csv -p buffer --min-buffer 1ms --max-buffer {millis}ms")
+      .rows("buffer")[0]
     switches = row.words().get(8)
     expect switches == "1"
   })
@@ -399,6 +386,7 @@ test "on a fast network, buffer climbs to the top with any size of buffer" (mill
 
 test "an option that's given twice is refused" with scenarios {
   with_tool(() => {
+    write_tunnel_samples()
     write_file("a.csv", "time,action,position\n1,quit,\n")
     write_file("b.csv", "time,action,position\n2,quit,\n")
     (options, named) = each(
@@ -414,9 +402,10 @@ test "an option that's given twice is refused" with scenarios {
 
 test "each option in the help can be given once, and only a policy twice" with scenarios {
   with_tool(() => {
+    write_tunnel_samples()
     write_file("viewer.csv", "time,action,position\n")
     values = Map.of_pairs([("PATH", "viewer.csv"), ("POLICY", "speed"), ("TIME", "9s"), ("N", "2")])
-    lines = rows("--help", "-").filter(line => line != "-h, --help")
+    lines = report_of("--help").rows("-").filter(line => line != "-h, --help")
     expect lines.size >= 6
     for line in lines {
       words = line[line.find_bytes("--") else 0..].words().list()
@@ -436,13 +425,15 @@ test "each option in the help can be given once, and only a policy twice" with s
 
 test "a file that's named like an option isn't a repeat of it" with scenarios {
   with_tool(() => {
+    write_tunnel_samples()
     write_file("--summary", "duration,kbps\n60,800\n")
-    expect rows("video.csv --summary -- --summary", "Trace:") == ["Trace: --summary"]
+    expect report_of("video.csv --summary -- --summary").rows("Trace:") == ["Trace: --summary"]
   })
 }
 
 test "a setting that's given twice in one policy is refused" with scenarios {
   with_tool(() => {
+    write_tunnel_samples()
     rule = "speed,safety=85,window=3,safety=90"
     expect run_command("video.csv tunnel.csv -p {rule}")
       == refusal("--policy {rule}: safety was given twice")
@@ -451,21 +442,23 @@ test "a setting that's given twice in one policy is refused" with scenarios {
 
 test "a trace or a whole policy that's given twice is tried twice" with scenarios {
   with_tool(() => {
+    write_tunnel_samples()
     command = "video.csv tunnel.csv tunnel.csv -p speed,abandon --policy speed,abandon"
-    expect rows(command, "Trace:") == ["Trace: tunnel.csv", "Trace: tunnel.csv"]
+    expect report_of(command).rows("Trace:") == ["Trace: tunnel.csv", "Trace: tunnel.csv"]
 
     // It has a row in each trace's two tables, and in the totals.
-    expect rows(command, "speed,abandon ").size == 2 * 5
+    expect report_of(command).rows("speed,abandon ").size == 2 * 5
   })
 }
 
 test "the totals say how many trials were cut short, and still count them" with scenarios {
   with_tool(() => {
-    write_easy_viewing(6)
+    write_file("v.csv", three_qualities(6))
+    write_file("t.csv", fast_network)
     write_file("dip.csv", "duration,kbps\n1,2000\n13,200\n")
     write_file("short.csv", "duration,kbps\n5,8000\n")
-    report = run_command("v.csv t.csv dip.csv short.csv --summary -p speed -p buffer").stdout
-    expect report.lines().last_items(5) == [
+    text = report_of("v.csv t.csv dip.csv short.csv --summary -p speed -p buffer").text
+    expect text.lines().last_items(5) == [
       "All 3 traces",
       "",
       "policy  mean startup  stalls  stalled  seek wait  switches   bitrate   watched  wasted  cut short",
@@ -477,30 +470,22 @@ test "the totals say how many trials were cut short, and still count them" with 
 
 test "a video that ends just as its trace does isn't cut short" with scenarios {
   with_tool(() => {
+    write_tunnel_samples()
     write_file("exact.csv", "duration,kbps\n10.5,800\n")
     write_file("less.csv", "duration,kbps\n10.499,800\n")
-    expect rows("video.csv exact.csv less.csv -p buffer", "buffer ").last()
+    expect report_of("video.csv exact.csv less.csv -p buffer").rows("buffer ").last()
       == "buffer 0.500 s 0 0.000 s 0.000 s 0 100 kbps 19.999 s 0.0% 1"
   })
 }
 
-fn report_of(command: Str) -> Text {
-  result = run_command(command)
-  expect result.exit_code == 0 and result.stderr == ""
-  result.stdout
-}
-
-// It slows down at 14 s, and is dead from 24 s to 30 s.
-const journey = "duration,kbps\n14,2000\n10,100\n6,0\n10,1000\n"
-
 test "a viewing can start inside a row, and its times count from there" with scenarios {
   with_tool(() => {
-    write_easy_viewing(8)
+    write_file("v.csv", three_qualities(8))
     write_file("t.csv", journey)
     write_file("a.csv", "time,action,position\n3,pause,\n4,resume,\n")
-    expect report_of(
-      "v.csv t.csv --start 11500ms --lead-up 1 --viewer a.csv --max-buffer 6s -p speed"
-    ) == """
+    report =
+      report_of("v.csv t.csv --start 11500ms --lead-up 1 --viewer a.csv --max-buffer 6s -p speed")
+    expect report.text == """
       Video: 16.000 s in 8 segments
 
       quality     average
@@ -532,9 +517,10 @@ test "a viewing can start inside a row, and its times count from there" with sce
 
 test "a start is rounded, and has to be before the end of every rounded trace" with scenarios {
   with_tool(() => {
+    write_tunnel_samples()
     write_file("short.csv", "duration,kbps\n{each("0.0995", "0.1004")},800\n")
     command = "video.csv tunnel.csv short.csv --start"
-    expect rows("{command} 99.499ms", "Trace:")
+    expect report_of("{command} 99.499ms").rows("Trace:")
       == ["Trace: tunnel.csv, from 0.099 s", "Trace: short.csv, from 0.099 s"]
     expect run_command("{command} {each("99.5ms", "100ms", "71s")}")
       == refusal("short.csv: --start has to be before its end, 0.100 s")
@@ -547,49 +533,51 @@ test "a start is rounded, and has to be before the end of every rounded trace" w
 
 test "with laps, a viewing wraps around, and lasts as long wherever it started" with scenarios {
   with_tool(() => {
-    write_easy_viewing(8)
+    write_file("v.csv", three_qualities(8))
     write_file("t.csv", "duration,kbps\n2,2000\n7,0\n")
     write_file("u.csv", "duration,kbps\n4,8000\n")
-    expect report_of("v.csv t.csv u.csv --start 1s --laps 2 --summary -p speed -p buffer") == """
-      Video: 16.000 s in 8 segments
+    report = report_of("v.csv t.csv u.csv --start 1s --laps 2 --summary -p speed -p buffer")
+    expect report.text == """
+        Video: 16.000 s in 8 segments
 
-      quality     average
-      lo         100 kbps
-      mid        400 kbps
-      hi       1,000 kbps
+        quality     average
+        lo         100 kbps
+        mid        400 kbps
+        hi       1,000 kbps
 
-      Trace: t.csv, from 1.000 s, 2 laps
+        Trace: t.csv, from 1.000 s, 2 laps
 
-      policy  startup  stalls  stalled  seek wait  switches   bitrate   watched  ended by
-      speed   8.100 s       0  0.000 s    0.000 s         2  282 kbps   9.900 s     trace
-      buffer  0.200 s       0  0.000 s    0.000 s         1  138 kbps  16.000 s     video
+        policy  startup  stalls  stalled  seek wait  switches   bitrate   watched  ended by
+        speed   8.100 s       0  0.000 s    0.000 s         2  282 kbps   9.900 s     trace
+        buffer  0.200 s       0  0.000 s    0.000 s         1  138 kbps  16.000 s     video
 
-      policy  downloaded  = played  + abandoned  + skipped  + buffered  wasted
-      speed      650,000   350,000            0          0     300,000    0.0%
-      buffer     275,000   275,000            0          0           0    0.0%
+        policy  downloaded  = played  + abandoned  + skipped  + buffered  wasted
+        speed      650,000   350,000            0          0     300,000    0.0%
+        buffer     275,000   275,000            0          0           0    0.0%
 
-      Trace: u.csv, from 1.000 s, 2 laps
+        Trace: u.csv, from 1.000 s, 2 laps
 
-      policy  startup  stalls  stalled  seek wait  switches   bitrate  watched  ended by
-      speed   0.275 s       0  0.000 s    0.000 s         1  767 kbps  7.725 s     trace
-      buffer  0.050 s       0  0.000 s    0.000 s         0  100 kbps  7.950 s     trace
+        policy  startup  stalls  stalled  seek wait  switches   bitrate  watched  ended by
+        speed   0.275 s       0  0.000 s    0.000 s         1  767 kbps  7.725 s     trace
+        buffer  0.050 s       0  0.000 s    0.000 s         0  100 kbps  7.950 s     trace
 
-      policy  downloaded  = played  + abandoned  + skipped  + buffered  wasted
-      speed    1,775,000   775,000            0          0   1,000,000    0.0%
-      buffer     275,000   100,000            0          0     175,000    0.0%
+        policy  downloaded  = played  + abandoned  + skipped  + buffered  wasted
+        speed    1,775,000   775,000            0          0   1,000,000    0.0%
+        buffer     275,000   100,000            0          0     175,000    0.0%
 
-      All 2 traces
+        All 2 traces
 
-      policy  mean startup  stalls  stalled  seek wait  switches   bitrate   watched  wasted  cut short
-      speed        4.187 s       0  0.000 s    0.000 s         3  494 kbps  17.625 s    0.0%          2
-      buffer       0.125 s       0  0.000 s    0.000 s         1  125 kbps  23.950 s    0.0%          1
+        policy  mean startup  stalls  stalled  seek wait  switches   bitrate   watched  wasted  cut short
+        speed        4.187 s       0  0.000 s    0.000 s         3  494 kbps  17.625 s    0.0%          2
+        buffer       0.125 s       0  0.000 s    0.000 s         1  125 kbps  23.950 s    0.0%          1
 
-      """
+        """
   })
 }
 
 test "laps don't allow a later start, or a longer trace" with scenarios {
   with_tool(() => {
+    write_tunnel_samples()
     write_file("long.csv", "duration,kbps\n1000.001,8000\n")
     write_file("short.csv", "duration,kbps\n20,2000000\n")
     expect run_command("video.csv long.csv short.csv --start 20s --laps 2")
@@ -599,8 +587,9 @@ test "laps don't allow a later start, or a longer trace" with scenarios {
 
     write_file("dead.csv", "duration,kbps\n1000.0004,0\n")
     longest = "video.csv dead.csv --start 999.999s --laps 1000"
-    expect rows(longest, "Trace:") == ["Trace: dead.csv, from 999.999 s, 1,000 laps"]
-    expect rows(longest, "speed ")[0] == "speed >1000000.000 s 0 0.000 s 0.000 s 0 - 0.000 s trace"
+    expect report_of(longest).rows("Trace:") == ["Trace: dead.csv, from 999.999 s, 1,000 laps"]
+    expect report_of(longest).rows("speed ")[0]
+      == "speed >1000000.000 s 0 0.000 s 0.000 s 0 - 0.000 s trace"
 
     result = run_command("video.csv short.csv --laps {each("0", "1001", "1.5")}")
     expect result.exit_code == 2 and result.stdout == "" and result.stderr.contains("--laps")
@@ -609,15 +598,17 @@ test "laps don't allow a later start, or a longer trace" with scenarios {
 
 test "the last lap ends inside a row, even if the viewer has more to do" with scenarios {
   with_tool(() => {
+    write_tunnel_samples()
     (time, ended_by) = each(("0.1", "viewer"), ("0.101", "trace"), ("5", "trace"))
     write_file("viewer.csv", "time,action,position\n{time},quit,\n")
-    expect rows("video.csv short.csv --start 30ms --laps 1 --viewer viewer.csv", "speed ")[0]
-      == "speed >0.100 s 0 0.000 s 0.000 s 0 - 0.000 s {ended_by}"
+    report = report_of("video.csv short.csv --start 30ms --laps 1 --viewer viewer.csv")
+    expect report.rows("speed ")[0] == "speed >0.100 s 0 0.000 s 0.000 s 0 - 0.000 s {ended_by}"
   })
 }
 
 test "there's a start at every step that's before the trace's end" with scenarios {
   with_tool(() => {
+    write_tunnel_samples()
     (options, heading) = each(
       ("--every 50ms", "2 starts"),
       ("--every 49.5ms", "2 starts"),
@@ -626,12 +617,14 @@ test "there's a start at every step that's before the trace's end" with scenario
       ("--every 99999999999s", "1 start"),
       ("--laps 3 --every 40ms --start 20ms", "from 0.020 s, 2 starts, 3 laps"),
     )
-    expect rows("video.csv short.csv {options}", "Trace:") == ["Trace: short.csv, {heading}"]
+    expect report_of("video.csv short.csv {options}").rows("Trace:")
+      == ["Trace: short.csv, {heading}"]
   })
 }
 
 test "too short a step, or too many starts over all traces, is refused" with scenarios {
   with_tool(() => {
+    write_tunnel_samples()
     write_file("t.csv", "duration,kbps\n50,8000\n")
     write_file("u.csv", "duration,kbps\n50.001,8000\n")
     expect run_command("video.csv t.csv u.csv --every 1ms")
@@ -643,43 +636,44 @@ test "too short a step, or too many starts over all traces, is refused" with sce
 
 test "with --every, a trace gets its totals and a ranking, and nothing else" with scenarios {
   with_tool(() => {
-    write_easy_viewing(10)
+    write_file("v.csv", three_qualities(10))
     write_file("t.csv", journey)
-    expect report_of("v.csv t.csv --every 4s --max-buffer 8s -p speed -p speed,abandon -p buffer")
-      == """
-        Video: 20.000 s in 10 segments
+    report = report_of("v.csv t.csv --every 4s --max-buffer 8s -p speed -p speed,abandon -p buffer")
+    expect report.text == """
+      Video: 20.000 s in 10 segments
 
-        quality     average
-        lo         100 kbps
-        mid        400 kbps
-        hi       1,000 kbps
+      quality     average
+      lo         100 kbps
+      mid        400 kbps
+      hi       1,000 kbps
 
-        Trace: t.csv, 10 starts
+      Trace: t.csv, 10 starts
 
-        policy               mean startup  stalls   stalled  seek wait  switches   bitrate    watched  wasted  cut short
-        speed                     2.320 s       5  32.900 s    0.000 s        10  479 kbps  136.200 s    0.0%          7
-        speed,abandon             2.320 s       4  10.100 s    0.000 s         9  433 kbps  140.400 s    0.7%          6
-        buffer,low=2,high=8       1.840 s       5  31.660 s    0.000 s        16  354 kbps  140.380 s    0.0%          7
+      policy               mean startup  stalls   stalled  seek wait  switches   bitrate    watched  wasted  cut short
+      speed                     2.320 s       5  32.900 s    0.000 s        10  479 kbps  136.200 s    0.0%          7
+      speed,abandon             2.320 s       4  10.100 s    0.000 s         9  433 kbps  140.400 s    0.7%          6
+      buffer,low=2,high=8       1.840 s       5  31.660 s    0.000 s        16  354 kbps  140.380 s    0.0%          7
 
-        policy               waiting   bitrate  with a stall  median stalled     90th     worst  worst start
-        speed,abandon         19.17%  433 kbps             3         0.000 s  2.400 s   5.300 s     12.000 s
-        buffer,low=2,high=8   26.29%  354 kbps             5         0.000 s  9.020 s   9.020 s      8.000 s
-        speed                 29.17%  479 kbps             5         0.000 s  8.900 s  11.100 s     12.000 s
+      policy               waiting   bitrate  with a stall  median stalled     90th     worst  worst start
+      speed,abandon         19.17%  433 kbps             3         0.000 s  2.400 s   5.300 s     12.000 s
+      buffer,low=2,high=8   26.29%  354 kbps             5         0.000 s  9.020 s   9.020 s      8.000 s
+      speed                 29.17%  479 kbps             5         0.000 s  8.900 s  11.100 s     12.000 s
 
-        """
+      """
   })
 }
 
 test "several traces are ranked together, and the first one wins a tie for worst" with scenarios {
   with_tool(() => {
-    write_easy_viewing(10)
+    write_file("v.csv", three_qualities(10))
     write_file("fast.csv", "duration,kbps\n20,2000000\n")
     write_file("t.csv", journey)
     write_file("u.csv", journey)
     write_file("a.csv", "time,action,position\n5,seek,9\n")
-    expect report_of(
+    report = report_of(
       "v.csv fast.csv t.csv u.csv --start 2s --every 9s --laps 2 --viewer a.csv --max-buffer 8s -p buffer -p speed -p hybrid,abandon"
-    ) == """
+    )
+    expect report.text == """
       Video: 20.000 s in 10 segments
 
       quality     average
@@ -741,9 +735,9 @@ test "several traces are ranked together, and the first one wins a tie for worst
 
 test "a viewing that never starts is all waiting" with scenarios {
   with_tool(() => {
-    write_easy_viewing(2)
+    write_file("v.csv", three_qualities(2))
     write_file("t.csv", "duration,kbps\n5,0\n")
-    expect report_of("v.csv t.csv --start 0s --every 5s --laps 1 -p speed -p buffer") == """
+    expect report_of("v.csv t.csv --start 0s --every 5s --laps 1 -p speed -p buffer").text == """
       Video: 4.000 s in 2 segments
 
       quality     average
@@ -765,17 +759,12 @@ test "a viewing that never starts is all waiting" with scenarios {
   })
 }
 
-// The cells of a row of a table.
-fn cells(line: Str) -> List<Text> {
-  line.split_text("  ").map(cell => copy cell.trim()).filter(cell => cell != "")
-}
-
 test "a worst start, given to --start, shows the same stalled time" (seed: u64) with scenarios {
   drawn = each(worlds.generate_planned_session(seed), worlds.generate_session_with_latency(seed))
-  scenarios.run(main, autostart: false, files: [], () => {
-    report = report_of(set_up(Session { ..drawn, interval: drawn.interval else 777 }))
+  with_tool(() => {
+    text = report_of(set_up(Session { ..drawn, interval: drawn.interval else 777 })).text
     var file = "", ranked_rows = 0
-    for line in report.lines() {
+    for line in text.lines() {
       if line.strip_prefix("Trace: ") is some(heading) { file = copy heading.cut(',').0 }
       [name, _, _, _, _, _, worst, place] = cells(line) else continue
       ranked_rows += 1
@@ -785,7 +774,7 @@ test "a worst start, given to --start, shows the same stalled time" (seed: u64) 
       number = (named else file).trim_prefix("trace").trim_suffix(".csv").to_int()
         else panic("the traces are numbered")
       alone = Session { ..drawn, traces: [drawn.traces[number]], start: none, interval: none }
-      single = report_of("{set_up(alone)} --start '{start}'")
+      single = report_of("{set_up(alone)} --start '{start}'").text
       row = single.lines().filter(other => other.starts_with("{name} "))[0]
       expect cells(row)[3] == worst
     }
@@ -796,6 +785,8 @@ test "a worst start, given to --start, shows the same stalled time" (seed: u64) 
 
 test "waiting is rounded half up, leaves out pauses, and is a dash with no time" with scenarios {
   with_tool(() => {
+    write_tunnel_samples()
+
     // The startup is one millisecond.
     write_file("v.csv", "duration,only\n30,1\n")
     (actions, waiting) = each(
@@ -806,24 +797,26 @@ test "waiting is rounded half up, leaves out pauses, and is a dash with no time"
       ("0,quit,", "-"),
     )
     write_file("a.csv", "time,action,position\n{actions}\n")
-    report = report_of("v.csv tunnel.csv --viewer a.csv --every 100s -p speed")
-    expect cells(report.lines().last_items(1)[0])[1] == waiting
+    text = report_of("v.csv tunnel.csv --viewer a.csv --every 100s -p speed").text
+    expect cells(text.lines().last_items(1)[0])[1] == waiting
   })
 }
 
 test "bitrates that print the same are a tie" with scenarios {
   with_tool(() => {
+    write_tunnel_samples()
+
     // Only speed takes the second segment in high, for a mean of 100.498 or 100.5 kbps.
     (size, expected) = each((25_249, ["buffer", "speed"]), (25_250, ["speed", "buffer"]))
     write_file("v.csv", "duration,low,high\n{"2,25000,{size}\n".repeat(2)}")
-    report = report_of("v.csv tunnel.csv --every 100s --min-buffer 2s -p buffer -p speed")
-    expect report.lines().last_items(2).map(line => line.cut(' ').0) == expected
+    text = report_of("v.csv tunnel.csv --every 100s --min-buffer 2s -p buffer -p speed").text
+    expect text.lines().last_items(2).map(line => line.cut(' ').0) == expected
   })
 }
 
 test "with a latency, the report is still just the slow player's" (seed: u64) with scenarios {
   session = worlds.generate_session_with_latency(seed)
-  scenarios.run(main, autostart: false, files: [], () => {
+  with_tool(() => {
     expect run_command(set_up(session))
       == CommandResult { exit_code: 0, stdout: model_report.report(session) }
   })
@@ -831,10 +824,10 @@ test "with a latency, the report is still just the slow player's" (seed: u64) wi
 
 test "a latency of 0 changes only the traces' headings" (seed: u64) with scenarios {
   session = worlds.generate_planned_session(seed)
-  scenarios.run(main, autostart: false, files: [], () => {
+  with_tool(() => {
     command = set_up(session)
-    without = report_of(command)
-    expect report_of("{command} --latency 0ms").lines().map(line => copy line)
+    without = report_of(command).text
+    expect report_of("{command} --latency 0ms").text.lines().map(line => copy line)
       == without.lines().map(line => {
         "{line}{if line.starts_with("Trace: ") { ", 0.000 s latency" } else { "" }}"
       })
@@ -843,6 +836,7 @@ test "a latency of 0 changes only the traces' headings" (seed: u64) with scenari
 
 test "a latency is rounded to the millisecond, and ends the heading" with scenarios {
   with_tool(() => {
+    write_tunnel_samples()
     (time, shown) = each(
       ("0", "0.000"),
       ("0.499ms", "0.000"),
@@ -850,13 +844,14 @@ test "a latency is rounded to the millisecond, and ends the heading" with scenar
       ("9.9995s", "10.000"),
       ("10s", "10.000"),
     )
-    expect rows("video.csv short.csv --latency {time} --laps 2", "Trace:")
+    expect report_of("video.csv short.csv --latency {time} --laps 2").rows("Trace:")
       == ["Trace: short.csv, 2 laps, {shown} s latency"]
   })
 }
 
 test "a latency that's out of range, or given twice, is refused" with scenarios {
   with_tool(() => {
+    write_tunnel_samples()
     command = "video.csv tunnel.csv --latency"
     expect run_command("{command} {each("10001ms", "10.0004s")}")
       == refusal("--latency: has to be from 0 to 10s (see --help)")
@@ -867,17 +862,11 @@ test "a latency that's out of range, or given twice, is refused" with scenarios 
   })
 }
 
-// The report, without its description of the video.
-fn from_first_trace(command: Str) -> Text {
-  report = report_of(command)
-  report[report.find_bytes("Trace: ") else 0..]
-}
-
 test "the wait holds back the startup and the estimate" with scenarios {
   with_tool(() => {
-    write_easy_viewing(6)
+    write_file("v.csv", three_qualities(6))
     write_file("t.csv", "duration,kbps\n60,1600\n")
-    expect from_first_trace("v.csv t.csv -p speed -p buffer --latency 250ms") == """
+    expect report_of("v.csv t.csv -p speed -p buffer --latency 250ms").from_first_trace() == """
       Trace: t.csv, 0.250 s latency
 
       policy  startup  stalls  stalled  seek wait  switches   bitrate   watched  ended by
@@ -894,10 +883,10 @@ test "the wait holds back the startup and the estimate" with scenarios {
 
 test "the trace goes on during a wait, and may end in it" with scenarios {
   with_tool(() => {
-    write_easy_viewing(2)
+    write_file("v.csv", three_qualities(2))
     write_file("t.csv", "duration,kbps\n0.5,8000\n0.5,400\n0.5,0\n10,800\n")
     write_file("u.csv", "duration,kbps\n0.4,8000\n")
-    expect from_first_trace("v.csv t.csv u.csv -p speed --latency 499.5ms") == """
+    expect report_of("v.csv t.csv u.csv -p speed --latency 499.5ms").from_first_trace() == """
       Trace: t.csv, 0.500 s latency
 
       policy  startup  stalls  stalled  seek wait  switches   bitrate  watched  ended by
@@ -925,11 +914,12 @@ test "the trace goes on during a wait, and may end in it" with scenarios {
 
 test "a download that replaces an abandoned one waits again" with scenarios {
   with_tool(() => {
-    write_easy_viewing(6)
+    write_file("v.csv", three_qualities(6))
     write_file("t.csv", "duration,kbps\n2.6,20000\n30,200\n")
-    expect from_first_trace(
+    report = report_of(
       "v.csv t.csv --summary -p speed,safety=400 -p speed,abandon,safety=400 --latency 1.2s"
-    ) == """
+    )
+    expect report.from_first_trace() == """
       Trace: t.csv, 1.200 s latency
 
       policy                    startup  stalls   stalled  seek wait  switches   bitrate   watched  ended by
@@ -946,10 +936,11 @@ test "a download that replaces an abandoned one waits again" with scenarios {
 
 test "the viewer goes on during a wait" with scenarios {
   with_tool(() => {
-    write_easy_viewing(8)
+    write_file("v.csv", three_qualities(8))
     write_file("t.csv", "duration,kbps\n60,1600\n")
     write_file("a.csv", "time,action,position\n0.2,seek,0.5\n1.7,seek,12\n1.8,pause,\n2,resume,\n")
-    expect from_first_trace("v.csv t.csv --summary --viewer a.csv -p buffer --latency 400ms") == """
+    report = report_of("v.csv t.csv --summary --viewer a.csv -p buffer --latency 400ms")
+    expect report.from_first_trace() == """
       Trace: t.csv, 0.400 s latency
 
       policy  startup  stalls  stalled  seek wait  switches   bitrate  watched  ended by
@@ -964,9 +955,9 @@ test "the viewer goes on during a wait" with scenarios {
 
 test "the wait is part of a download's result" with scenarios {
   with_tool(() => {
-    write_easy_viewing(3)
+    write_file("v.csv", three_qualities(3))
     write_file("t.csv", "duration,kbps\n0.4,2000\n5.6,0\n10,2000\n")
-    expect from_first_trace("v.csv t.csv -p buffer --latency 100ms") == """
+    expect report_of("v.csv t.csv -p buffer --latency 100ms").from_first_trace() == """
       Trace: t.csv, 0.100 s latency
 
       policy  startup  stalls  stalled  seek wait  switches   bitrate  watched  ended by
@@ -995,11 +986,12 @@ test "the wait is part of a download's result" with scenarios {
 
 test "a latency works with starts and laps" with scenarios {
   with_tool(() => {
-    write_easy_viewing(3)
+    write_file("v.csv", three_qualities(3))
     write_file("t.csv", "duration,kbps\n1,2000\n3.701,0\n3.299,2000\n")
-    expect from_first_trace(
+    report = report_of(
       "v.csv t.csv --laps 2 --start 0ms --every 2000ms -p buffer -p speed,abandon --latency 300ms"
-    ) == """
+    )
+    expect report.from_first_trace() == """
       Trace: t.csv, from 0.000 s, 4 starts, 2 laps, 0.300 s latency
 
       policy         mean startup  stalls  stalled  seek wait  switches   bitrate   watched  wasted  cut short
@@ -1016,9 +1008,9 @@ test "a latency works with starts and laps" with scenarios {
 
 test "a latency of 0 is shown in the heading" with scenarios {
   with_tool(() => {
-    write_easy_viewing(3)
+    write_file("v.csv", three_qualities(3))
     write_file("t.csv", "duration,kbps\n60,1600\n")
-    expect from_first_trace("v.csv t.csv -p speed --latency 0ms") == """
+    expect report_of("v.csv t.csv -p speed --latency 0ms").from_first_trace() == """
       Trace: t.csv, 0.000 s latency
 
       policy  startup  stalls  stalled  seek wait  switches   bitrate  watched  ended by
@@ -1033,38 +1025,32 @@ test "a latency of 0 is shown in the heading" with scenarios {
 
 test "what's buffered at a quit is wasted, and is still shown as buffered" with scenarios {
   with_tool(() => {
-    write_easy_viewing(10)
+    write_file("v.csv", three_qualities(10))
+    write_file("t.csv", fast_network)
     write_file("a.csv", "time,action,position\n5,quit,\n")
-    expect from_first_trace("v.csv t.csv --viewer a.csv --max-buffer 8000ms -p speed -p buffer")
-      == """
-        Trace: t.csv
+    report = report_of("v.csv t.csv --viewer a.csv --max-buffer 8000ms -p speed -p buffer")
+    expect report.from_first_trace() == """
+      Trace: t.csv
 
-        policy               startup  stalls  stalled  seek wait  switches   bitrate  watched  ended by
-        speed                0.275 s       0  0.000 s    0.000 s         1  619 kbps  4.725 s    viewer
-        buffer,low=2,high=8  0.050 s       0  0.000 s    0.000 s         0  100 kbps  4.950 s    viewer
+      policy               startup  stalls  stalled  seek wait  switches   bitrate  watched  ended by
+      speed                0.275 s       0  0.000 s    0.000 s         1  619 kbps  4.725 s    viewer
+      buffer,low=2,high=8  0.050 s       0  0.000 s    0.000 s         0  100 kbps  4.950 s    viewer
 
-        policy               downloaded  = played  + abandoned  + skipped  + buffered  wasted
-        speed                 1,525,000   525,000            0          0   1,000,000   65.6%
-        buffer,low=2,high=8     775,000    75,000            0          0     700,000   90.3%
+      policy               downloaded  = played  + abandoned  + skipped  + buffered  wasted
+      speed                 1,525,000   525,000            0          0   1,000,000   65.6%
+      buffer,low=2,high=8     775,000    75,000            0          0     700,000   90.3%
 
-        """
+      """
   })
-}
-
-// A thousand rows of 10 ms, which begin with an outage.
-fn write_fine_trace() {
-  rows = List.filled_by(1000, row => "0.01,{if row < 450 { 0 } else { 300 + row * 7919 % 2999 }}\n")
-  write_file("t.csv", "duration,kbps\n{rows.join("")}")
 }
 
 test "a pause that never ends doesn't pay for the laps that are left" with scenarios {
   with_tool(() => {
-    write_easy_viewing(4)
-    write_fine_trace()
+    write_file("v.csv", three_qualities(4))
+    write_file("t.csv", fine_trace())
     write_file("a.csv", "time,action,position\n2,pause,\n")
-    expect from_first_trace(
-      "v.csv t.csv --viewer a.csv --max-buffer 4000ms --every 20ms --laps 1000"
-    ) == """
+    report = report_of("v.csv t.csv --viewer a.csv --max-buffer 4000ms --every 20ms --laps 1000")
+    expect report.from_first_trace() == """
       Trace: t.csv, 500 starts, 1,000 laps
 
       policy                       mean startup  stalls  stalled  seek wait  switches   bitrate    watched  wasted  cut short
@@ -1089,12 +1075,11 @@ test "a pause that never ends doesn't pay for the laps that are left" with scena
 
 test "a long pause doesn't pay for its laps, and ends at the right place in a row" with scenarios {
   with_tool(() => {
-    write_easy_viewing(5)
-    write_fine_trace()
+    write_file("v.csv", three_qualities(5))
+    write_file("t.csv", fine_trace())
     write_file("a.csv", "time,action,position\n2,pause,\n9003.005,resume,\n")
-    expect from_first_trace(
-      "v.csv t.csv --viewer a.csv --max-buffer 4000ms --every 20ms --laps 1000"
-    ) == """
+    report = report_of("v.csv t.csv --viewer a.csv --max-buffer 4000ms --every 20ms --laps 1000")
+    expect report.from_first_trace() == """
       Trace: t.csv, 500 starts, 1,000 laps
 
       policy                       mean startup  stalls    stalled  seek wait  switches   bitrate     watched  wasted  cut short
@@ -1119,15 +1104,16 @@ test "a long pause doesn't pay for its laps, and ends at the right place in a ro
 
 test "a request that's cut off in its wait isn't in the estimate, but is explained" with scenarios {
   with_tool(() => {
-    write_easy_viewing(20)
+    write_file("v.csv", three_qualities(20))
     write_file("t.csv", "duration,kbps\n3,8000\n6,0\n30,8000\n")
     write_file(
       "a.csv",
       "time,action,position\n1,seek,12\n1.1,seek,18\n1.4,seek,24\n1.701,seek,34\n",
     )
-    expect from_first_trace(
+    report = report_of(
       "v.csv t.csv --viewer a.csv --min-buffer 2000ms --latency 300ms --lead-up 7 -p speed,window=2"
-    ) == """
+    )
+    expect report.from_first_trace() == """
       Trace: t.csv, 0.300 s latency
 
       policy          startup  stalls  stalled  seek wait  switches   bitrate  watched  ended by
@@ -1172,10 +1158,10 @@ test "a request that's cut off in its wait isn't in the estimate, but is explain
 
 test "a stall lists the viewer's actions up to the moment that enough has arrived" with scenarios {
   with_tool(() => {
-    write_easy_viewing(6)
+    write_file("v.csv", three_qualities(6))
     write_file("t.csv", "duration,kbps\n0.3,8000\n12,0\n30,8000\n")
     write_file("a.csv", "time,action,position\n6,pause,\n10.5,resume,\n12.55,pause,\n13,resume,\n")
-    expect from_first_trace("v.csv t.csv --viewer a.csv -p speed") == """
+    expect report_of("v.csv t.csv --viewer a.csv -p speed").from_first_trace() == """
       Trace: t.csv
 
       policy  startup  stalls  stalled  seek wait  switches   bitrate   watched  ended by
@@ -1207,10 +1193,10 @@ test "a stall lists the viewer's actions up to the moment that enough has arrive
 
 test "a seek that ends a stall is the last action listed" with scenarios {
   with_tool(() => {
-    write_easy_viewing(8)
+    write_file("v.csv", three_qualities(8))
     write_file("t.csv", "duration,kbps\n0.3,8000\n12,0\n30,8000\n")
     write_file("a.csv", "time,action,position\n5,seek,4.5\n5,pause,\n6,resume,\n")
-    expect from_first_trace("v.csv t.csv --viewer a.csv --lead-up 1 -p speed") == """
+    expect report_of("v.csv t.csv --viewer a.csv --lead-up 1 -p speed").from_first_trace() == """
       Trace: t.csv
 
       policy  startup  stalls  stalled  seek wait  switches   bitrate   watched  ended by
@@ -1235,7 +1221,7 @@ test "a seek that ends a stall is the last action listed" with scenarios {
 test "whatever the viewer does in a stall, the report is the slow player's" (seed: u64)
     with scenarios {
   session = worlds.generate_impatient_session(seed)
-  scenarios.run(main, autostart: false, files: [], () => {
+  with_tool(() => {
     expect run_command(set_up(session))
       == CommandResult { exit_code: 0, stdout: model_report.report(session) }
   })
@@ -1243,14 +1229,14 @@ test "whatever the viewer does in a stall, the report is the slow player's" (see
 
 test "a quit just as the trace ends counts, and a seek then doesn't" with scenarios {
   with_tool(() => {
-    write_easy_viewing(10)
+    write_file("v.csv", three_qualities(10))
     write_file("long.csv", "duration,kbps\n60,8000\n")
     write_file("short.csv", "duration,kbps\n6.999,8000\n")
     write_file("exact.csv", "duration,kbps\n7,8000\n")
     write_file("a.csv", "time,action,position\n7,seek,0\n7,quit,\n")
-    expect from_first_trace(
-      "v.csv long.csv short.csv exact.csv --viewer a.csv --max-buffer 8000ms -p speed"
-    ) == """
+    report =
+      report_of("v.csv long.csv short.csv exact.csv --viewer a.csv --max-buffer 8000ms -p speed")
+    expect report.from_first_trace() == """
       Trace: long.csv
 
       policy  startup  stalls  stalled  seek wait  switches   bitrate  watched  ended by
@@ -1287,12 +1273,11 @@ test "a quit just as the trace ends counts, and a seek then doesn't" with scenar
 test "a quit just as the last lap ends is listed in its stall, and a pause then isn't"
     with scenarios {
   with_tool(() => {
-    write_easy_viewing(20)
+    write_file("v.csv", three_qualities(20))
     write_file("t.csv", "duration,kbps\n1,0\n0.3,8000\n5.7,0\n")
     write_file("a.csv", "time,action,position\n14,pause,\n14,quit,\n")
-    expect from_first_trace(
-      "v.csv t.csv --viewer a.csv --start 1000ms --laps 2 --lead-up 1 -p speed"
-    ) == """
+    report = report_of("v.csv t.csv --viewer a.csv --start 1000ms --laps 2 --lead-up 1 -p speed")
+    expect report.from_first_trace() == """
       Trace: t.csv, from 1.000 s, 2 laps
 
       policy  startup  stalls  stalled  seek wait  switches   bitrate  watched  ended by
@@ -1317,8 +1302,10 @@ test "a quit just as the last lap ends is listed in its stall, and a pause then 
 test "a video that ends just as the trace does and the viewer quits is ended by the video"
     with scenarios {
   with_tool(() => {
+    write_tunnel_samples()
     write_file("exact.csv", "duration,kbps\n10.5,800\n")
     write_file("a.csv", "time,action,position\n10.5,quit,\n")
-    expect rows("video.csv exact.csv --viewer a.csv -p buffer", "buffer ")[0].ends_with(" video")
+    report = report_of("video.csv exact.csv --viewer a.csv -p buffer")
+    expect report.rows("buffer ")[0].ends_with(" video")
   })
 }
