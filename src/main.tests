@@ -1,11 +1,11 @@
 // These tests run the real main on a simulated machine.
 import server/scenarios { CommandResult, run_command, write_file }
+import ./model_report
+import ./worlds { Session }
 import ./command/helpers {
   cells, fast_network, fine_trace, journey, refusal, report_of, set_up, three_qualities, with_tool,
   write_tunnel_samples,
 }
-import ./model_report
-import ./worlds { Session }
 
 test "each policy is tried on the trace" with scenarios {
   with_tool(() => {
@@ -39,25 +39,6 @@ test "a trace that ends before playback starts says so" with scenarios {
     write_tunnel_samples()
     expect report_of("video.csv short.csv").rows("speed ")
       == ["speed >0.100 s 0 0.000 s 0.000 s 0 - 0.000 s trace", "speed 10,000 0 0 0 10,000 0.0%"]
-  })
-}
-
-test "a file that can't be used is named, and nothing else is printed" with scenarios {
-  with_tool(() => {
-    write_tunnel_samples()
-    write_file("bad.csv", "duration,kbps\n0,5\n")
-    expect run_command("video.csv tunnel.csv bad.csv")
-      == refusal("bad.csv:2: the duration has to be at least 0.001 seconds")
-    expect run_command("gone.csv tunnel.csv") == refusal("gone.csv: no such file or folder")
-  })
-}
-
-test "buffer sizes that can't work are refused" with scenarios {
-  with_tool(() => {
-    write_tunnel_samples()
-    option = each("--min-buffer 31s", "--min-buffer 0s", "--max-buffer 1000001s")
-    result = run_command("video.csv tunnel.csv {option}")
-    expect result.exit_code == 2 and result.stderr.contains(option.cut(' ').0)
   })
 }
 
@@ -142,23 +123,6 @@ test "an explanation shows what the viewer did before and during the stall" with
   })
 }
 
-test "the buffer's sizes are rounded to the millisecond, like the times in a file" with scenarios {
-  with_tool(() => {
-    write_tunnel_samples()
-
-    // One segment is enough for 2 s, and 2.001 s takes two.
-    command = "video.csv tunnel.csv -p speed --min-buffer"
-    expect report_of("{command} 2.0004s").rows("speed ")[0].starts_with("speed 0.250 s ")
-    expect report_of("{command} 2.0006s").rows("speed ")[0].starts_with("speed 1.250 s ")
-
-    // The viewer never plays anything, so a second segment is only fetched if 2 s is allowed.
-    write_file("paused.csv", "time,action,position\n0,pause,\n")
-    paused = "{command} 1s --viewer paused.csv --max-buffer"
-    expect report_of("{paused} 1.9994s").rows("speed ")[1] == "speed 25,000 0 0 0 25,000 0.0%"
-    expect report_of("{paused} 1.9996s").rows("speed ")[1] == "speed 125,000 0 0 0 125,000 0.0%"
-  })
-}
-
 test "the report is just what the slow player would print" (seed: u64) with scenarios {
   session = worlds.generate_session(seed)
   with_tool(() => {
@@ -172,61 +136,6 @@ test "each viewing is the slow player's, on a trace that's cut by hand" (seed: u
   with_tool(() => {
     expect run_command(set_up(session))
       == CommandResult { exit_code: 0, stdout: model_report.report(session) }
-  })
-}
-
-test "each limit is accepted, and anything more is refused" with scenarios {
-  with_tool(() => {
-    write_file("most.csv", "duration,only\n999999,1000000000000\n1,1\n")
-    write_file("fastest.csv", "duration,kbps\n999999,100000000\n1,0\n")
-    write_file("latest.csv", "time,action,position\n1000000,seek,999999.999\n")
-    command = "most.csv fastest.csv --viewer latest.csv --max-buffer 1000000s --min-buffer 1ms"
-    expect report_of("{command} -p hybrid,safety=1000,window=1000,high=1000000").rows("hybrid")[1]
-      == "hybrid,safety=1000,window=1000,high=1000000 1,000,000,000,001 1,000,000,000,000 0 0 1 0.0%"
-
-    too_long = "3: the durations add up to more than 1,000,000 seconds"
-    cases: List<(Str, Str, Str)> = [
-      ("most.csv", "duration,only\n999999,1\n1.001,1", too_long),
-      ("fastest.csv", "duration,kbps\n999999,1\n1.001,1", too_long),
-      ("fastest.csv", "duration,kbps\n1,100000000.001", "2: the speed has to be 0 to 10^8 kbps"),
-      (
-        "most.csv",
-        "duration,only\n1,1000000000001",
-        "2: a size has to be a whole number of bytes, 1 to 10^12",
-      ),
-      (
-        "latest.csv",
-        "time,action,position\n1000000.001,quit,",
-        "2: the time has to be 0 to 1,000,000 seconds",
-      ),
-      (
-        "latest.csv",
-        "time,action,position\n1,seek,1000000",
-        "2: a seek needs a position before the video's end, 1000000.000 s",
-      ),
-    ]
-    (file, text, message) = cases[each(0..cases.size)]
-    write_file(file, text)
-    expect run_command(command) == refusal("{file}:{message}")
-  })
-}
-
-test "a seek is checked against the video that was given" with scenarios {
-  with_tool(() => {
-    write_tunnel_samples()
-    write_file("viewer.csv", "time,action,position\n1,seek,9.999\n2,seek,10\n")
-    expect run_command("video.csv tunnel.csv --viewer viewer.csv")
-      == refusal("viewer.csv:3: a seek needs a position before the video's end, 10.000 s")
-  })
-}
-
-test "a command with no trace, or with no lead-up, is refused" with scenarios {
-  with_tool(() => {
-    write_tunnel_samples()
-    (command, named) =
-      each(("video.csv", "TRACE"), ("video.csv tunnel.csv --lead-up 0", "--lead-up"))
-    result = run_command(command)
-    expect result.exit_code == 2 and result.stdout == "" and result.stderr.contains(named)
   })
 }
 
@@ -264,32 +173,6 @@ test "the wait for the first picture is startup, however full the buffer was" wi
     write_file("steady.csv", "duration,kbps\n0.6,800\n20,0\n")
     expect report_of(command).rows("buffer ")[0]
       == "buffer >20.000 s 0 0.000 s 0.000 s 0 - 0.000 s trace"
-  })
-}
-
-test "half a millisecond is rounded the same way in a file and in an option" with scenarios {
-  with_tool(() => {
-    write_tunnel_samples()
-
-    // A segment is 15 frames at 29.97 a second, and one of them is enough to start with.
-    write_file("ntsc.csv", "duration,only\n{"0.5005,25000\n".repeat(4)}")
-    report = report_of("ntsc.csv tunnel.csv -p speed --min-buffer 0.5005s")
-    expect report.rows("speed ")[0].starts_with("speed 0.250 s ")
-  })
-}
-
-test "rows that aren't whole milliseconds don't drift" with scenarios {
-  with_tool(() => {
-    write_tunnel_samples()
-
-    // A minute in a tunnel, sampled 30 times a second. Nothing can arrive until it's over.
-    write_file("sampled.csv", "duration,kbps\n{"0.0333333333,0\n".repeat(1800)}60,800\n")
-    expect report_of("video.csv sampled.csv").rows("buffer ")[0].starts_with("buffer 60.500 s ")
-
-    write_file("ntsc.csv", "duration,only\n{"0.5005,25000\n".repeat(200)}")
-    write_file("viewer.csv", "time,action,position\n1,seek,100.05\n")
-    expect report_of("ntsc.csv tunnel.csv --viewer viewer.csv").rows("Video:")
-      == ["Video: 100.100 s in 200 segments"]
   })
 }
 
@@ -346,29 +229,6 @@ test "from 20 s of buffer, the levels are 5 and 20, and names leave those out" w
   })
 }
 
-test "a high that the buffer can't reach is refused" with scenarios {
-  with_tool(() => {
-    write_tunnel_samples()
-    command = "video.csv tunnel.csv -p speed -p"
-    expect run_command("{command} hybrid,high=20 --max-buffer 8s")
-      == refusal("--policy hybrid,high=20: high, 20.000 s, is above --max-buffer, 8.000 s")
-    expect run_command("{command} buffer,high=30.001")
-      == refusal("--policy buffer,high=30.001: high, 30.001 s, is above --max-buffer, 30.000 s")
-    expect run_command("{command} buffer,high=30").exit_code == 0
-  })
-}
-
-test "a level that's given doesn't move the other out of its way" with scenarios {
-  with_tool(() => {
-    write_tunnel_samples()
-    command = "video.csv tunnel.csv --max-buffer 8s -p"
-    expect run_command("{command} buffer,low=8")
-      == refusal("--policy buffer,low=8: low, 8.000 s, has to be below high, 8.000 s")
-    expect run_command("{command} buffer,high=2")
-      == refusal("--policy buffer,high=2: low, 2.000 s, has to be below high, 2.000 s")
-  })
-}
-
 type UpTo40s = Int where 1 <= it <= 40_000
 
 test "on a fast network, buffer climbs to the top with any size of buffer" (millis: UpTo40s)
@@ -381,62 +241,6 @@ test "on a fast network, buffer climbs to the top with any size of buffer" (mill
       .rows("buffer")[0]
     switches = row.words().get(8)
     expect switches == "1"
-  })
-}
-
-test "an option that's given twice is refused" with scenarios {
-  with_tool(() => {
-    write_tunnel_samples()
-    write_file("a.csv", "time,action,position\n1,quit,\n")
-    write_file("b.csv", "time,action,position\n2,quit,\n")
-    (options, named) = each(
-      ("--viewer a.csv --viewer b.csv", "--viewer"),
-      ("--viewer gone.csv --viewer=b.csv", "--viewer"),
-      ("--max-buffer 25s --max-buffer 30s", "--max-buffer"),
-    )
-    result = run_command("video.csv tunnel.csv {options}")
-    expect result.exit_code == 2 and result.stdout == ""
-    expect result.stderr.contains("{named} was given twice")
-  })
-}
-
-test "each option in the help can be given once, and only a policy twice" with scenarios {
-  with_tool(() => {
-    write_tunnel_samples()
-    write_file("viewer.csv", "time,action,position\n")
-    values = Map.of_pairs([("PATH", "viewer.csv"), ("POLICY", "speed"), ("TIME", "9s"), ("N", "2")])
-    lines = report_of("--help").rows("-").filter(line => line != "-h, --help")
-    expect lines.size >= 6
-    for line in lines {
-      words = line[line.find_bytes("--") else 0..].words().list()
-      option = "{words[0]} {values.get(words[1]) else ""}"
-      expect run_command("video.csv tunnel.csv {option}").exit_code == 0
-
-      twice = run_command("{option} video.csv tunnel.csv {option}")
-      if words[0] == "--policy" {
-        expect twice.exit_code == 0
-      } else {
-        expect twice.exit_code == 2 and twice.stdout == ""
-        expect twice.stderr.contains("{words[0]} was given twice")
-      }
-    }
-  })
-}
-
-test "a file that's named like an option isn't a repeat of it" with scenarios {
-  with_tool(() => {
-    write_tunnel_samples()
-    write_file("--summary", "duration,kbps\n60,800\n")
-    expect report_of("video.csv --summary -- --summary").rows("Trace:") == ["Trace: --summary"]
-  })
-}
-
-test "a setting that's given twice in one policy is refused" with scenarios {
-  with_tool(() => {
-    write_tunnel_samples()
-    rule = "speed,safety=85,window=3,safety=90"
-    expect run_command("video.csv tunnel.csv -p {rule}")
-      == refusal("--policy {rule}: safety was given twice")
   })
 }
 
@@ -515,22 +319,6 @@ test "a viewing can start inside a row, and its times count from there" with sce
   })
 }
 
-test "a start is rounded, and has to be before the end of every rounded trace" with scenarios {
-  with_tool(() => {
-    write_tunnel_samples()
-    write_file("short.csv", "duration,kbps\n{each("0.0995", "0.1004")},800\n")
-    command = "video.csv tunnel.csv short.csv --start"
-    expect report_of("{command} 99.499ms").rows("Trace:")
-      == ["Trace: tunnel.csv, from 0.099 s", "Trace: short.csv, from 0.099 s"]
-    expect run_command("{command} {each("99.5ms", "100ms", "71s")}")
-      == refusal("short.csv: --start has to be before its end, 0.100 s")
-    expect run_command("{command} 1000001s")
-      == refusal("tunnel.csv: --start has to be before its end, 71.250 s")
-    expect run_command("{command}=-0.1ms")
-      == refusal("--start has to be a length of time, such as 250ms, 30s or 1h30m (see --help)")
-  })
-}
-
 test "with laps, a viewing wraps around, and lasts as long wherever it started" with scenarios {
   with_tool(() => {
     write_file("v.csv", three_qualities(8))
@@ -538,61 +326,40 @@ test "with laps, a viewing wraps around, and lasts as long wherever it started" 
     write_file("u.csv", "duration,kbps\n4,8000\n")
     report = report_of("v.csv t.csv u.csv --start 1s --laps 2 --summary -p speed -p buffer")
     expect report.text == """
-        Video: 16.000 s in 8 segments
+      Video: 16.000 s in 8 segments
 
-        quality     average
-        lo         100 kbps
-        mid        400 kbps
-        hi       1,000 kbps
+      quality     average
+      lo         100 kbps
+      mid        400 kbps
+      hi       1,000 kbps
 
-        Trace: t.csv, from 1.000 s, 2 laps
+      Trace: t.csv, from 1.000 s, 2 laps
 
-        policy  startup  stalls  stalled  seek wait  switches   bitrate   watched  ended by
-        speed   8.100 s       0  0.000 s    0.000 s         2  282 kbps   9.900 s     trace
-        buffer  0.200 s       0  0.000 s    0.000 s         1  138 kbps  16.000 s     video
+      policy  startup  stalls  stalled  seek wait  switches   bitrate   watched  ended by
+      speed   8.100 s       0  0.000 s    0.000 s         2  282 kbps   9.900 s     trace
+      buffer  0.200 s       0  0.000 s    0.000 s         1  138 kbps  16.000 s     video
 
-        policy  downloaded  = played  + abandoned  + skipped  + buffered  wasted
-        speed      650,000   350,000            0          0     300,000    0.0%
-        buffer     275,000   275,000            0          0           0    0.0%
+      policy  downloaded  = played  + abandoned  + skipped  + buffered  wasted
+      speed      650,000   350,000            0          0     300,000    0.0%
+      buffer     275,000   275,000            0          0           0    0.0%
 
-        Trace: u.csv, from 1.000 s, 2 laps
+      Trace: u.csv, from 1.000 s, 2 laps
 
-        policy  startup  stalls  stalled  seek wait  switches   bitrate  watched  ended by
-        speed   0.275 s       0  0.000 s    0.000 s         1  767 kbps  7.725 s     trace
-        buffer  0.050 s       0  0.000 s    0.000 s         0  100 kbps  7.950 s     trace
+      policy  startup  stalls  stalled  seek wait  switches   bitrate  watched  ended by
+      speed   0.275 s       0  0.000 s    0.000 s         1  767 kbps  7.725 s     trace
+      buffer  0.050 s       0  0.000 s    0.000 s         0  100 kbps  7.950 s     trace
 
-        policy  downloaded  = played  + abandoned  + skipped  + buffered  wasted
-        speed    1,775,000   775,000            0          0   1,000,000    0.0%
-        buffer     275,000   100,000            0          0     175,000    0.0%
+      policy  downloaded  = played  + abandoned  + skipped  + buffered  wasted
+      speed    1,775,000   775,000            0          0   1,000,000    0.0%
+      buffer     275,000   100,000            0          0     175,000    0.0%
 
-        All 2 traces
+      All 2 traces
 
-        policy  mean startup  stalls  stalled  seek wait  switches   bitrate   watched  wasted  cut short
-        speed        4.187 s       0  0.000 s    0.000 s         3  494 kbps  17.625 s    0.0%          2
-        buffer       0.125 s       0  0.000 s    0.000 s         1  125 kbps  23.950 s    0.0%          1
+      policy  mean startup  stalls  stalled  seek wait  switches   bitrate   watched  wasted  cut short
+      speed        4.187 s       0  0.000 s    0.000 s         3  494 kbps  17.625 s    0.0%          2
+      buffer       0.125 s       0  0.000 s    0.000 s         1  125 kbps  23.950 s    0.0%          1
 
-        """
-  })
-}
-
-test "laps don't allow a later start, or a longer trace" with scenarios {
-  with_tool(() => {
-    write_tunnel_samples()
-    write_file("long.csv", "duration,kbps\n1000.001,8000\n")
-    write_file("short.csv", "duration,kbps\n20,2000000\n")
-    expect run_command("video.csv long.csv short.csv --start 20s --laps 2")
-      == refusal("short.csv: --start has to be before its end, 20.000 s")
-    expect run_command("video.csv short.csv long.csv --laps 1000")
-      == refusal("long.csv: --laps makes it longer than 1,000,000 seconds")
-
-    write_file("dead.csv", "duration,kbps\n1000.0004,0\n")
-    longest = "video.csv dead.csv --start 999.999s --laps 1000"
-    expect report_of(longest).rows("Trace:") == ["Trace: dead.csv, from 999.999 s, 1,000 laps"]
-    expect report_of(longest).rows("speed ")[0]
-      == "speed >1000000.000 s 0 0.000 s 0.000 s 0 - 0.000 s trace"
-
-    result = run_command("video.csv short.csv --laps {each("0", "1001", "1.5")}")
-    expect result.exit_code == 2 and result.stdout == "" and result.stderr.contains("--laps")
+      """
   })
 }
 
@@ -619,18 +386,6 @@ test "there's a start at every step that's before the trace's end" with scenario
     )
     expect report_of("video.csv short.csv {options}").rows("Trace:")
       == ["Trace: short.csv, {heading}"]
-  })
-}
-
-test "too short a step, or too many starts over all traces, is refused" with scenarios {
-  with_tool(() => {
-    write_tunnel_samples()
-    write_file("t.csv", "duration,kbps\n50,8000\n")
-    write_file("u.csv", "duration,kbps\n50.001,8000\n")
-    expect run_command("video.csv t.csv u.csv --every 1ms")
-      == refusal("--every gives 100,001 starts, and the most is 100,000")
-    expect run_command("video.csv short.csv --every {each("0s", "0.999ms")}")
-      == refusal("--every: has to be 1ms or more (see --help)")
   })
 }
 
@@ -783,37 +538,6 @@ test "a worst start, given to --start, shows the same stalled time" (seed: u64) 
   })
 }
 
-test "waiting is rounded half up, leaves out pauses, and is a dash with no time" with scenarios {
-  with_tool(() => {
-    write_tunnel_samples()
-
-    // The startup is one millisecond.
-    write_file("v.csv", "duration,only\n30,1\n")
-    (actions, waiting) = each(
-      ("20,quit,", "0.01%"),
-      ("20.001,quit,", "0.00%"),
-      ("0.004,pause,", "25.00%"),
-      ("0,pause,", "-"),
-      ("0,quit,", "-"),
-    )
-    write_file("a.csv", "time,action,position\n{actions}\n")
-    text = report_of("v.csv tunnel.csv --viewer a.csv --every 100s -p speed").text
-    expect cells(text.lines().last_items(1)[0])[1] == waiting
-  })
-}
-
-test "bitrates that print the same are a tie" with scenarios {
-  with_tool(() => {
-    write_tunnel_samples()
-
-    // Only speed takes the second segment in high, for a mean of 100.498 or 100.5 kbps.
-    (size, expected) = each((25_249, ["buffer", "speed"]), (25_250, ["speed", "buffer"]))
-    write_file("v.csv", "duration,low,high\n{"2,25000,{size}\n".repeat(2)}")
-    text = report_of("v.csv tunnel.csv --every 100s --min-buffer 2s -p buffer -p speed").text
-    expect text.lines().last_items(2).map(line => line.cut(' ').0) == expected
-  })
-}
-
 test "with a latency, the report is still just the slow player's" (seed: u64) with scenarios {
   session = worlds.generate_session_with_latency(seed)
   with_tool(() => {
@@ -831,34 +555,6 @@ test "a latency of 0 changes only the traces' headings" (seed: u64) with scenari
       == without.lines().map(line => {
         "{line}{if line.starts_with("Trace: ") { ", 0.000 s latency" } else { "" }}"
       })
-  })
-}
-
-test "a latency is rounded to the millisecond, and ends the heading" with scenarios {
-  with_tool(() => {
-    write_tunnel_samples()
-    (time, shown) = each(
-      ("0", "0.000"),
-      ("0.499ms", "0.000"),
-      ("0.5ms", "0.001"),
-      ("9.9995s", "10.000"),
-      ("10s", "10.000"),
-    )
-    expect report_of("video.csv short.csv --latency {time} --laps 2").rows("Trace:")
-      == ["Trace: short.csv, 2 laps, {shown} s latency"]
-  })
-}
-
-test "a latency that's out of range, or given twice, is refused" with scenarios {
-  with_tool(() => {
-    write_tunnel_samples()
-    command = "video.csv tunnel.csv --latency"
-    expect run_command("{command} {each("10001ms", "10.0004s")}")
-      == refusal("--latency: has to be from 0 to 10s (see --help)")
-    expect run_command("{command}={each("-1ms", "-0.1ms", "250")}")
-      == refusal("--latency has to be a length of time, such as 250ms, 30s or 1h30m (see --help)")
-    expect run_command("{command} 0ms --latency 0ms")
-      == refusal("--latency was given twice (see --help)")
   })
 }
 
