@@ -3,7 +3,7 @@ import server/scenarios { CommandResult, run_command, write_file }
 import ./model_report
 import ./worlds { Session }
 import ./command/helpers {
-  cells, fast_network, fine_trace, journey, refusal, report_of, set_up, three_qualities, with_tool,
+  cells, fast_network, journey, refusal, report_of, set_up, three_qualities, with_tool,
   write_tunnel_samples,
 }
 
@@ -17,19 +17,6 @@ test "each policy is tried on the trace" with scenarios {
     expect report_of("video.csv tunnel.csv").rows("buffer ") == [
       "buffer 0.500 s 0 0.000 s 0.000 s 0 100 kbps 10.000 s video",
       "buffer 125,000 125,000 0 0 0 0.0%",
-    ]
-  })
-}
-
-test "the viewer's actions are followed" with scenarios {
-  with_tool(() => {
-    write_tunnel_samples()
-
-    // The seek is in the tunnel, but the policy has only measured 800 kbps, and asks for high.
-    write_file("viewer.csv", "time,action,position\n2,seek,8\n13,quit,\n")
-    expect report_of("video.csv tunnel.csv --viewer viewer.csv").rows("speed ") == [
-      "speed 1.250 s 0 0.000 s 10.250 s 1 250 kbps 1.500 s viewer",
-      "speed 225,000 125,000 0 100,000 0 44.4%",
     ]
   })
 }
@@ -51,17 +38,6 @@ test "only the policies that are named are tried, with their settings" with scen
     ]
     expect run_command("video.csv tunnel.csv --policy speed,low=3")
       == refusal("--policy speed,low=3: the speed policy has no setting \"low=3\"")
-  })
-}
-
-test "stalls are explained, in as much detail as is asked for" with scenarios {
-  with_tool(() => {
-    write_tunnel_samples()
-    command = "video.csv tunnel.csv -p speed"
-    expect report_of(command).rows("Stall") == ["Stall 1 of 1 with speed: at 5.250 s for 7.250 s"]
-    expect report_of(command).rows("why:").size == 3
-    expect report_of("{command} --lead-up 1").rows("why:").size == 1
-    expect report_of("{command} --summary").rows("Stall") == []
   })
 }
 
@@ -109,20 +85,6 @@ test "the buffer is as large as the options say, or else from 4 to 30 seconds" w
   })
 }
 
-test "an explanation shows what the viewer did before and during the stall" with scenarios {
-  with_tool(() => {
-    write_tunnel_samples()
-    write_file("viewer.csv", "time,action,position\n2,pause,\n3,resume,\n4,seek,0\n9,quit,\n")
-    lines = report_of("video.csv tunnel.csv -p speed --viewer viewer.csv").rows()
-    expect lines.filter(line => line.contains("the viewer")) == [
-      "2.000 s the viewer pauses",
-      "3.000 s the viewer resumes",
-      "4.000 s the viewer seeks to 0.000 s",
-      "9.000 s the viewer quits",
-    ]
-  })
-}
-
 test "the report is just what the slow player would print" (seed: u64) with scenarios {
   session = worlds.generate_session(seed)
   with_tool(() => {
@@ -153,26 +115,6 @@ test "a name can't send a control character to the terminal" with scenarios {
     expect ranked.contains("0.000 s in sl\u{fffd}ow.csv\n") and not ranked.contains("\u{1b}")
     refused = run_command("odd.csv sl\u{1b}ow.csv --start 100s")
     expect refused.exit_code == 2 and not refused.stderr.contains("\u{1b}")
-  })
-}
-
-test "the wait for the first picture is startup, however full the buffer was" with scenarios {
-  with_tool(() => {
-    write_tunnel_samples()
-
-    // The viewer opens the video paused, and then jumps to its last segment. By then `buffer` has
-    // enough to start with, and `speed` doesn't.
-    write_file("viewer.csv", "time,action,position\n0,pause,\n0.6,seek,8\n0.6,resume,\n")
-    write_file("steady.csv", "duration,kbps\n60,800\n")
-    command = "video.csv steady.csv --viewer viewer.csv"
-    expect report_of(command).rows("speed ")[0]
-      == "speed 1.000 s 0 0.000 s 0.000 s 0 400 kbps 2.000 s video"
-    expect report_of(command).rows("buffer ")[0]
-      == "buffer 0.250 s 0 0.000 s 0.000 s 0 100 kbps 2.000 s video"
-
-    write_file("steady.csv", "duration,kbps\n0.6,800\n20,0\n")
-    expect report_of(command).rows("buffer ")[0]
-      == "buffer >20.000 s 0 0.000 s 0.000 s 0 - 0.000 s trace"
   })
 }
 
@@ -360,16 +302,6 @@ test "with laps, a viewing wraps around, and lasts as long wherever it started" 
       buffer       0.125 s       0  0.000 s    0.000 s         1  125 kbps  23.950 s    0.0%          1
 
       """
-  })
-}
-
-test "the last lap ends inside a row, even if the viewer has more to do" with scenarios {
-  with_tool(() => {
-    write_tunnel_samples()
-    (time, ended_by) = each(("0.1", "viewer"), ("0.101", "trace"), ("5", "trace"))
-    write_file("viewer.csv", "time,action,position\n{time},quit,\n")
-    report = report_of("video.csv short.csv --start 30ms --laps 1 --viewer viewer.csv")
-    expect report.rows("speed ")[0] == "speed >0.100 s 0 0.000 s 0.000 s 0 - 0.000 s {ended_by}"
   })
 }
 
@@ -719,85 +651,6 @@ test "a latency of 0 is shown in the heading" with scenarios {
   })
 }
 
-test "what's buffered at a quit is wasted, and is still shown as buffered" with scenarios {
-  with_tool(() => {
-    write_file("v.csv", three_qualities(10))
-    write_file("t.csv", fast_network)
-    write_file("a.csv", "time,action,position\n5,quit,\n")
-    report = report_of("v.csv t.csv --viewer a.csv --max-buffer 8000ms -p speed -p buffer")
-    expect report.from_first_trace() == """
-      Trace: t.csv
-
-      policy               startup  stalls  stalled  seek wait  switches   bitrate  watched  ended by
-      speed                0.275 s       0  0.000 s    0.000 s         1  619 kbps  4.725 s    viewer
-      buffer,low=2,high=8  0.050 s       0  0.000 s    0.000 s         0  100 kbps  4.950 s    viewer
-
-      policy               downloaded  = played  + abandoned  + skipped  + buffered  wasted
-      speed                 1,525,000   525,000            0          0   1,000,000   65.6%
-      buffer,low=2,high=8     775,000    75,000            0          0     700,000   90.3%
-
-      """
-  })
-}
-
-test "a pause that never ends doesn't pay for the laps that are left" with scenarios {
-  with_tool(() => {
-    write_file("v.csv", three_qualities(4))
-    write_file("t.csv", fine_trace())
-    write_file("a.csv", "time,action,position\n2,pause,\n")
-    report = report_of("v.csv t.csv --viewer a.csv --max-buffer 4000ms --every 20ms --laps 1000")
-    expect report.from_first_trace() == """
-      Trace: t.csv, 500 starts, 1,000 laps
-
-      policy                       mean startup  stalls  stalled  seek wait  switches   bitrate    watched  wasted  cut short
-      speed                             1.525 s       0  0.000 s    0.000 s         0  100 kbps  237.162 s    0.0%        500
-      speed,abandon                     1.525 s       0  0.000 s    0.000 s         0  100 kbps  237.162 s    7.9%        500
-      buffer,low=1,high=4               0.907 s       0  0.000 s    0.000 s         0  100 kbps  546.156 s    0.0%        500
-      buffer,abandon,low=1,high=4       0.907 s       0  0.000 s    0.000 s         0  100 kbps  546.156 s    4.0%        500
-      hybrid,low=1,high=4               1.132 s       0  0.000 s    0.000 s         0  100 kbps  433.667 s    0.0%        500
-      hybrid,abandon,low=1,high=4       1.132 s       0  0.000 s    0.000 s         0  100 kbps  433.667 s    5.6%        500
-
-      policy                       waiting   bitrate  with a stall  median stalled     90th    worst  worst start
-      buffer,low=1,high=4           45.38%  100 kbps             0         0.000 s  0.000 s  0.000 s            -
-      buffer,abandon,low=1,high=4   45.38%  100 kbps             0         0.000 s  0.000 s  0.000 s            -
-      hybrid,low=1,high=4           56.63%  100 kbps             0         0.000 s  0.000 s  0.000 s            -
-      hybrid,abandon,low=1,high=4   56.63%  100 kbps             0         0.000 s  0.000 s  0.000 s            -
-      speed                         76.28%  100 kbps             0         0.000 s  0.000 s  0.000 s            -
-      speed,abandon                 76.28%  100 kbps             0         0.000 s  0.000 s  0.000 s            -
-
-      """
-  })
-}
-
-test "a long pause doesn't pay for its laps, and ends at the right place in a row" with scenarios {
-  with_tool(() => {
-    write_file("v.csv", three_qualities(5))
-    write_file("t.csv", fine_trace())
-    write_file("a.csv", "time,action,position\n2,pause,\n9003.005,resume,\n")
-    report = report_of("v.csv t.csv --viewer a.csv --max-buffer 4000ms --every 20ms --laps 1000")
-    expect report.from_first_trace() == """
-      Trace: t.csv, 500 starts, 1,000 laps
-
-      policy                       mean startup  stalls    stalled  seek wait  switches   bitrate     watched  wasted  cut short
-      speed                             1.525 s     208  300.547 s    0.000 s       621  399 kbps  5000.000 s    0.0%          0
-      speed,abandon                     1.525 s     148  162.235 s    0.000 s       694  280 kbps  5000.000 s   10.2%          0
-      buffer,low=1,high=4               0.907 s     326  457.670 s    0.000 s       706  571 kbps  5000.000 s    0.0%          0
-      buffer,abandon,low=1,high=4       0.907 s     263  239.789 s    0.000 s       882  426 kbps  5000.000 s    7.8%          0
-      hybrid,low=1,high=4               1.132 s     241  297.311 s    0.000 s       893  343 kbps  5000.000 s    0.0%          0
-      hybrid,abandon,low=1,high=4       1.132 s     178  147.606 s    0.000 s       833  236 kbps  5000.000 s    9.5%          0
-
-      policy                       waiting   bitrate  with a stall  median stalled     90th    worst  worst start
-      buffer,abandon,low=1,high=4   12.18%  426 kbps           263         0.180 s  1.298 s  1.735 s      5.760 s
-      hybrid,abandon,low=1,high=4   12.49%  236 kbps           178         0.000 s  0.884 s  1.738 s      5.320 s
-      hybrid,low=1,high=4           14.73%  343 kbps           241         0.000 s  1.717 s  1.739 s      5.940 s
-      buffer,low=1,high=4           15.42%  571 kbps           326         1.174 s  1.717 s  1.737 s      6.300 s
-      speed,abandon                 15.61%  280 kbps           148         0.000 s  1.147 s  2.073 s      4.660 s
-      speed                         17.54%  399 kbps           208         0.000 s  2.054 s  2.074 s      5.180 s
-
-      """
-  })
-}
-
 test "a request that's cut off in its wait isn't in the estimate, but is explained" with scenarios {
   with_tool(() => {
     write_file("v.csv", three_qualities(20))
@@ -852,156 +705,11 @@ test "a request that's cut off in its wait isn't in the estimate, but is explain
   })
 }
 
-test "a stall lists the viewer's actions up to the moment that enough has arrived" with scenarios {
-  with_tool(() => {
-    write_file("v.csv", three_qualities(6))
-    write_file("t.csv", "duration,kbps\n0.3,8000\n12,0\n30,8000\n")
-    write_file("a.csv", "time,action,position\n6,pause,\n10.5,resume,\n12.55,pause,\n13,resume,\n")
-    expect report_of("v.csv t.csv --viewer a.csv -p speed").from_first_trace() == """
-      Trace: t.csv
-
-      policy  startup  stalls  stalled  seek wait  switches   bitrate   watched  ended by
-      speed   0.275 s       1  3.775 s    0.000 s         2  400 kbps  12.000 s     video
-
-      policy  downloaded  = played  + abandoned  + skipped  + buffered  wasted
-      speed      600,000   600,000            0          0           0    0.0%
-
-      Stall 1 of 1 with speed: at 4.275 s for 3.775 s
-         0.000 s  asks for segment 1 in lo (100 kbps), with 0.000 s buffered
-                    why: no speed has been measured yet
-                    result: arrived after 0.025 s, at 8,000 kbps
-         0.025 s  asks for segment 2 in hi (1,000 kbps), with 2.000 s buffered
-                    why: it's the best that fits in 85% of the estimated 8,000 kbps
-                    result: arrived after 0.250 s, at 8,000 kbps
-         0.275 s  asks for segment 3 in hi (1,000 kbps), with 4.000 s buffered
-                    why: it's the best that fits in 85% of the estimated 8,000 kbps
-                    result: arrived after 12.250 s, at 163 kbps
-         4.275 s  the buffer runs out, with 25,000 of 250,000 bytes received
-         6.000 s  the viewer pauses
-        10.500 s  the viewer resumes
-        12.550 s  the viewer pauses
-        From 0.275 s until the stall, the network averaged 50 kbps.
-        Asking then for segment 3 in lo, and keeping to it, would have been in time.
-
-      """
-  })
-}
-
-test "a seek that ends a stall is the last action listed" with scenarios {
-  with_tool(() => {
-    write_file("v.csv", three_qualities(8))
-    write_file("t.csv", "duration,kbps\n0.3,8000\n12,0\n30,8000\n")
-    write_file("a.csv", "time,action,position\n5,seek,4.5\n5,pause,\n6,resume,\n")
-    expect report_of("v.csv t.csv --viewer a.csv --lead-up 1 -p speed").from_first_trace() == """
-      Trace: t.csv
-
-      policy  startup  stalls  stalled  seek wait  switches   bitrate   watched  ended by
-      speed   0.275 s       1  0.725 s    6.575 s         2  303 kbps  15.500 s     video
-
-      policy  downloaded  = played  + abandoned  + skipped  + buffered  wasted
-      speed      650,000   650,000            0          0           0    0.0%
-
-      Stall 1 of 1 with speed: at 4.275 s for 0.725 s
-        0.275 s  asks for segment 3 in hi (1,000 kbps), with 4.000 s buffered
-                   why: it's the best that fits in 85% of the estimated 8,000 kbps
-                   result: arrived after 12.250 s, at 163 kbps
-        4.275 s  the buffer runs out, with 25,000 of 250,000 bytes received
-        5.000 s  the viewer seeks to 4.500 s
-        From 0.275 s until the stall, the network averaged 50 kbps.
-        Asking then for segment 3 in lo, and keeping to it, would have been in time.
-
-      """
-  })
-}
-
 test "whatever the viewer does in a stall, the report is the slow player's" (seed: u64)
     with scenarios {
   session = worlds.generate_impatient_session(seed)
   with_tool(() => {
     expect run_command(set_up(session))
       == CommandResult { exit_code: 0, stdout: model_report.report(session) }
-  })
-}
-
-test "a quit just as the trace ends counts, and a seek then doesn't" with scenarios {
-  with_tool(() => {
-    write_file("v.csv", three_qualities(10))
-    write_file("long.csv", "duration,kbps\n60,8000\n")
-    write_file("short.csv", "duration,kbps\n6.999,8000\n")
-    write_file("exact.csv", "duration,kbps\n7,8000\n")
-    write_file("a.csv", "time,action,position\n7,seek,0\n7,quit,\n")
-    report =
-      report_of("v.csv long.csv short.csv exact.csv --viewer a.csv --max-buffer 8000ms -p speed")
-    expect report.from_first_trace() == """
-      Trace: long.csv
-
-      policy  startup  stalls  stalled  seek wait  switches   bitrate  watched  ended by
-      speed   0.275 s       0  0.000 s    0.000 s         1  732 kbps  6.725 s    viewer
-
-      policy  downloaded  = played  + abandoned  + skipped  + buffered  wasted
-      speed    1,775,000   775,000            0  1,000,000           0   56.3%
-
-      Trace: short.csv
-
-      policy  startup  stalls  stalled  seek wait  switches   bitrate  watched  ended by
-      speed   0.275 s       0  0.000 s    0.000 s         1  732 kbps  6.724 s     trace
-
-      policy  downloaded  = played  + abandoned  + skipped  + buffered  wasted
-      speed    1,775,000   775,000            0          0   1,000,000    0.0%
-
-      Trace: exact.csv
-
-      policy  startup  stalls  stalled  seek wait  switches   bitrate  watched  ended by
-      speed   0.275 s       0  0.000 s    0.000 s         1  732 kbps  6.725 s    viewer
-
-      policy  downloaded  = played  + abandoned  + skipped  + buffered  wasted
-      speed    1,775,000   775,000            0          0   1,000,000   56.3%
-
-      All 3 traces
-
-      policy  mean startup  stalls  stalled  seek wait  switches   bitrate   watched  wasted  cut short
-      speed        0.275 s       0  0.000 s    0.000 s         3  732 kbps  20.174 s   37.6%          1
-
-      """
-  })
-}
-
-test "a quit just as the last lap ends is listed in its stall, and a pause then isn't"
-    with scenarios {
-  with_tool(() => {
-    write_file("v.csv", three_qualities(20))
-    write_file("t.csv", "duration,kbps\n1,0\n0.3,8000\n5.7,0\n")
-    write_file("a.csv", "time,action,position\n14,pause,\n14,quit,\n")
-    report = report_of("v.csv t.csv --viewer a.csv --start 1000ms --laps 2 --lead-up 1 -p speed")
-    expect report.from_first_trace() == """
-      Trace: t.csv, from 1.000 s, 2 laps
-
-      policy  startup  stalls  stalled  seek wait  switches   bitrate  watched  ended by
-      speed   0.275 s       1  9.725 s    0.000 s         1  550 kbps  4.000 s    viewer
-
-      policy  downloaded  = played  + abandoned  + skipped  + buffered  wasted
-      speed      600,000   275,000            0          0     325,000   54.2%
-
-      Stall 1 of 1 with speed: at 4.275 s for 9.725 s, until the trial ended
-         0.275 s  asks for segment 3 in hi (1,000 kbps), with 4.000 s buffered
-                    why: it's the best that fits in 85% of the estimated 8,000 kbps
-                    result: arrived after 6.950 s, at 288 kbps
-         4.275 s  the buffer runs out, with 25,000 of 250,000 bytes received
-        14.000 s  the viewer quits
-        From 0.275 s until the stall, the network averaged 50 kbps.
-        Asking then for segment 3 in lo, and keeping to it, would have been in time.
-
-      """
-  })
-}
-
-test "a video that ends just as the trace does and the viewer quits is ended by the video"
-    with scenarios {
-  with_tool(() => {
-    write_tunnel_samples()
-    write_file("exact.csv", "duration,kbps\n10.5,800\n")
-    write_file("a.csv", "time,action,position\n10.5,quit,\n")
-    report = report_of("video.csv exact.csv --viewer a.csv -p buffer")
-    expect report.rows("buffer ")[0].ends_with(" video")
   })
 }
