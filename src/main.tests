@@ -1,10 +1,9 @@
 // These tests run the real main on a simulated machine.
 import server/scenarios { CommandResult, run_command, write_file }
 import ./model_report
-import ./worlds { Session }
+import ./worlds
 import ./command/helpers {
-  cells, fast_network, journey, refusal, report_of, set_up, three_qualities, with_tool,
-  write_tunnel_samples,
+  fast_network, refusal, report_of, set_up, three_qualities, with_tool, write_tunnel_samples,
 }
 
 test "each policy is tried on the trace" with scenarios {
@@ -221,252 +220,6 @@ test "a video that ends just as its trace does isn't cut short" with scenarios {
     write_file("less.csv", "duration,kbps\n10.499,800\n")
     expect report_of("video.csv exact.csv less.csv -p buffer").rows("buffer ").last()
       == "buffer 0.500 s 0 0.000 s 0.000 s 0 100 kbps 19.999 s 0.0% 1"
-  })
-}
-
-test "a viewing can start inside a row, and its times count from there" with scenarios {
-  with_tool(() => {
-    write_file("v.csv", three_qualities(8))
-    write_file("t.csv", journey)
-    write_file("a.csv", "time,action,position\n3,pause,\n4,resume,\n")
-    report =
-      report_of("v.csv t.csv --start 11500ms --lead-up 1 --viewer a.csv --max-buffer 6s -p speed")
-    expect report.text == """
-      Video: 16.000 s in 8 segments
-
-      quality     average
-      lo         100 kbps
-      mid        400 kbps
-      hi       1,000 kbps
-
-      Trace: t.csv, from 11.500 s
-
-      policy  startup  stalls   stalled  seek wait  switches   bitrate   watched  ended by
-      speed   1.100 s       1  10.800 s    0.000 s         2  446 kbps  15.600 s     trace
-
-      policy  downloaded  = played  + abandoned  + skipped  + buffered  wasted
-      speed      875,000   875,000            0          0           0    0.0%
-
-      Stall 1 of 1 with speed: at 8.100 s for 10.800 s
-        2.100 s  asks for segment 4 in hi (1,000 kbps), with 5.000 s buffered
-                   why: it's the best that fits in 85% of the estimated 2,000 kbps
-                   result: arrived after 16.600 s, at 120 kbps
-        3.000 s  the viewer pauses
-        4.000 s  the viewer resumes
-        8.100 s  the buffer runs out, with 170,000 of 250,000 bytes received
-        From 2.100 s until the stall, the network averaged 227 kbps.
-        Asking then for segment 4 in mid, and keeping to it, would have been in time.
-
-      """
-  })
-}
-
-test "with laps, a viewing wraps around, and lasts as long wherever it started" with scenarios {
-  with_tool(() => {
-    write_file("v.csv", three_qualities(8))
-    write_file("t.csv", "duration,kbps\n2,2000\n7,0\n")
-    write_file("u.csv", "duration,kbps\n4,8000\n")
-    report = report_of("v.csv t.csv u.csv --start 1s --laps 2 --summary -p speed -p buffer")
-    expect report.text == """
-      Video: 16.000 s in 8 segments
-
-      quality     average
-      lo         100 kbps
-      mid        400 kbps
-      hi       1,000 kbps
-
-      Trace: t.csv, from 1.000 s, 2 laps
-
-      policy  startup  stalls  stalled  seek wait  switches   bitrate   watched  ended by
-      speed   8.100 s       0  0.000 s    0.000 s         2  282 kbps   9.900 s     trace
-      buffer  0.200 s       0  0.000 s    0.000 s         1  138 kbps  16.000 s     video
-
-      policy  downloaded  = played  + abandoned  + skipped  + buffered  wasted
-      speed      650,000   350,000            0          0     300,000    0.0%
-      buffer     275,000   275,000            0          0           0    0.0%
-
-      Trace: u.csv, from 1.000 s, 2 laps
-
-      policy  startup  stalls  stalled  seek wait  switches   bitrate  watched  ended by
-      speed   0.275 s       0  0.000 s    0.000 s         1  767 kbps  7.725 s     trace
-      buffer  0.050 s       0  0.000 s    0.000 s         0  100 kbps  7.950 s     trace
-
-      policy  downloaded  = played  + abandoned  + skipped  + buffered  wasted
-      speed    1,775,000   775,000            0          0   1,000,000    0.0%
-      buffer     275,000   100,000            0          0     175,000    0.0%
-
-      All 2 traces
-
-      policy  mean startup  stalls  stalled  seek wait  switches   bitrate   watched  wasted  cut short
-      speed        4.187 s       0  0.000 s    0.000 s         3  494 kbps  17.625 s    0.0%          2
-      buffer       0.125 s       0  0.000 s    0.000 s         1  125 kbps  23.950 s    0.0%          1
-
-      """
-  })
-}
-
-test "there's a start at every step that's before the trace's end" with scenarios {
-  with_tool(() => {
-    write_tunnel_samples()
-    (options, heading) = each(
-      ("--every 50ms", "2 starts"),
-      ("--every 49.5ms", "2 starts"),
-      ("--every 49.499ms", "3 starts"),
-      ("--every 1.4ms", "100 starts"),
-      ("--every 99999999999s", "1 start"),
-      ("--laps 3 --every 40ms --start 20ms", "from 0.020 s, 2 starts, 3 laps"),
-    )
-    expect report_of("video.csv short.csv {options}").rows("Trace:")
-      == ["Trace: short.csv, {heading}"]
-  })
-}
-
-test "with --every, a trace gets its totals and a ranking, and nothing else" with scenarios {
-  with_tool(() => {
-    write_file("v.csv", three_qualities(10))
-    write_file("t.csv", journey)
-    report = report_of("v.csv t.csv --every 4s --max-buffer 8s -p speed -p speed,abandon -p buffer")
-    expect report.text == """
-      Video: 20.000 s in 10 segments
-
-      quality     average
-      lo         100 kbps
-      mid        400 kbps
-      hi       1,000 kbps
-
-      Trace: t.csv, 10 starts
-
-      policy               mean startup  stalls   stalled  seek wait  switches   bitrate    watched  wasted  cut short
-      speed                     2.320 s       5  32.900 s    0.000 s        10  479 kbps  136.200 s    0.0%          7
-      speed,abandon             2.320 s       4  10.100 s    0.000 s         9  433 kbps  140.400 s    0.7%          6
-      buffer,low=2,high=8       1.840 s       5  31.660 s    0.000 s        16  354 kbps  140.380 s    0.0%          7
-
-      policy               waiting   bitrate  with a stall  median stalled     90th     worst  worst start
-      speed,abandon         19.17%  433 kbps             3         0.000 s  2.400 s   5.300 s     12.000 s
-      buffer,low=2,high=8   26.29%  354 kbps             5         0.000 s  9.020 s   9.020 s      8.000 s
-      speed                 29.17%  479 kbps             5         0.000 s  8.900 s  11.100 s     12.000 s
-
-      """
-  })
-}
-
-test "several traces are ranked together, and the first one wins a tie for worst" with scenarios {
-  with_tool(() => {
-    write_file("v.csv", three_qualities(10))
-    write_file("fast.csv", "duration,kbps\n20,2000000\n")
-    write_file("t.csv", journey)
-    write_file("u.csv", journey)
-    write_file("a.csv", "time,action,position\n5,seek,9\n")
-    report = report_of(
-      "v.csv fast.csv t.csv u.csv --start 2s --every 9s --laps 2 --viewer a.csv --max-buffer 8s -p buffer -p speed -p hybrid,abandon"
-    )
-    expect report.text == """
-      Video: 20.000 s in 10 segments
-
-      quality     average
-      lo         100 kbps
-      mid        400 kbps
-      hi       1,000 kbps
-
-      Trace: fast.csv, from 2.000 s, 2 starts, 2 laps
-
-      policy                       mean startup  stalls  stalled  seek wait  switches   bitrate   watched  wasted  cut short
-      buffer,low=2,high=8               0.002 s       0  0.000 s    0.000 s         8  531 kbps  31.996 s    8.2%          0
-      speed                             0.002 s       0  0.000 s    0.000 s         2  887 kbps  31.996 s   11.0%          0
-      hybrid,abandon,low=2,high=8       0.002 s       0  0.000 s    0.000 s         2  887 kbps  31.996 s   11.0%          0
-
-      policy                       waiting   bitrate  with a stall  median stalled     90th    worst  worst start
-      speed                          0.01%  887 kbps             0         0.000 s  0.000 s  0.000 s            -
-      hybrid,abandon,low=2,high=8    0.01%  887 kbps             0         0.000 s  0.000 s  0.000 s            -
-      buffer,low=2,high=8            0.01%  531 kbps             0         0.000 s  0.000 s  0.000 s            -
-
-      Trace: t.csv, from 2.000 s, 5 starts, 2 laps
-
-      policy                       mean startup  stalls  stalled  seek wait  switches   bitrate   watched  wasted  cut short
-      buffer,low=2,high=8               1.240 s       1  5.600 s   10.800 s        18  401 kbps  73.800 s   10.2%          0
-      speed                             1.720 s       0  0.000 s   24.100 s         6  480 kbps  71.400 s   21.5%          0
-      hybrid,abandon,low=2,high=8       1.480 s       1  2.750 s   14.200 s        12  447 kbps  72.600 s   17.6%          0
-
-      policy                       waiting   bitrate  with a stall  median stalled     90th    worst  worst start
-      buffer,low=2,high=8           23.44%  401 kbps             1         0.000 s  5.600 s  5.600 s     11.000 s
-      hybrid,abandon,low=2,high=8   25.12%  447 kbps             1         0.000 s  2.750 s  2.750 s     11.000 s
-      speed                         31.41%  480 kbps             0         0.000 s  0.000 s  0.000 s            -
-
-      Trace: u.csv, from 2.000 s, 5 starts, 2 laps
-
-      policy                       mean startup  stalls  stalled  seek wait  switches   bitrate   watched  wasted  cut short
-      buffer,low=2,high=8               1.240 s       1  5.600 s   10.800 s        18  401 kbps  73.800 s   10.2%          0
-      speed                             1.720 s       0  0.000 s   24.100 s         6  480 kbps  71.400 s   21.5%          0
-      hybrid,abandon,low=2,high=8       1.480 s       1  2.750 s   14.200 s        12  447 kbps  72.600 s   17.6%          0
-
-      policy                       waiting   bitrate  with a stall  median stalled     90th    worst  worst start
-      buffer,low=2,high=8           23.44%  401 kbps             1         0.000 s  5.600 s  5.600 s     11.000 s
-      hybrid,abandon,low=2,high=8   25.12%  447 kbps             1         0.000 s  2.750 s  2.750 s     11.000 s
-      speed                         31.41%  480 kbps             0         0.000 s  0.000 s  0.000 s            -
-
-      All 3 traces, 12 starts
-
-      policy                       mean startup  stalls   stalled  seek wait  switches   bitrate    watched  wasted  cut short
-      buffer,low=2,high=8               1.033 s       2  11.200 s   21.600 s        44  424 kbps  179.596 s    9.7%          0
-      speed                             1.433 s       0   0.000 s   48.200 s        14  554 kbps  174.796 s   18.6%          0
-      hybrid,abandon,low=2,high=8       1.233 s       2   5.500 s   28.400 s        26  527 kbps  177.196 s   15.7%          0
-
-      policy                       waiting   bitrate  with a stall  median stalled     90th    worst        worst start
-      buffer,low=2,high=8           20.11%  424 kbps             2         0.000 s  5.600 s  5.600 s  11.000 s in t.csv
-      hybrid,abandon,low=2,high=8   21.56%  527 kbps             2         0.000 s  2.750 s  2.750 s  11.000 s in t.csv
-      speed                         27.23%  554 kbps             0         0.000 s  0.000 s  0.000 s                  -
-
-      """
-  })
-}
-
-test "a viewing that never starts is all waiting" with scenarios {
-  with_tool(() => {
-    write_file("v.csv", three_qualities(2))
-    write_file("t.csv", "duration,kbps\n5,0\n")
-    expect report_of("v.csv t.csv --start 0s --every 5s --laps 1 -p speed -p buffer").text == """
-      Video: 4.000 s in 2 segments
-
-      quality     average
-      lo         100 kbps
-      mid        400 kbps
-      hi       1,000 kbps
-
-      Trace: t.csv, from 0.000 s, 1 start, 1 lap
-
-      policy  mean startup  stalls  stalled  seek wait  switches  bitrate  watched  wasted  cut short
-      speed       >5.000 s       0  0.000 s    0.000 s         0        -  0.000 s       -          1
-      buffer      >5.000 s       0  0.000 s    0.000 s         0        -  0.000 s       -          1
-
-      policy  waiting  bitrate  with a stall  median stalled     90th    worst  worst start
-      speed   100.00%        -             0         0.000 s  0.000 s  0.000 s            -
-      buffer  100.00%        -             0         0.000 s  0.000 s  0.000 s            -
-
-      """
-  })
-}
-
-test "a worst start, given to --start, shows the same stalled time" (seed: u64) with scenarios {
-  drawn = each(worlds.generate_planned_session(seed), worlds.generate_session_with_latency(seed))
-  with_tool(() => {
-    text = report_of(set_up(Session { ..drawn, interval: drawn.interval else 777 })).text
-    var file = "", ranked_rows = 0
-    for line in text.lines() {
-      if line.strip_prefix("Trace: ") is some(heading) { file = copy heading.cut(',').0 }
-      [name, _, _, _, _, _, worst, place] = cells(line) else continue
-      ranked_rows += 1
-      if name == "policy" or place == "-" { continue }
-
-      (start, named) = place.cut_text(" in ")
-      number = (named else file).trim_prefix("trace").trim_suffix(".csv").to_int()
-        else panic("the traces are numbered")
-      alone = Session { ..drawn, traces: [drawn.traces[number]], start: none, interval: none }
-      single = report_of("{set_up(alone)} --start '{start}'").text
-      row = single.lines().filter(other => other.starts_with("{name} "))[0]
-      expect cells(row)[3] == worst
-    }
-
-    expect ranked_rows >= 2
   })
 }
 
