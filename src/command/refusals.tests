@@ -1,6 +1,6 @@
 // What the command refuses, and the nearest things that it accepts.
 import server/scenarios { run_command, write_file }
-import ./helpers { refusal, report_of, with_tool, write_tunnel_samples }
+import ./helpers { refusal, report_of, three_qualities, with_tool, write_tunnel_samples }
 
 test "a file that can't be used is named, and nothing else is printed" with scenarios {
   with_tool(() => {
@@ -198,5 +198,24 @@ test "a setting that's given twice in one policy is refused" with scenarios {
     rule = "speed,safety=85,window=3,safety=90"
     expect run_command("video.csv tunnel.csv -p {rule}")
       == refusal("--policy {rule}: safety was given twice")
+  })
+}
+
+test "actions that are out of order are refused" with scenarios {
+  with_tool(() => {
+    write_file("v.csv", three_qualities(3))
+    write_file("t.csv", "duration,kbps\n60,2000\n")
+    write_file("a.csv", "time,action,position\n2,pause,\n1.999,resume,\n")
+    expect run_command("v.csv t.csv --viewer a.csv")
+      == refusal("a.csv:3: the time is earlier than in the row above")
+  })
+}
+
+test "a trace that's given in the video's place is refused" with scenarios {
+  with_tool(() => {
+    write_file("v.csv", three_qualities(3))
+    write_file("t.csv", "duration,kbps\n60,2000\n")
+    expect run_command("t.csv v.csv")
+      == refusal("t.csv:1: this is a trace, and the video has to come first")
   })
 }

@@ -92,3 +92,27 @@ test "a long pause doesn't pay for its laps, and ends at the right place in a ro
       """
   })
 }
+
+test "a seek before the first picture is startup, and a late one finds some trials over"
+    with scenarios {
+  with_tool(() => {
+    write_file("v.csv", three_qualities(6))
+    write_file("t.csv", "duration,kbps\n60,2000\n")
+    write_file("a.csv", "time,action,position\n0,pause,\n0.6,seek,8\n0.6,resume,\n5,seek,6\n")
+    report = report_of(
+      "v.csv t.csv --viewer a.csv --max-buffer 4000ms --latency 100ms --summary -p speed -p buffer"
+    )
+    expect report.from_first_trace() == """
+      Trace: t.csv, 0.100 s latency
+
+      policy               startup  stalls  stalled  seek wait  switches     bitrate  watched  ended by
+      speed                2.200 s       0  0.000 s    2.200 s         0  1,000 kbps  8.200 s     video
+      buffer,low=1,high=4  0.400 s       0  0.000 s    0.000 s         0    100 kbps  4.000 s     video
+
+      policy               downloaded   = played  + abandoned  + skipped  + buffered  wasted
+      speed                 1,350,000  1,250,000            0    100,000           0    7.4%
+      buffer,low=1,high=4     125,000     50,000            0     75,000           0   60.0%
+
+      """
+  })
+}

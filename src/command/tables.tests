@@ -92,3 +92,33 @@ test "a name can't send a control character to the terminal" with scenarios {
     expect refused.exit_code == 2 and not refused.stderr.contains("\u{1b}")
   })
 }
+
+test "qualities are ranked by their average, whatever their columns' order" with scenarios {
+  with_tool(() => {
+    write_file(
+      "v.csv",
+      "duration,hi,lo,mid\n2,250000,25000,100000\n0.5,9000,10000,30000\n3.5,400000,40000,170000\n1.001,125000,12000,50000\n",
+    )
+    write_file("t.csv", "duration,kbps\n30,600\n")
+    report = report_of("v.csv t.csv --min-buffer 1000ms --summary -p speed -p hybrid,abandon")
+    expect report.text == """
+      Video: 7.001 s in 4 segments
+
+      quality   average
+      lo        99 kbps
+      mid      400 kbps
+      hi       896 kbps
+
+      Trace: t.csv
+
+      policy          startup  stalls  stalled  seek wait  switches   bitrate  watched  ended by
+      speed           0.334 s       0  0.000 s    0.000 s         2  350 kbps  7.001 s     video
+      hybrid,abandon  0.334 s       0  0.000 s    0.000 s         3  199 kbps  7.001 s     video
+
+      policy          downloaded  = played  + abandoned  + skipped  + buffered  wasted
+      speed              254,000   254,000            0          0           0    0.0%
+      hybrid,abandon     124,000   124,000            0          0           0    0.0%
+
+      """
+  })
+}
