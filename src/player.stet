@@ -4,7 +4,7 @@
 part player_claims
 
 import ./buffer { Buffer }
-import ./download { Attempt, Download }
+import ./download { Attempt, Download, Outcome }
 import ./meter { Meter }
 import ./network { Stretch }
 import ./policy { Decision, Policy, View }
@@ -246,9 +246,7 @@ fn Player.act(edit self, action: Action) {
     :quit => @has_quit = true
     :seek(position) => {
       if @buffer.seek(position) is some(cut_off) {
-        attempt = Attempt { download: cut_off, outcome: :cut_off_by_seek }
-        @history.push(attempt)
-        @meter.add(attempt)
+        end_download(edit @history, edit @meter, cut_off, :cut_off_by_seek)
       }
 
       // The buffer may have filled during a pause, so the phase can't say if anything was shown.
@@ -365,9 +363,7 @@ fn Player.request(edit self, decision: Decision) {
   }
 
   if @buffer.download is not none {
-    attempt = Attempt { download: @buffer.abandon(), outcome: :abandoned }
-    @history.push(attempt)
-    @meter.add(attempt)
+    end_download(edit @history, edit @meter, @buffer.abandon(), :abandoned)
   }
 
   @choices.push(Choice {
@@ -380,6 +376,13 @@ fn Player.request(edit self, decision: Decision) {
 
   @buffer.request(decision.quality)
   @received_at_check = 0
+}
+
+// It takes two fields and not the player, whose claims don't hold partway through a change.
+fn end_download(edit history: List<Attempt>, edit meter: Meter, ended: Download, outcome: Outcome) {
+  attempt = Attempt { download: ended, outcome }
+  history.push(attempt)
+  meter.add(attempt)
 }
 
 // How far time can jump before something may need a reaction, up to `limit`.
@@ -436,9 +439,7 @@ fn Player.advance(edit self, speed: Speed, duration: Span) {
   if is_before_first_byte {
     @buffer.wait(speed, duration)
   } else if @buffer.receive(speed, duration) is some(arrived) {
-    attempt = Attempt { download: arrived, outcome: :arrived }
-    @history.push(attempt)
-    @meter.add(attempt)
+    end_download(edit @history, edit @meter, arrived, :arrived)
   }
 
   @now += duration
