@@ -1,5 +1,5 @@
 // One request for a segment, and how much of it has arrived.
-import ./units { Millis, SegmentBytes, Speed }
+import ./units { Latency, Millis, SegmentBytes, Speed }
 
 // Progress is counted in thousandths of a bit, since a speed in bits per second carries a whole
 // number of those in every millisecond.
@@ -36,6 +36,9 @@ pub fn Download.is_complete(self) -> Bool {
 
   @millibits == @size * millibits_per_byte
 }
+
+// The milliseconds since its wait for the first byte ended. It's negative during that wait.
+pub fn Download.time_since_wait(self, latency: Latency) -> Int { @elapsed - latency }
 
 // The milliseconds until the last bit arrives, or none if it never will at this speed.
 pub fn Download.time_left(self, speed: Speed) -> Int? {

@@ -19,7 +19,7 @@ pub fn Meter.new(window: Window, latency: Latency) -> Meter { Meter { window, la
 
 // A request that never got past its wait has measured nothing.
 pub fn Meter.add(edit self, attempt: Attempt) {
-  if attempt.download.elapsed <= @latency { return }
+  if attempt.download.time_since_wait(@latency) <= 0 { return }
   if @recent.size == @window { _ = @recent.remove(0) }
   @recent.push(attempt)
 }

@@ -326,7 +326,7 @@ fn Player.update_phase(edit self) {
 
 fn Player.reconsider(edit self) {
   current = @buffer.download else return
-  receiving = current.elapsed - @settings.latency
+  receiving = current.time_since_wait(@settings.latency)
   if not @policy.abandons or receiving <= 0 or receiving % policy.check_interval != 0 { return }
 
   speed = (current.received() - @received_at_check) * 8000 / policy.check_interval
@@ -336,7 +336,10 @@ fn Player.reconsider(edit self) {
 }
 
 // How much longer the download has to wait for its first byte, if there's one that does.
-fn Player.wait_left(self) -> Span? { Span.of(@settings.latency - (try @buffer.download).elapsed) }
+fn Player.wait_left(self) -> Span? {
+  current = try @buffer.download
+  Span.of(-current.time_since_wait(@settings.latency))
+}
 
 fn Player.wants_more(self) -> Bool { @buffer.download is none and not @buffer.has_the_rest() }
 
@@ -393,7 +396,7 @@ fn Player.time_to_next_event(self, speed: Speed, limit: Span) -> Span {
   } else if @buffer.download is some(current) {
     if current.time_left(speed) is some(left) { time = min(time, left) }
     if @policy.abandons {
-      receiving = current.elapsed - @settings.latency
+      receiving = current.time_since_wait(@settings.latency)
       time = min(time, policy.check_interval - receiving % policy.check_interval)
     }
   }
