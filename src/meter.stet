@@ -1,5 +1,5 @@
-// Keeps the downloads that a speed estimate is taken from, so that a policy needn't know the
-// latency.
+// Keeps the downloads that a speed estimate is taken from. It alone applies a policy's `window`,
+// and it leaves out what measured nothing, so that a policy needn't know the latency.
 import ./download { Attempt }
 import ./policy { Window }
 import ./units { Latency }

@@ -348,13 +348,13 @@ fn Player.is_request_due(self) -> Bool { @wants_more() and @buffer.level() <= @s
 fn Player.view(self) -> View {
   // A request that never got past its wait has no place in the window, and every other one has.
   spec measured = meter.measured(@history, @settings.latency)
-  claim result.history.last_items(@policy.window) == measured.last_items(@policy.window)
+  claim result.recent == measured.last_items(@policy.window)
 
   View {
     segment: @buffer.video.segments[@buffer.next_segment()],
     level: @buffer.level(),
     is_draining: @is_draining(),
-    history: @meter.recent,
+    recent: @meter.recent,
   }
 }
 
@@ -373,7 +373,7 @@ fn Player.request(edit self, decision: Decision) {
     at: @now,
     segment: @buffer.next_segment(),
     level: @buffer.level(),
-    estimate: @policy.estimate(@meter.recent),
+    estimate: policy.estimate_speed(@meter.recent),
     decision,
   })
 

@@ -37,7 +37,7 @@ pub data View {
   segment: read Segment,  // The one to fetch.
   level: Millis,          // The buffered time.
   is_draining: Bool,      // Whether playback is using it up.
-  history: [Attempt],     // The latest downloads that measured a speed, oldest first.
+  recent: [Attempt],      // The downloads to estimate the speed from, as the Meter picks them.
 }
 
 pub type Reason =
@@ -54,10 +54,10 @@ pub fn Policy.choose(self, view: View) -> Decision {
   claim result.quality < view.segment.sizes.size
 
   // With nothing to go on, every policy takes the lowest quality.
-  claim if view.history.is_empty() and view.level == 0 { result.quality == 0 }
+  claim if view.recent.is_empty() and view.level == 0 { result.quality == 0 }
 
   // The speed policy takes the best that would keep up with playback, or the lowest if none would.
-  claim if @kind is :speed and @estimate(view.history) is some(measured) {
+  claim if @kind is :speed and estimate_speed(view.recent) is some(measured) {
     every quality, size in view.segment.sizes {
       keeps_up = size * 8000 <= measured * @safety / 100 * view.segment.length()
       if quality > result.quality {
@@ -70,7 +70,7 @@ pub fn Policy.choose(self, view: View) -> Decision {
 
   // Unless the hybrid takes the lowest quality, it expects to have half of its buffer to spare.
   claim if @kind is :hybrid and result.quality > 0 {
-    @estimate(view.history) is some(measured)
+    estimate_speed(view.recent) is some(measured)
       and view.segment.sizes[result.quality] * 8000 <= measured * @safety / 100 * (view.level / 2)
   }
 
@@ -79,7 +79,7 @@ pub fn Policy.choose(self, view: View) -> Decision {
     return Decision { quality: by_buffer, reason: :buffer_level }
   }
 
-  estimate = @estimate(view.history) else return Decision { quality: 0, reason: :no_estimate }
+  estimate = estimate_speed(view.recent) else return Decision { quality: 0, reason: :no_estimate }
   speed = estimate * @safety / 100
   by_speed = quality_for_speed(view.segment, speed)
   if @kind is :speed {
@@ -130,10 +130,9 @@ pub fn Policy.reconsider(self, view: View, current: Download, speed: Int) -> Dec
   Decision { quality, reason: :replacement(speed) }
 }
 
-// The speed over the latest downloads, in bits per second. Dividing all their bytes by all their
-// time lets one slow download pull the estimate down at once.
-pub fn Policy.estimate(self, history: [Attempt]) -> Int? {
-  recent = history.last_items(@window)
+// The speed over these downloads, in bits per second. Dividing all their bytes by all their time
+// lets one slow download pull the estimate down at once.
+pub fn estimate_speed(recent: [Attempt]) -> Int? {
   elapsed = recent.sum(attempt => attempt.download.elapsed)
   if elapsed == 0 { return none }
   recent.sum(attempt => attempt.download.received()) * 8000 / elapsed

@@ -1,3 +1,5 @@
+import ./meter { Meter }
+
 // Two seconds at 100, 200, 400 and 800 kbps.
 const ladder = Segment { start: 0, end: 2000, sizes: [25_000, 50_000, 100_000, 200_000] }
 
@@ -8,18 +10,20 @@ fn measured(kbps: Int, millis: Int) -> Attempt {
 }
 
 fn decide(policy: Policy, level: Int, kbps: Int) -> Decision {
-  policy.choose(View { segment: ladder, level, is_draining: true, history: [measured(kbps, 1000)] })
+  policy.choose(View { segment: ladder, level, is_draining: true, recent: [measured(kbps, 1000)] })
 }
 
 test "the estimate is the bytes over the time of the latest downloads" {
   history = [measured(9000, 1000), measured(1000, 1000), measured(200, 3000)]
-  expect Policy { kind: :speed, window: 2 }.estimate(history) == 400_000
-  expect Policy { kind: :speed }.estimate(history) == 2_120_000
-  expect Policy { kind: :speed }.estimate([]) is none
+  (window, expected) = each((2, 400_000), (Policy { kind: :speed }.window, 2_120_000))
+  var meter = Meter(window, latency: 0)
+  expect estimate_speed(meter.recent) is none
+  for attempt in history { meter.add(attempt) }
+  expect estimate_speed(meter.recent) == expected
 }
 
 test "the first segment is fetched in the lowest quality" {
-  view = View { segment: ladder, level: 0, is_draining: false, history: [] }
+  view = View { segment: ladder, level: 0, is_draining: false, recent: [] }
   expect Policy { kind: each(Kind.all) }.choose(view).quality == 0
 }
 
@@ -50,7 +54,7 @@ test "the hybrid takes the higher suggestion, unless it risks half of the buffer
 fn instead(received: Int, kbps: Int, level: Int, is_draining: Bool = true) -> Size? {
   var current = Download(0, 3, 200_000)
   current.receive(8000, received)
-  view = View { segment: ladder, level, is_draining, history: [] }
+  view = View { segment: ladder, level, is_draining, recent: [] }
   Policy { kind: :speed, abandons: true }.reconsider(view, current, kbps * 1000)?.quality
 }
 
