@@ -2,7 +2,8 @@
 import ./units { Latency, Millis, SegmentBytes, Speed }
 
 // Progress is counted in thousandths of a bit, since a speed in bits per second carries a whole
-// number of those in every millisecond.
+// number of those in every millisecond. Claims and the slow player write 8000 out, so that they
+// would catch a slip here.
 pub const millibits_per_byte = 8000
 
 pub type Download {

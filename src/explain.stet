@@ -1,7 +1,7 @@
 // Tells the story of each stall: the choices that led to it, and whether another would have helped.
 import printf
 import unicode
-import ./download { Attempt, Download }
+import ./download { Attempt, Download, millibits_per_byte }
 import ./player { Choice, Player, Stall }
 import ./policy { Policy }
 import ./policy_text
@@ -64,7 +64,7 @@ fn best_within(sizes: [SegmentBytes], millibits: i128) -> Size? {
     if size * 8000 <= millibits { result is some(best) and best >= quality }
   }
 
-  sizes.find_last_where(size => size * download.millibits_per_byte <= millibits)
+  sizes.find_last_where(size => size * millibits_per_byte <= millibits)
 }
 
 // Shows the last `lead_up` choices before the stall, or more if they were all for the late segment.
@@ -164,8 +164,10 @@ fn result_of(ended: read Attempt?) -> Text {
   attempt = ended else return "still downloading when the trial ended"
   elapsed = attempt.download.elapsed
   match attempt.outcome {
-    :arrived =>
-      "arrived after {seconds(elapsed)}, at {kbps(attempt.download.size * 8000 / elapsed)}"
+    :arrived => {
+      speed = attempt.download.size * millibits_per_byte / elapsed
+      "arrived after {seconds(elapsed)}, at {kbps(speed)}"
+    }
     :abandoned => "abandoned after {seconds(elapsed)}, with {progress(attempt.download)}"
     :cut_off_by_seek => "cut off by a seek after {seconds(elapsed)}"
   }

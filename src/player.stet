@@ -4,7 +4,7 @@
 part player_claims
 
 import ./buffer { Buffer }
-import ./download { Attempt, Download, Outcome }
+import ./download { Attempt, Download, Outcome, millibits_per_byte }
 import ./meter { Meter }
 import ./network { Stretch }
 import ./policy { Decision, Policy, View }
@@ -329,7 +329,7 @@ fn Player.reconsider(edit self) {
   receiving = current.time_since_wait(@settings.latency)
   if not @policy.abandons or receiving <= 0 or receiving % policy.check_interval != 0 { return }
 
-  speed = (current.received() - @received_at_check) * 8000 / policy.check_interval
+  speed = (current.received() - @received_at_check) * millibits_per_byte / policy.check_interval
   @received_at_check = current.received()
   decision = @policy.reconsider(@view(), current, speed) else return
   @request(decision)

@@ -1,6 +1,6 @@
 // The rules that choose a quality. They're given a View and nothing else, and a View has no place
 // for anything that hasn't happened yet.
-import ./download { Attempt, Download }
+import ./download { Attempt, Download, millibits_per_byte }
 import ./units { Millis, Span }
 import ./video { Segment }
 
@@ -135,7 +135,7 @@ pub fn Policy.reconsider(self, view: View, current: Download, speed: Int) -> Dec
 pub fn estimate_speed(recent: [Attempt]) -> Int? {
   elapsed = recent.sum(attempt => attempt.download.elapsed)
   if elapsed == 0 { return none }
-  recent.sum(attempt => attempt.download.received()) * 8000 / elapsed
+  recent.sum(attempt => attempt.download.received()) * millibits_per_byte / elapsed
 }
 
 // The qualities are spread evenly between `low` and `high`.
@@ -166,5 +166,5 @@ fn best_in_time(sizes: [units.SegmentBytes], speed: Int, time: Int) -> Size? {
 }
 
 fn arrives_in_time(bytes: Size, speed: Int, time: Int) -> Bool {
-  i128(bytes) * 8000 <= i128(speed) * time
+  i128(bytes) * millibits_per_byte <= i128(speed) * time
 }

@@ -1,4 +1,5 @@
 // The video, as a player knows it from its manifest before anything is downloaded.
+import ./download { millibits_per_byte }
 import ./sheet
 import ./units { Millis, SegmentBytes }
 
@@ -10,7 +11,9 @@ pub data Segment { start: Millis, end: Millis, sizes: List<SegmentBytes> }
 pub fn Segment.length(self) -> Int { @end - @start }
 
 // The speed, in bits per second, that downloads this segment as fast as it plays.
-pub fn Segment.bitrate(self, quality: Size) -> Int { (@sizes[quality] * 8000).ceil_div(@length()) }
+pub fn Segment.bitrate(self, quality: Size) -> Int {
+  (@sizes[quality] * millibits_per_byte).ceil_div(@length())
+}
 
 // `bitrate` is the average over the whole video, in bits per second.
 pub data Quality { name: Text, bitrate: Int }
@@ -50,7 +53,8 @@ pub fn parse(text: Str) -> Video {
   columns = List.filled_by(names.size, column => column).sorted_by(column => totals[column])
   Video {
     qualities: columns.map(column => {
-      Quality { name: names[column], bitrate: Int(totals[column] * 8000 / elapsed.millis()) }
+      bitrate = Int(totals[column] * millibits_per_byte / elapsed.millis())
+      Quality { name: names[column], bitrate }
     }),
     segments: segments.map(segment => {
       Segment { ..segment, sizes: columns.map(column => segment.sizes[column]) }
