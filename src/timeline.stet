@@ -1,7 +1,7 @@
 // Merges a trace and the viewer's actions into the one sequence that a player lives through.
 import ./network { Stretch }
 import ./routes { Gap, Route }
-import ./units { Speed }
+import ./units { Millis, Speed }
 import ./viewer { Action, TimedAction }
 
 pub type Event = elapse(Stretch) | idle(Gap) | act(Action)
@@ -44,8 +44,8 @@ pub fn Timeline.new(route: Route, actions: [TimedAction]) -> Timeline {
   Timeline { route, actions }
 }
 
-// At the route's end only a quit counts, and later actions are left out. If the player `is_idle`,
-// all of the time until the next action or that end is one event.
+// Actions after the route's end are left out. If the player `is_idle`, all of the time until the
+// next action or that end is one event.
 pub fn Timeline.next(edit self, is_idle: Bool) -> Event? {
   claim @route.speeds() == (old @route).speeds()
   claim @past == if result is some(event) { old @past + [event] } else { old @past }
@@ -58,24 +58,29 @@ pub fn Timeline.next(edit self, is_idle: Bool) -> Event? {
     every index in @next_action..@actions.size { @actions[index].at > @route.length }
   }
 
-  while @route.now == @route.length {
-    timed = try @actions.get(@next_action)
-    if timed.at > @route.now { return none }
-    if timed.action is :quit { break }
-    @next_action += 1
-  }
-
-  upcoming = @actions.get(@next_action)
-  until = upcoming?.at else @route.length
-  event: Event = if upcoming is some(timed) and timed.at == @route.now {
-    @next_action += 1
-    :act(timed.action)
+  event: Event = if @take_due_action() is some(action) {
+    :act(action)
+  } else if @route.now == @route.length {
+    return none
   } else if is_idle {
-    :idle(@route.skip(until))
+    :idle(@route.skip(@next_stop()))
   } else {
-    :elapse(@route.advance(until))
+    :elapse(@route.advance(@next_stop()))
   }
 
   @past = proof_only(@past + [event])
   event
 }
+
+// At the route's end only a quit counts, so other actions are passed over.
+fn Timeline.take_due_action(edit self) -> Action? {
+  while @actions.get(@next_action) is some(timed) and timed.at == @route.now {
+    @next_action += 1
+    if @route.now < @route.length or timed.action is :quit { return timed.action }
+  }
+
+  none
+}
+
+// The time of the next action, or else of the route's end.
+fn Timeline.next_stop(self) -> Millis { @actions.get(@next_action)?.at else @route.length }
