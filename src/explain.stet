@@ -68,11 +68,11 @@ fn best_within(sizes: [SegmentBytes], millibits: i128) -> Size? {
 }
 
 // Shows the last `lead_up` choices before the stall, or more if they were all for the late segment.
-pub fn one_stall(trial: Player, number: Size, actions: [TimedAction], lead_up: Int) -> Text {
+pub fn one_stall(trial: Player, number: Size, lead_up: Int) -> Text {
   stall = trial.stalls[number]
   view = hindsight(trial, stall)
   first = min(max(stall.choices_before - lead_up, 0), view.first_request)
-  "\n{heading(trial, number)}\n{story(trial, stall, first, actions)}{verdict(trial, stall, view)}"
+  "\n{heading(trial, number)}\n{story(trial, stall, first)}{verdict(trial, stall, view)}"
 }
 
 fn heading(trial: Player, number: Size) -> Text {
@@ -86,11 +86,12 @@ fn heading(trial: Player, number: Size) -> Text {
 type Entry { at: Int, lines: List<Text> }
 
 // The choices from `first` on, and what the viewer did among them and then during the stall.
-fn story(trial: Player, stall: Stall, first: Size, actions: [TimedAction]) -> Text {
+fn story(trial: Player, stall: Stall, first: Size) -> Text {
   movie = trial.buffer.video.value
-  from = actions.partition_point(timed => timed.at < trial.choices[first].at)
-  to = actions.partition_point(timed => timed.at <= stall.at)
-  var entries = actions[from..to].map(action_entry)
+  before = trial.actions[..stall.actions_before]
+  during = trial.actions[stall.actions_before..][..stall.actions_during]
+  from = before.partition_point(timed => timed.at < trial.choices[first].at)
+  var entries = before[from..].map(action_entry)
   for index in first..stall.choices_before {
     choice = trial.choices[index]
     lines: List<Text> = [
@@ -104,7 +105,7 @@ fn story(trial: Player, stall: Stall, first: Size, actions: [TimedAction]) -> Te
   // The sort is stable, so an action stays ahead of the choice that it caused.
   entries.sort_by(entry => entry.at)
   entries.push(Entry { at: stall.at, lines: ["the buffer runs out, with {progress(stall.late)}"] })
-  entries.append(stall.actions.map(action_entry))
+  entries.append(during.map(action_entry))
 
   var rows = List<List<Text>>()
   for entry in entries {

@@ -3,8 +3,8 @@ import ./routes { Route, Trace }
 import ./timeline { Timeline }
 import ./worlds
 
-fn stalls(trial: Player, actions: [TimedAction], lead_up: Int) -> Text {
-  List.filled_by(trial.stalls.size, number => one_stall(trial, number, actions, lead_up)).join("")
+fn stalls(trial: Player, lead_up: Int) -> Text {
+  List.filled_by(trial.stalls.size, number => one_stall(trial, number, lead_up)).join("")
 }
 
 // Five segments of two seconds, at 100 and 400 kbps.
@@ -16,7 +16,7 @@ fn explained(rule: Str, speeds: Str, deeds: Str = "", lead_up: Int = 1, latency:
   settings = player.Settings { min_buffer: 2000, max_buffer: 30_000, latency }
   chosen = policy_text.parse(rule, settings.max_buffer)
   trial = player.run(Frozen.of(movie), chosen, settings, edit events)
-  stalls(trial, actions, lead_up)
+  stalls(trial, lead_up)
 }
 
 test "a stall that a lower quality would have avoided" {
@@ -159,6 +159,6 @@ test "hindsight agrees with adding up the trace" (seed: u64, lead_up: u8) {
     )
   }
 
-  text = stalls(trial, world.actions, Int(lead_up) + 1)
+  text = stalls(trial, Int(lead_up) + 1)
   expect text.count("the buffer runs out") == trial.stalls.size
 }

@@ -31,7 +31,8 @@ pub data Stall {
   length: Millis = 0,
   late: Download,  // As it was when the buffer ran out.
   choices_before: Size,
-  actions: List<TimedAction> = [],  // What the viewer did during it, including what ended it.
+  actions_before: Size,
+  actions_during: Size = 0,  // This includes one that ended it.
 }
 
 pub type Player {
@@ -43,7 +44,8 @@ pub type Player {
   is_paused: Bool = false,
   pub readonly has_quit: Bool = false,
   pub readonly choices: List<Choice> = [],
-  pub readonly history: List<Attempt> = [],  // How each choice turned out, once that's known.
+  pub readonly history: List<Attempt> = [],      // How each choice turned out, once that's known.
+  pub readonly actions: List<TimedAction> = [],  // What the viewer has done so far.
   meter: Meter,
   received_at_check: Size = 0,  // What the download had when it was last reconsidered.
   pub readonly startup: Millis = 0,
@@ -236,9 +238,8 @@ fn Player.act(edit self, action: Action) {
   spec wait = if old @on_screen is none { Phase.starting } else { Phase.seeking }
   claim @phase == if action is :seek(_) { wait } else { old @phase }
 
-  if @phase is :stalled {
-    @stalls[@stalls.size - 1].actions.push(TimedAction { at: @now, action })
-  }
+  @actions.push(TimedAction { at: @now, action })
+  if @phase is :stalled { @stalls[@stalls.size - 1].actions_during += 1 }
 
   match action {
     :pause => @is_paused = true
@@ -319,7 +320,13 @@ fn Player.update_phase(edit self) {
     if @buffer.level() >= @settings.min_buffer or @buffer.has_the_rest() { @phase = :playing }
   } else if @buffer.is_empty() and not @is_paused {
     late = @buffer.download else panic("a segment is requested before the buffer runs out")
-    @stalls.push(Stall { at: @now, late, choices_before: @choices.size })
+    @stalls.push(Stall {
+      at: @now,
+      late,
+      choices_before: @choices.size,
+      actions_before: @actions.size,
+    })
+
     @phase = :stalled
   }
 }
