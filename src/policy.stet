@@ -4,9 +4,11 @@ import ./download { Attempt, Download, millibits_per_byte }
 import ./units { Millis, Span }
 import ./video { Segment }
 
+const max_window = 1000
+
 pub type Kind = speed | buffer | hybrid
 pub type Percent = Int where 1 <= it <= 1000
-pub type Window = Int where 1 <= it <= 1000
+pub type Window = Int where 1 <= it <= max_window
 
 pub data Policy {
   kind: Kind,
@@ -133,6 +135,8 @@ pub fn Policy.reconsider(self, view: View, current: Download, speed: Int) -> Dec
 // The speed over these downloads, in bits per second. Dividing all their bytes by all their time
 // lets one slow download pull the estimate down at once.
 pub fn estimate_speed(recent: [Attempt]) -> Int? {
+  require recent.size <= max_window  // So the sums can't overflow, and needn't test for that.
+
   elapsed = recent.sum(attempt => attempt.download.elapsed)
   if elapsed == 0 { return none }
   recent.sum(attempt => attempt.download.received()) * millibits_per_byte / elapsed

@@ -1,7 +1,7 @@
 // Merges a trace and the viewer's actions into the one sequence that a player lives through.
 import ./network { Stretch }
 import ./routes { Gap, Route }
-import ./units { Millis, Speed }
+import ./units { Speed }
 import ./viewer { Action, TimedAction }
 
 pub type Event = elapse(Stretch) | idle(Gap) | act(Action)
@@ -58,14 +58,13 @@ pub fn Timeline.next(edit self, is_idle: Bool) -> Event? {
     every index in @next_action..@actions.size { @actions[index].at > @route.length }
   }
 
-  event: Event = if @take_due_action() is some(action) {
-    :act(action)
-  } else if @route.now == @route.length {
-    return none
+  until = @actions.get(@next_action)?.at else @route.length
+  event: Event = if @route.now == until or @route.now == @route.length {
+    :act(try @take_due_action())
   } else if is_idle {
-    :idle(@route.skip(@next_stop()))
+    :idle(@route.skip(until))
   } else {
-    :elapse(@route.advance(@next_stop()))
+    :elapse(@route.advance(until))
   }
 
   @past = proof_only(@past + [event])
@@ -81,6 +80,3 @@ fn Timeline.take_due_action(edit self) -> Action? {
 
   none
 }
-
-// The time of the next action, or else of the route's end.
-fn Timeline.next_stop(self) -> Millis { @actions.get(@next_action)?.at else @route.length }
