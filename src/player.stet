@@ -23,6 +23,9 @@ pub data Settings {
 // In each phase but `playing`, the player is waiting for its buffer to fill.
 pub type Phase = starting | playing | seeking | stalled
 
+// What stopped a trial.
+pub type Ending = video | viewer | trace
+
 // A request that the policy made, and what it knew then.
 pub data Choice { at: Millis, segment: Size, level: Millis, estimate: Int?, decision: Decision }
 
@@ -213,6 +216,11 @@ pub fn Player.is_over(self) -> Bool {
   claim result == (@has_quit or @buffer.position == @buffer.video.value.length())
 
   @has_quit or @buffer.is_finished()
+}
+
+// For a trial that has been run to its end.
+pub fn Player.ending(self) -> Ending {
+  if @has_quit { :viewer } else if @buffer.is_finished() { :video } else { :trace }
 }
 
 pub fn Player.wasted(self) -> Int {

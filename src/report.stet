@@ -31,7 +31,7 @@ pub fn viewing_table(trials: [Player]) -> Text {
       "{trial.switches}",
       bitrate(trial.buffer.video.value, trial.time_at_quality.map(time => Int(time))),
       seconds(trial.time_at_quality.sum()),
-      if trial.has_quit { "viewer" } else if trial.is_over() { "video" } else { "trace" },
+      trial.ending().name,
     ])
   }
 
@@ -101,7 +101,7 @@ pub fn Totals.add(edit self, trial: Player, origin: Origin) {
   for quality, time in trial.time_at_quality { @time_at_quality[quality] += time }
   @downloaded += trial.buffer.downloaded
   @wasted += trial.wasted()
-  if not trial.is_over() { @cut_short += 1 }
+  if trial.ending() is :trace { @cut_short += 1 }
 }
 
 pub fn totals_table(movie: Video, all_totals: [Totals]) -> Text {
