@@ -223,6 +223,8 @@ pub fn Player.ending(self) -> Ending {
   if @has_quit { :viewer } else if @buffer.is_finished() { :video } else { :trace }
 }
 
+pub fn Player.stalled(self) -> Int { @stalls.sum(stall => stall.length) }
+
 pub fn Player.wasted(self) -> Int {
   // It's every byte that wasn't shown and never can be. After a quit, none can.
   claim result

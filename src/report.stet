@@ -13,26 +13,66 @@ pub fn describe_video(movie: Video) -> Text {
   "Video: {seconds(movie.length())} in {segments}\n\n{lay_out(rows)}"
 }
 
-// What the viewer saw in each trial.
-pub fn viewing_table(trials: [Player]) -> Text {
-  var rows: List<List<Text>> = [
-    [
-      "policy", "startup", "stalls", "stalled", "seek wait", "switches", "bitrate", "watched",
-      "ended by",
-    ],
+// What the viewer saw in one trial, or in several that are added up.
+type Playback {
+  trials: Int = 0,
+  startup: Int = 0,
+  has_unfinished_startup: Bool = false,
+  stalls: Int = 0,
+  stalled: Int = 0,
+  seek_wait: Int = 0,
+  switches: Int = 0,
+  time_at_quality: List<Int>,
+}
+
+fn Playback.new(movie: Video) -> Playback {
+  Playback { time_at_quality: List.filled(movie.qualities.size, 0) }
+}
+
+fn Playback.add(edit self, trial: Player) {
+  @trials += 1
+  @startup += trial.startup
+  if trial.phase is :starting { @has_unfinished_startup = true }
+  @stalls += trial.stalls.size
+  @stalled += trial.stalled()
+  @seek_wait += trial.seek_wait
+  @switches += trial.switches
+  for quality, time in trial.time_at_quality { @time_at_quality[quality] += time }
+}
+
+// These head the columns that `Playback.cells` fills.
+fn playback_header(startup_title: Str) -> List<Text> {
+  [startup_title, "stalls", "stalled", "seek wait", "switches", "bitrate", "watched"]
+}
+
+fn Playback.cells(self, movie: Video) -> List<Text> {
+  [
+    startup(@startup / @trials, @has_unfinished_startup),
+    "{@stalls}",
+    seconds(@stalled),
+    seconds(@seek_wait),
+    "{@switches}",
+    bitrate(movie, @time_at_quality),
+    seconds(@time_at_quality.sum()),
   ]
+}
+
+fn Playback.score(self, movie: Video) -> Score {
+  waited = @startup + @stalled + @seek_wait
+  Score {
+    waiting: waited.mul_div(10_000, waited + @time_at_quality.sum(), :half_up),
+    kbps: mean_bitrate(movie, @time_at_quality).map(mean => units.nearest_kbps(mean)),
+  }
+}
+
+// What the viewer saw in each trial.
+pub fn viewing_table(movie: Video, trials: [Player]) -> Text {
+  var rows: List<List<Text>> = [["policy"] + playback_header("startup") + ["ended by"]]
   for trial in trials {
-    rows.push([
-      policy_text.name(trial.policy, trial.settings.max_buffer),
-      startup(trial.startup, trial.phase is :starting),
-      "{trial.stalls.size}",
-      seconds(trial.stalls.sum(stall => stall.length)),
-      seconds(trial.seek_wait),
-      "{trial.switches}",
-      bitrate(trial.buffer.video.value, trial.time_at_quality.map(time => Int(time))),
-      seconds(trial.time_at_quality.sum()),
-      trial.ending().name,
-    ])
+    var playback = Playback(movie)
+    playback.add(trial)
+    name = policy_text.name(trial.policy, trial.settings.max_buffer)
+    rows.push([name] + playback.cells(movie) + [trial.ending().name])
   }
 
   lay_out(rows)
@@ -62,13 +102,7 @@ pub fn bytes_table(trials: [Player]) -> Text {
 // One policy's trials on several traces or from several starts, added up.
 pub type Totals {
   policy_name: Text,
-  startup: Int = 0,
-  has_unfinished_startup: Bool = false,
-  stalls: Int = 0,
-  stalled: Int = 0,
-  seek_wait: Int = 0,
-  switches: Int = 0,
-  time_at_quality: List<Int>,
+  playback: Playback,
   downloaded: i128 = 0,
   wasted: i128 = 0,
   cut_short: Int = 0,  // The trials that ran out of trace.
@@ -76,7 +110,7 @@ pub type Totals {
 }
 
 pub fn Totals.new(movie: Video, take policy_name: Text) -> Totals {
-  Totals { policy_name, time_at_quality: List.filled(movie.qualities.size, 0) }
+  Totals { policy_name, playback: Playback(movie) }
 }
 
 pub fn Totals.add(edit self, trial: Player, origin: Origin) {
@@ -90,15 +124,8 @@ pub fn Totals.add(edit self, trial: Player, origin: Origin) {
     @wasted == old @wasted + trial.buffer.downloaded - trial.buffer.played
   }
 
-  stalled = trial.stalls.sum(stall => stall.length)
-  @viewings.push(Viewing { origin, stalled })
-  @startup += trial.startup
-  if trial.phase is :starting { @has_unfinished_startup = true }
-  @stalls += trial.stalls.size
-  @stalled += stalled
-  @seek_wait += trial.seek_wait
-  @switches += trial.switches
-  for quality, time in trial.time_at_quality { @time_at_quality[quality] += time }
+  @viewings.push(Viewing { origin, stalled: trial.stalled() })
+  @playback.add(trial)
   @downloaded += trial.buffer.downloaded
   @wasted += trial.wasted()
   if trial.ending() is :trace { @cut_short += 1 }
@@ -106,35 +133,14 @@ pub fn Totals.add(edit self, trial: Player, origin: Origin) {
 
 pub fn totals_table(movie: Video, all_totals: [Totals]) -> Text {
   var rows: List<List<Text>> = [
-    [
-      "policy", "mean startup", "stalls", "stalled", "seek wait", "switches", "bitrate", "watched",
-      "wasted", "cut short",
-    ],
+    ["policy"] + playback_header("mean startup") + ["wasted", "cut short"],
   ]
   for totals in all_totals {
-    rows.push([
-      totals.policy_name,
-      startup(totals.startup / totals.viewings.size, totals.has_unfinished_startup),
-      "{totals.stalls}",
-      seconds(totals.stalled),
-      seconds(totals.seek_wait),
-      "{totals.switches}",
-      bitrate(movie, totals.time_at_quality),
-      seconds(totals.time_at_quality.sum()),
-      percent(totals.wasted, totals.downloaded),
-      "{totals.cut_short}",
-    ])
+    wasted = percent(totals.wasted, totals.downloaded)
+    rows.push([totals.policy_name] + totals.playback.cells(movie) + [wasted, "{totals.cut_short}"])
   }
 
   lay_out(rows)
-}
-
-fn Totals.score(self, movie: Video) -> Score {
-  waited = @startup + @stalled + @seek_wait
-  Score {
-    waiting: waited.mul_div(10_000, waited + @time_at_quality.sum(), :half_up),
-    kbps: mean_bitrate(movie, @time_at_quality).map(mean => units.nearest_kbps(mean)),
-  }
 }
 
 // `describe` writes a worst start.
@@ -145,7 +151,7 @@ pub fn ranking_table(movie: Video, all_totals: [Totals], describe: fn(Origin) ->
       "worst start",
     ],
   ]
-  scores = all_totals.map(totals => totals.score(movie))
+  scores = all_totals.map(totals => totals.playback.score(movie))
   for at in ranking.best_first(scores) {
     totals = all_totals[at]
     rows.push([
@@ -155,7 +161,7 @@ pub fn ranking_table(movie: Video, all_totals: [Totals], describe: fn(Origin) ->
       } else {
         "-"
       },
-      bitrate(movie, totals.time_at_quality),
+      bitrate(movie, totals.playback.time_at_quality),
       "{totals.viewings.count(viewing => viewing.stalled > 0)}",
       seconds(ranking.stalled_percentile(totals.viewings, 50)),
       seconds(ranking.stalled_percentile(totals.viewings, 90)),

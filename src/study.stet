@@ -81,7 +81,7 @@ fn Study.new_totals(self) -> List<Totals> {
 }
 
 fn Study.write_viewing(self, trials: [Player], add: fn([u8]) fails io.Error) {
-  add("\n{report.viewing_table(trials)}\n{report.bytes_table(trials)}")
+  add("\n{report.viewing_table(@video.value, trials)}\n{report.bytes_table(trials)}")
   lead_up = @lead_up else return
   for trial in trials {
     for number in 0..trial.stalls.size { add(explain.one_stall(trial, number, lead_up)) }
