@@ -1,5 +1,4 @@
 // Where in each trace the viewings start, and how far they may go.
-import printf
 import ./routes { Laps, Trace }
 import ./units { Millis, seconds }
 
@@ -22,7 +21,7 @@ spec fn Plan.steps_within(self, length: Int) -> Int {
   }
 }
 
-fn Plan.count_starts(self, recording: Trace) -> Int {
+pub fn Plan.count_starts(self, recording: Trace) -> Int {
   claim result == @steps_within(recording.length())
 
   interval = @interval else return 1
@@ -71,18 +70,4 @@ pub fn Plan.check(self, traces: [Trace]) {
       message: "--every gives {total.with_commas()} starts, and the most is {max_starts.with_commas()}",
     }
   }
-}
-
-pub fn Plan.heading(self, recording: Trace) -> Text {
-  var text = "Trace: {printf.replace_control_chars(recording.name)}"
-  if @start is some(start) { text.add(", from {seconds(start)}") }
-  if @interval is not none { text.add(", {@count_starts(recording).with_noun("start")}") }
-  if @laps is some(laps) { text.add(", {laps.with_noun("lap")}") }
-  text
-}
-
-pub fn Plan.overall_heading(self, traces: [Trace]) -> Text {
-  text = "All {traces.size} traces"
-  if @interval is none { return text }
-  "{text}, {traces.sum(recording => @count_starts(recording)).with_noun("start")}"
 }

@@ -1,5 +1,6 @@
 // Tries every policy on every trace, and puts the report together.
 import io
+import printf
 import ./explain
 import ./plan { Plan }
 import ./player { Player, Settings }
@@ -46,15 +47,17 @@ fn Study.trials_on(self, recording: Trace, start: Millis) -> List<Player> {
   })
 }
 
+// With many starts, totals and a ranking take the place of each viewing's tables and explanations.
+fn Study.is_ranked(self) -> Bool { @plan.interval is not none }
+
 // Passes the report to `add` a piece at a time, since the explanations can be very long.
 pub fn Study.write_report(self, add: fn([u8]) fails io.Error) {
   proved require @is_valid()
 
   add(report.describe_video(@video.value))
-  latency: Text = if @shows_latency { ", {seconds(@settings.latency)} latency" } else { "" }
   var overall = @new_totals()
   for number, recording in @traces {
-    add("\n{@plan.heading(recording)}{latency}\n")
+    add("\n{@heading(recording)}\n")
     var on_trace = @new_totals()
     for start in @plan.starts(recording) {
       trials = @trials_on(recording, start)
@@ -64,16 +67,34 @@ pub fn Study.write_report(self, add: fn([u8]) fails io.Error) {
         overall[at].add(trial, origin)
       }
 
-      if @plan.interval is none { @write_viewing(trials, add) }
+      if not @is_ranked() { @write_viewing(trials, add) }
     }
 
-    if @plan.interval is not none { @write_totals(on_trace, add, names_traces: false) }
+    if @is_ranked() { @write_totals(on_trace, add, names_traces: false) }
   }
 
   if @traces.size > 1 {
-    add("\n{@plan.overall_heading(@traces)}\n")
+    add("\n{@overall_heading()}\n")
     @write_totals(overall, add, names_traces: true)
   }
+}
+
+fn Study.heading(self, recording: Trace) -> Text {
+  var text = "Trace: {printf.replace_control_chars(recording.name)}"
+  if @plan.start is some(start) { text.add(", from {seconds(start)}") }
+  if @is_ranked() {
+    text.add(", {@plan.count_starts(recording).with_noun("start")}")
+  }
+
+  if @plan.laps is some(laps) { text.add(", {laps.with_noun("lap")}") }
+  if @shows_latency { text.add(", {seconds(@settings.latency)} latency") }
+  text
+}
+
+fn Study.overall_heading(self) -> Text {
+  text = "All {@traces.size} traces"
+  if not @is_ranked() { return text }
+  "{text}, {@traces.sum(recording => @plan.count_starts(recording)).with_noun("start")}"
 }
 
 fn Study.new_totals(self) -> List<Totals> {
@@ -90,7 +111,7 @@ fn Study.write_viewing(self, trials: [Player], add: fn([u8]) fails io.Error) {
 
 fn Study.write_totals(self, totals: [Totals], add: fn([u8]) fails io.Error, names_traces: Bool) {
   add("\n{report.totals_table(@video.value, totals)}")
-  if @plan.interval is none { return }
+  if not @is_ranked() { return }
   ranked = report.ranking_table(@video.value, totals, origin => {
     start = seconds(origin.start)
     if names_traces { "{start} in {@traces[origin.trace].name}" } else { start }
