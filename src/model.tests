@@ -2,7 +2,7 @@
 // It shares no logic with the real one, which jumps from event to event, nor with the parser.
 import ./worlds { Column, World }
 
-pub type Fate = loading | waiting | played | abandoned | skipped
+pub type Fate = loading | buffered | played | abandoned | skipped
 
 pub data Fetch {
   at: Int,
@@ -11,7 +11,7 @@ pub data Fetch {
   size: Int,
   level: Int,
   basis: Basis,
-  bits: Int = 0,
+  millibits: Int = 0,
   ticks: Int = 0,
   fate: Fate = :loading,
 }
@@ -51,8 +51,7 @@ pub data Model {
 
 pub type Tick = paused | waited(Wait) | showed(Int)
 
-// `bits` counts thousandths.
-pub fn Fetch.bytes(self) -> Int { @bits / 8000 }
+pub fn Fetch.bytes(self) -> Int { @millibits / 8000 }
 
 fn Model.segment_at(self, position: Int) -> Int? { @ends.find_where(end => position < end) }
 
@@ -72,7 +71,7 @@ fn Model.seek(edit self, position: Int) {
   for fetch in copy @ready {
     if keeps and @end_of(fetch) > position { continue }
     @ready.retain(other => other != fetch)
-    if @fetches[fetch].fate is :waiting { @fetches[fetch].fate = :skipped }
+    if @fetches[fetch].fate is :buffered { @fetches[fetch].fate = :skipped }
   }
 
   if @is_loading() and not keeps { @fetches[@fetches.size - 1].fate = :skipped }
@@ -177,9 +176,9 @@ fn Model.tick(edit self, speed: Int) {
   edit current = @fetches[last]
   current.ticks += 1
   if current.ticks <= @world.settings.latency { return }
-  current.bits = min(current.bits + speed, current.size * 8000)
+  current.millibits = min(current.millibits + speed, current.size * 8000)
   if current.bytes() == current.size {
-    current.fate = :waiting
+    current.fate = :buffered
     @ready.push(last)
   }
 }
@@ -256,7 +255,7 @@ test "the player agrees with one that ticks through every millisecond" (seed: u6
   expect ledger.played == model.bytes(:played)
   expect ledger.abandoned == model.bytes(:abandoned)
   expect ledger.skipped == model.bytes(:skipped)
-  expect ledger.buffered == model.bytes(:waiting) + model.bytes(:loading)
+  expect ledger.buffered == model.bytes(:buffered) + model.bytes(:loading)
 }
 
 test "the random worlds reach every quality, and every way of losing time or bytes" {

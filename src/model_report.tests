@@ -114,7 +114,7 @@ fn bytes_table(trials: [Model]) -> Text {
       trial.bytes(:played),
       trial.bytes(:abandoned),
       trial.bytes(:skipped),
-      trial.bytes(:waiting) + trial.bytes(:loading),
+      trial.bytes(:buffered) + trial.bytes(:loading),
     ]
     cells = counts.map(count => count.with_commas()).join("|")
     "{trial.world.policy_name()}|{cells}|{wasted([trial])}"
@@ -154,7 +154,7 @@ fn ranking_table(viewings: [Viewing], names_traces: Bool) -> Text {
 
 fn standing(viewings: [Viewing], row: Int, names_traces: Bool) -> Standing {
   trials = viewings.map(viewing => copy viewing.trials[row])
-  (watched, bits) = on_screen(trials)
+  (watched, millibits) = on_screen(trials)
   waited = trials.sum(trial => trial.ticks.count(tick => tick is :waited(_)))
   total = waited + watched
   waiting = if total == 0 { 0 } else { (waited * 20_000 + total) / (total * 2) }
@@ -168,7 +168,7 @@ fn standing(viewings: [Viewing], row: Int, names_traces: Bool) -> Standing {
   cells: List<Text> = [
     trials[0].world.policy_name(),
     if total == 0 { "-" } else { "{waiting / 100}.{waiting / 10 % 10}{waiting % 10}%" },
-    if watched == 0 { "-" } else { kbps(bits / watched) },
+    if watched == 0 { "-" } else { kbps(millibits / watched) },
     "{trials.count(trial => trial.stalls.size > 0)}",
     seconds(sorted[(count + 1) / 2 - 1]),
     seconds(sorted[(9 * count + 9) / 10 - 1]),
@@ -181,22 +181,22 @@ fn standing(viewings: [Viewing], row: Int, names_traces: Bool) -> Standing {
 
 // The time watched, and the sum of the bitrates in each millisecond of it.
 fn on_screen(trials: [Model]) -> (Int, Int) {
-  var watched = 0, bits = 0
+  var watched = 0, millibits = 0
   for trial in trials {
     for quality, column in trial.ladder {
       time = trial.time_in(:showed(quality))
       watched += time
-      bits += time * average_bitrate(trial, column)
+      millibits += time * average_bitrate(trial, column)
     }
   }
 
-  (watched, bits)
+  (watched, millibits)
 }
 
 // For one or more trials of the same policy.
 fn viewing_cells(trials: [Model]) -> Text {
   startup = trials.sum(trial => trial.time_in(:waited(:startup))) / trials.size
-  (watched, bits) = on_screen(trials)
+  (watched, millibits) = on_screen(trials)
   cells: List<Text> = [
     trials[0].world.policy_name(),
     "{if trials.any(trial => trial.wait == :startup) { ">" } else { "" }}{seconds(startup)}",
@@ -204,7 +204,7 @@ fn viewing_cells(trials: [Model]) -> Text {
     seconds(trials.sum(trial => trial.time_in(:waited(:stall)))),
     seconds(trials.sum(trial => trial.time_in(:waited(:seek)))),
     "{trials.sum(trial => trial.switches())}",
-    if watched == 0 { "-" } else { kbps(bits / watched) },
+    if watched == 0 { "-" } else { kbps(millibits / watched) },
     seconds(watched),
   ]
   cells.join("|")
@@ -217,7 +217,7 @@ fn ended_by(trial: Model) -> Text {
 
 // Whether it was watched, or still might have been.
 fn is_useful(trial: Model, fetch: Fetch) -> Bool {
-  fetch.fate is :played or (fetch.fate is :waiting | :loading and ended_by(trial) == "trace")
+  fetch.fate is :played or (fetch.fate is :buffered | :loading and ended_by(trial) == "trace")
 }
 
 fn wasted(trials: [Model]) -> Text {
@@ -327,14 +327,14 @@ fn why(trial: Model, fetch: Fetch) -> Text {
 fn outcome(fetch: Fetch) -> Text {
   after = "after {seconds(fetch.ticks)}"
   if fetch.bytes() == fetch.size {
-    return "arrived {after}, at {kbps(fetch.bits / fetch.ticks)}"
+    return "arrived {after}, at {kbps(fetch.millibits / fetch.ticks)}"
   }
 
   match fetch.fate {
     :abandoned => "abandoned {after}, with {progress(fetch.bytes(), fetch)}"
     :skipped => "cut off by a seek {after}"
     :loading => "still downloading when the trial ended"
-    :waiting | :played => panic("only a whole segment is kept")
+    :buffered | :played => panic("only a whole segment is kept")
   }
 }
 
