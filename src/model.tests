@@ -1,5 +1,6 @@
 // A slow, plain player that ticks through every millisecond and keeps a list of all its requests.
 // It shares no logic with the real one, which jumps from event to event, nor with the parser.
+import ./network { Stretch }
 import ./worlds { Column, World }
 
 pub type Fate = loading | buffered | played | abandoned | skipped
@@ -203,6 +204,21 @@ fn Model.run(edit self) {
 
   if @segment_at(@position) is none { return }
   @has_quit = actions.any(timed => timed.at == @ticks.size and timed.action is :quit)
+}
+
+// The trace that a viewing gets, as someone would cut and repeat its file by hand.
+pub fn cut_by_hand(stretches: [Stretch], start: Int, laps: Int?) -> List<Stretch> {
+  var before = List<Stretch>(), after = List<Stretch>()
+  for stretch in stretches {
+    early = min(start - worlds.length_of(before), stretch.duration)
+    if early > 0 { before.push(Stretch { ..stretch, duration: early }) }
+    if early < stretch.duration {
+      after.push(Stretch { ..stretch, duration: stretch.duration - early })
+    }
+  }
+
+  count = laps else return after
+  List.filled(count, 0).flat_map(_ => after + before)
 }
 
 pub fn play(world: World) -> Model {

@@ -1,13 +1,13 @@
 // The whole report, worked out from the slow player's ticks and fetches. It uses none of the
 // program's code, not even to print a number, so that a slip there can't be made here too.
 import ./model { Fetch, Model, Stop }
-import ./policy { Kind, Policy }
+import ./model_policy
 import ./viewer { Action, TimedAction }
 import ./worlds { Column, Session, World, thousandths }
 
 pub fn report(session: Session) -> Text {
   policies = if session.policies.is_empty() {
-    default_policies(session.world.settings.max_buffer)
+    model_policy.defaults(session.world.settings.max_buffer)
   } else {
     copy session.policies
   }
@@ -16,7 +16,7 @@ pub fn report(session: Session) -> Text {
   for number, stretches in session.traces {
     starts = starts_in(session, worlds.length_of(stretches))
     viewings = starts.map(start => {
-      cut = worlds.cut_by_hand(stretches, start, session.laps)
+      cut = model.cut_by_hand(stretches, start, session.laps)
       Viewing {
         trace: number,
         start,
@@ -88,11 +88,8 @@ fn heading(session: Session, number: Int, starts: Int) -> Text {
 
 fn counted(count: Int, noun: Str) -> Text { "{count} {noun}{if count == 1 { "" } else { "s" }}" }
 
-fn default_policies(max_buffer: Int) -> List<Policy> {
-  (low, high) = worlds.default_levels(max_buffer)
-  [Kind.speed, :buffer, :hybrid].flat_map(kind => [false, true].map(abandons => {
-    Policy { kind, abandons, safety: 85, window: 5, low, high }
-  }))
+fn policy_name(trial: Model) -> Text {
+  model_policy.name(trial.world.policy, trial.world.settings.max_buffer)
 }
 
 fn describe_video(trial: Model) -> Text {
@@ -117,7 +114,7 @@ fn bytes_table(trials: [Model]) -> Text {
       trial.bytes(:buffered) + trial.bytes(:loading),
     ]
     cells = counts.map(count => count.with_commas()).join("|")
-    "{trial.world.policy_name()}|{cells}|{wasted([trial])}"
+    "{policy_name(trial)}|{cells}|{wasted([trial])}"
   })
 
   lay_out("policy|downloaded|= played|+ abandoned|+ skipped|+ buffered|wasted", rows)
@@ -166,7 +163,7 @@ fn standing(viewings: [Viewing], row: Int, names_traces: Bool) -> Standing {
   worst = viewings[stalled.find(most) else panic("it's one of them")]
   place = if names_traces { " in trace{worst.trace}.csv" } else { "" }
   cells: List<Text> = [
-    trials[0].world.policy_name(),
+    policy_name(trials[0]),
     if total == 0 { "-" } else { "{waiting / 100}.{waiting / 10 % 10}{waiting % 10}%" },
     if watched == 0 { "-" } else { kbps(millibits / watched) },
     "{trials.count(trial => trial.stalls.size > 0)}",
@@ -198,7 +195,7 @@ fn viewing_cells(trials: [Model]) -> Text {
   startup = trials.sum(trial => trial.time_in(:waited(:startup))) / trials.size
   (watched, millibits) = on_screen(trials)
   cells: List<Text> = [
-    trials[0].world.policy_name(),
+    policy_name(trials[0]),
     "{if trials.any(trial => trial.wait == :startup) { ">" } else { "" }}{seconds(startup)}",
     "{trials.sum(trial => trial.stalls.size)}",
     seconds(trials.sum(trial => trial.time_in(:waited(:stall)))),
@@ -241,7 +238,7 @@ fn explain(trial: Model, number: Int, lead_up: Int) -> Text {
   // It's unfinished if the viewer saw nothing and waited for nothing else from then on.
   is_unfinished =
     trial.wait == :stall and trial.ticks[stall.at..].all(tick => tick is :paused | :waited(:stall))
-  var text = "\nStall {number + 1} of {trial.stalls.size} with {trial.world.policy_name()}"
+  var text = "\nStall {number + 1} of {trial.stalls.size} with {policy_name(trial)}"
   text.add(": at {seconds(stall.at)} for {seconds(stall.length)}")
   text.add(if is_unfinished { ", until the trial ended\n" } else { "\n" })
   text + story(trial, stall, shown) + verdict(trial, stall, trial.fetches[first_try])

@@ -60,21 +60,6 @@ pub data Session {
   gives_latency: Bool = false,  // Whether the world's is given to --latency.
 }
 
-// The trace that a viewing gets, as someone would cut and repeat its file by hand.
-pub fn cut_by_hand(stretches: [Stretch], start: Int, laps: Int?) -> List<Stretch> {
-  var before = List<Stretch>(), after = List<Stretch>()
-  for stretch in stretches {
-    early = min(start - length_of(before), stretch.duration)
-    if early > 0 { before.push(Stretch { ..stretch, duration: early }) }
-    if early < stretch.duration {
-      after.push(Stretch { ..stretch, duration: stretch.duration - early })
-    }
-  }
-
-  count = laps else return after
-  List.filled(count, 0).flat_map(_ => after + before)
-}
-
 pub fn length_of(stretches: [Stretch]) -> Int { stretches.sum(stretch => stretch.duration) }
 
 pub fn trace_file(stretches: [Stretch]) -> Text {
@@ -95,43 +80,6 @@ pub fn World.viewer_file(self) -> Text {
   })
 
   "time,action,position\n{rows.join("")}"
-}
-
-// The `low` and `high` of a policy that isn't given any.
-pub fn default_levels(max_buffer: Int) -> (Int, Int) {
-  if max_buffer < 20_000 { (max_buffer / 4, max_buffer) } else { (5000, 20_000) }
-}
-
-// As it's given to -p, without the settings that are unused or have their defaults.
-pub fn policy_option(rule: Policy, max_buffer: Int) -> Text {
-  written(rule, max_buffer, shows_both_levels: false)
-}
-
-// As README.md says that the report names it.
-pub fn World.policy_name(self) -> Text {
-  written(@policy, @settings.max_buffer, shows_both_levels: @settings.max_buffer < 20_000)
-}
-
-fn written(rule: Policy, max_buffer: Int, shows_both_levels: Bool) -> Text {
-  var words: List<Text> = [rule.kind.name]
-  if rule.abandons { words.push("abandon") }
-  if rule.kind is not :buffer {
-    if rule.safety != 85 { words.push("safety={rule.safety}") }
-    if rule.window != 5 { words.push("window={rule.window}") }
-  }
-
-  if rule.kind is not :speed {
-    (low, high) = default_levels(max_buffer)
-    if shows_both_levels or rule.low != low {
-      words.push("low={thousandths(rule.low).without_trailing_zeros()}")
-    }
-
-    if shows_both_levels or rule.high != high {
-      words.push("high={thousandths(rule.high).without_trailing_zeros()}")
-    }
-  }
-
-  words.join(",")
 }
 
 // The command refuses a `high` above the buffer's size, so that's brought down to it.
@@ -179,7 +127,8 @@ pub fn generate_planned_session(seed: u64) -> Session {
   }
 
   if dice.below(2) == 0 {
-    end = length_of(cut_by_hand(planned.traces[0], planned.start else 0, planned.laps))
+    lap = length_of(planned.traces[0])
+    end = if planned.laps is some(laps) { laps * lap } else { lap - (planned.start else 0) }
     planned.world.add_actions(edit dice, [end - 1, end, end, end, end + 1])
   }
 

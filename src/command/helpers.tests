@@ -2,6 +2,7 @@
 // These are the helpers and sample files that they share.
 import server/scenarios { CommandResult, run_command, write_file }
 import ../main
+import ../model_policy
 import ../worlds { Session }
 
 // The machine starts with no files.
@@ -70,7 +71,7 @@ pub fn set_up(session: Session) -> Text {
 
   settings = session.world.settings
   for rule in session.policies {
-    command.add(" -p {worlds.policy_option(rule, settings.max_buffer)}")
+    command.add(" -p {model_policy.option(rule, settings.max_buffer)}")
   }
 
   if session.lead_up is some(count) { command.add(" --lead-up {count}") }
