@@ -103,7 +103,7 @@ fn Model.pick(self, segment: Int) -> (Int, Basis) {
   recent = counted.last_items(rule.window)
   estimate = recent.sum(past => past.bytes()) * 8000 / recent.sum(past => past.ticks)
   speed = estimate * rule.safety / 100
-  by_speed = highest_in_time(@sizes(segment), @ladder.size, speed, @world.lengths[segment])
+  by_speed = highest_in_time(@sizes(segment), @ladder.size, speed, @world.film.lengths[segment])
   basis = Basis.measured(estimate, by_speed, by_buffer)
   if rule.kind is :speed { return (by_speed else 0, basis) }
 
@@ -126,7 +126,7 @@ fn Model.maybe_abandon(edit self) {
 
   left = current.size - current.bytes()
   is_idle = @is_paused or @wait is not none
-  deadline = max(@level(), if is_idle { @world.lengths[current.segment] } else { 0 })
+  deadline = max(@level(), if is_idle { @world.film.lengths[current.segment] } else { 0 })
   if current.quality == 0 or left * 8000 <= speed * deadline { return }
 
   sizes = @sizes(current.segment)
@@ -224,8 +224,11 @@ pub fn cut_by_hand(stretches: [Stretch], start: Int, laps: Int?) -> List<Stretch
 pub fn play(world: World) -> Model {
   var model = Model {
     world,
-    ladder: world.columns.sorted_by(column => column.sizes.sum()),
-    ends: List.filled_by(world.lengths.size, segment => world.lengths[..segment + 1].sum()),
+    ladder: world.film.columns.sorted_by(column => column.sizes.sum()),
+    ends: List.filled_by(
+      world.film.lengths.size,
+      segment => world.film.lengths[..segment + 1].sum(),
+    ),
   }
 
   model.run()

@@ -3,11 +3,11 @@
 import ./model { Fetch, Model, Stop }
 import ./model_policy
 import ./viewer { Action, TimedAction }
-import ./worlds { Column, Session, World, thousandths }
+import ./worlds { Column, Session, thousandths }
 
 pub fn report(session: Session) -> Text {
   policies = if session.policies.is_empty() {
-    model_policy.defaults(session.world.settings.max_buffer)
+    model_policy.defaults(session.settings.max_buffer)
   } else {
     copy session.policies
   }
@@ -20,11 +20,7 @@ pub fn report(session: Session) -> Text {
       Viewing {
         trace: number,
         start,
-        trials: policies.map(rule => model.play(World {
-          ..session.world,
-          stretches: cut,
-          policy: rule,
-        })),
+        trials: policies.map(rule => model.play(session.world(cut, rule))),
       }
     })
 
@@ -79,9 +75,7 @@ fn heading(session: Session, number: Int, starts: Int) -> Text {
   if session.start is some(start) { parts.push("from {seconds(start)}") }
   if session.interval is not none { parts.push(counted(starts, "start")) }
   if session.laps is some(laps) { parts.push(counted(laps, "lap")) }
-  if session.gives_latency {
-    parts.push("{seconds(session.world.settings.latency)} latency")
-  }
+  if session.gives_latency { parts.push("{seconds(session.settings.latency)} latency") }
 
   parts.join(", ")
 }
@@ -208,7 +202,7 @@ fn viewing_cells(trials: [Model]) -> Text {
 }
 
 fn ended_by(trial: Model) -> Text {
-  if trial.position == trial.world.lengths.sum() { return "video" }
+  if trial.position == trial.world.film.lengths.sum() { return "video" }
   if trial.has_quit { "viewer" } else { "trace" }
 }
 
@@ -254,7 +248,7 @@ fn story(trial: Model, stall: Stop, shown: [Fetch]) -> Text {
     }
 
     fetch = shown.first_where(other => other.at == now) else continue
-    needs = kbps((fetch.size * 8000).ceil_div(trial.world.lengths[fetch.segment]))
+    needs = kbps((fetch.size * 8000).ceil_div(trial.world.film.lengths[fetch.segment]))
     what = "segment {fetch.segment + 1} in {trial.ladder[fetch.quality].name} ({needs})"
     lines.push((seconds(now), "asks for {what}, with {seconds(fetch.level)} buffered"))
     lines.push(("", "  why: {why(trial, fetch)}"))
@@ -356,7 +350,7 @@ fn verdict(trial: Model, stall: Stop, first_try: Fetch) -> Text {
 }
 
 fn average_bitrate(trial: Model, column: Column) -> Int {
-  column.sizes.sum() * 8000 / trial.world.lengths.sum()
+  column.sizes.sum() * 8000 / trial.world.film.lengths.sum()
 }
 
 fn seconds(millis: Int) -> Text { "{thousandths(millis)} s" }
@@ -427,7 +421,8 @@ test "the planned sessions reach every kind of heading and worst start" {
 test "the impatient viewers do everything in a stall, and at the moment that it ends" {
   var within = List<Text>(), at_the_end = List<Text>()
   for seed in 0..300 {
-    trial = model.play(worlds.generate_impatient_session(u64(seed)).world)
+    session = worlds.generate_impatient_session(u64(seed))
+    trial = model.play(session.world(session.traces[0], session.policies[0]))
     for stall in trial.stalls {
       for timed in during(trial, stall) {
         edit found = if timed.at == stall.refilled_at { at_the_end } else { within }

@@ -172,7 +172,7 @@ test "the checks come each second after the wait, and a replacement waits too" {
 fn World.with_future_of(self, other: World, cut: Int) -> World {
   past = @speeds().first_items(cut).map(speed => Stretch { duration: 1, speed })
   later = other.actions.filter(timed => {
-    timed.at > cut and not (timed.action is :seek(position) and position >= @lengths.sum())
+    timed.at > cut and not (timed.action is :seek(position) and position >= @film.lengths.sum())
   })
 
   World {

@@ -6,15 +6,21 @@ import ./player { Player, Settings }
 import ./policy { Kind, Policy }
 import ./routes { Route, Trace }
 import ./timeline { Timeline }
-import ./video { Video }
+import ./video
 import ./viewer { Action, TimedAction }
 
 // A quality as the video's file has it, with a size for each segment.
 pub data Column { name: Text, sizes: List<Int> }
 
-pub data World {
+// A video, as its file has it.
+pub data Film {
   lengths: List<Int>,     // Of the segments.
   columns: List<Column>,  // In no particular order.
+}
+
+// All that one trial depends on.
+pub data World {
+  film: Film,
   stretches: List<Stretch>,
   actions: List<TimedAction>,
   policy: Policy,
@@ -24,7 +30,7 @@ pub data World {
 // Writes 1500 as 1.500.
 pub fn thousandths(count: Int) -> Text { "{count / 1000}.{(count % 1000).zero_pad(3)}" }
 
-pub fn World.video_file(self) -> Text {
+pub fn Film.file(self) -> Text {
   var text = "duration,{@columns.map(column => copy column.name).join(",")}\n"
   for segment, length in @lengths {
     sizes = @columns.map(column => "{column.sizes[segment]}")
@@ -34,12 +40,10 @@ pub fn World.video_file(self) -> Text {
   text
 }
 
-pub fn World.video(self) -> Video { video.parse(@video_file()) }
-
 pub fn World.run(self, laps: routes.Laps? = none) -> Player {
   recording = Trace("", @stretches)
   var events = Timeline(Route(recording, laps: laps), @actions)
-  player.run(Frozen.of(@video()), @policy, @settings, edit events)
+  player.run(Frozen.of(video.parse(@film.file())), @policy, @settings, edit events)
 }
 
 // The speed in each millisecond of the trace.
@@ -47,9 +51,11 @@ pub fn World.speeds(self) -> List<Int> {
   @stretches.flat_map(stretch => List.filled(stretch.duration, Int(stretch.speed)))
 }
 
-// What one run of the command is given. The traces and policies take the place of the world's own.
+// What one run of the command is given.
 pub data Session {
-  world: World,
+  film: Film,
+  actions: List<TimedAction>,
+  settings: Settings,
   traces: List<List<Stretch>>,
   policies: List<Policy>,  // If there are none, the command is left to choose.
   lead_up: Int?,           // None leaves the option out.
@@ -57,7 +63,12 @@ pub data Session {
   start: Int? = none,
   interval: Int? = none,  // For --every.
   laps: Int? = none,
-  gives_latency: Bool = false,  // Whether the world's is given to --latency.
+  gives_latency: Bool = false,  // Whether the settings' latency is given to --latency.
+}
+
+// The world of one of its trials.
+pub fn Session.world(self, take stretches: List<Stretch>, rule: Policy) -> World {
+  World { film: @film, stretches, actions: @actions, policy: rule, settings: @settings }
 }
 
 pub fn length_of(stretches: [Stretch]) -> Int { stretches.sum(stretch => stretch.duration) }
@@ -67,7 +78,7 @@ pub fn trace_file(stretches: [Stretch]) -> Text {
   "duration,kbps\n{rows.join("")}"
 }
 
-pub fn World.viewer_file(self) -> Text {
+pub fn Session.viewer_file(self) -> Text {
   rows = @actions.map(timed => {
     cells = match timed.action {
       :seek(position) => "seek,{thousandths(position)}"
@@ -102,7 +113,9 @@ pub fn generate_session(seed: u64) -> Session {
 
   policies = others.map(other => fitted(other.policy, world.settings.max_buffer))
   Session {
-    world,
+    film: world.film,
+    actions: world.actions,
+    settings: world.settings,
     traces: others[..1 + rng.below(3)].map(other => copy other.stretches),
     policies: policies[..[0, 1, 1, 2, 2, 2, 2, 3][rng.below(8)]],
     lead_up: if rng.below(4) == 0 { none } else { 1 + rng.below(8) },
@@ -129,7 +142,7 @@ pub fn generate_planned_session(seed: u64) -> Session {
   if dice.below(2) == 0 {
     lap = length_of(planned.traces[0])
     end = if planned.laps is some(laps) { laps * lap } else { lap - (planned.start else 0) }
-    planned.world.add_actions(edit dice, [end - 1, end, end, end, end + 1])
+    add_actions(edit planned.actions, edit dice, planned.film, [end - 1, end, end, end, end + 1])
   }
 
   planned
@@ -139,11 +152,11 @@ pub fn generate_planned_session(seed: u64) -> Session {
 pub fn generate_session_with_latency(seed: u64) -> Session {
   var session = if seed % 4 < 2 { generate_session(seed) } else { generate_planned_session(seed) }
   delayed = generate_with_latency(seed)
-  session.world.settings.latency = delayed.settings.latency
-  session.world.actions = delayed.actions
+  session.settings.latency = delayed.settings.latency
+  session.actions = delayed.actions
   session.gives_latency = true
   if session.policies.size > 0 {
-    session.policies[0] = fitted(delayed.policy, session.world.settings.max_buffer)
+    session.policies[0] = fitted(delayed.policy, session.settings.max_buffer)
   }
 
   session
@@ -158,11 +171,13 @@ pub fn generate_impatient_session(seed: u64) -> Session {
   if dice.rng.choice(world.run().stalls) is some(stall) {
     end = stall.at + stall.length
     inside = List.filled_by(2, _ => stall.at + dice.below(stall.length + 1))
-    world.add_actions(edit dice, inside + [end - 1, end, end, end + 1])
+    add_actions(edit world.actions, edit dice, world.film, inside + [end - 1, end, end, end + 1])
   }
 
   Session {
-    world,
+    film: world.film,
+    actions: world.actions,
+    settings: world.settings,
     traces: [world.stretches],
     policies: [world.policy],
     lead_up: none,
@@ -186,8 +201,7 @@ pub fn generate(seed: u64) -> World {
   low = if dice.below(5) == 0 { 0 } else { dice.amount(4, 250) }
   min_buffer = dice.amount(8, 250)
   world = World {
-    lengths,
-    columns: random_columns(edit dice, lengths.size),
+    film: Film { lengths, columns: random_columns(edit dice, lengths.size) },
     stretches: List.filled_by(1 + dice.below(12), _ => Stretch {
       duration: dice.amount(12, 250),
       speed: [0, 1, 4, 16][dice.below(4)] * dice.amount(2, 8000),
@@ -225,7 +239,7 @@ pub fn generate_with_latency(seed: u64) -> World {
     at += [latency / 2, latency, latency, latency + 1][dice.below(4)]
     world.actions.push(TimedAction {
       at,
-      action: :seek(dice.amount(50, 250) % world.lengths.sum()),
+      action: :seek(dice.amount(50, 250) % world.film.lengths.sum()),
     })
   }
 
@@ -259,11 +273,11 @@ fn random_actions(edit dice: Dice, video_length: Int) -> List<TimedAction> {
 }
 
 // A few more actions of any kind, at times that chance would seldom pick.
-fn World.add_actions(edit self, edit dice: Dice, times: [Int]) {
+fn add_actions(edit actions: List<TimedAction>, edit dice: Dice, film: Film, times: [Int]) {
   for _ in 0..1 + dice.below(4) {
-    actions: List<Action> = [:pause, :pause, :resume, :quit, :seek(dice.below(@lengths.sum()))]
-    @actions.push(TimedAction { at: times[dice.below(times.size)], action: actions[dice.below(5)] })
+    kinds: List<Action> = [:pause, :pause, :resume, :quit, :seek(dice.below(film.lengths.sum()))]
+    actions.push(TimedAction { at: times[dice.below(times.size)], action: kinds[dice.below(5)] })
   }
 
-  @actions.sort_by(timed => timed.at)
+  actions.sort_by(timed => timed.at)
 }

@@ -61,15 +61,15 @@ pub fn fine_trace() -> Text {
 
 // Writes the session's files, and returns its command line.
 pub fn set_up(session: Session) -> Text {
-  write_file("video.csv", session.world.video_file())
-  write_file("viewer.csv", session.world.viewer_file())
+  write_file("video.csv", session.film.file())
+  write_file("viewer.csv", session.viewer_file())
   var command = "video.csv --viewer viewer.csv"
   for number, stretches in session.traces {
     write_file("trace{number}.csv", worlds.trace_file(stretches))
     command.add(" trace{number}.csv")
   }
 
-  settings = session.world.settings
+  settings = session.settings
   for rule in session.policies {
     command.add(" -p {model_policy.option(rule, settings.max_buffer)}")
   }
