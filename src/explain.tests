@@ -143,7 +143,7 @@ test "a buffer that's just at a policy's limit has reached it" {
 expect explained("speed", "60,800") == ""
 
 test "hindsight agrees with adding up the trace" (seed: u64, lead_up: u8) {
-  world = each(worlds.generate(seed), worlds.generate_with_latency(seed))
+  world = worlds.generate(seed, has_latency: each(false, true))
   trial = world.run()
   speeds = world.speeds()
   for stall in trial.stalls {

@@ -248,7 +248,7 @@ pub fn Model.switches(self) -> Int {
 }
 
 test "the player agrees with one that ticks through every millisecond" (seed: u64) {
-  world = each(worlds.generate(seed), worlds.generate_with_latency(seed))
+  world = worlds.generate(seed, has_latency: each(false, true))
   trial = world.run()
   model = play(world)
 
@@ -291,7 +291,7 @@ test "the random worlds reach every quality, and every way of losing time or byt
 }
 
 test "the random latencies meet seeks, stalls and abandoning" {
-  trials = List.filled_by(300, seed => worlds.generate_with_latency(u64(seed)).run())
+  trials = List.filled_by(300, seed => worlds.generate(u64(seed), has_latency: true).run())
   expect trials.count(trial => trial.buffer.ledger().abandoned > 0) >= 10
   for past_the_wait in [0, 1] {
     expect trials.count(trial => {

@@ -2,8 +2,9 @@
 // program's code, not even to print a number, so that a slip there can't be made here too.
 import ./model { Fetch, Model, Stop }
 import ./model_policy
+import ./sessions { Session }
 import ./viewer { Action, TimedAction }
-import ./worlds { Column, Session, thousandths }
+import ./worlds { Column, thousandths }
 
 pub fn report(session: Session) -> Text {
   policies = if session.policies.is_empty() {
@@ -376,7 +377,7 @@ fn lay_out(header: Str, lines: [Text]) -> Text {
 }
 
 test "the random sessions reach every kind of line in a report" {
-  reports = List.filled_by(300, seed => report(worlds.generate_session(u64(seed))))
+  reports = List.filled_by(300, seed => report(sessions.generate(u64(seed), :basics)))
   phrases: List<Str> = [
     "All 2 traces",
     "All 3 traces",
@@ -409,8 +410,8 @@ test "the random sessions reach every kind of line in a report" {
   expect phrases.filter(phrase => reports.count(text => text.contains(phrase)) < 5) == []
 }
 
-test "the planned sessions reach every kind of heading and worst start" {
-  reports = List.filled_by(200, seed => report(worlds.generate_planned_session(u64(seed))))
+test "the random starts and laps reach every kind of heading and worst start" {
+  reports = List.filled_by(200, seed => report(sessions.generate(u64(seed), :starts)))
   phrases: List<Str> = [
     ", from ", " 1 start", " starts\n", " starts, ", " 1 lap\n", " laps\n", " traces, ",
     " in trace1",
@@ -418,10 +419,10 @@ test "the planned sessions reach every kind of heading and worst start" {
   expect phrases.filter(phrase => reports.count(text => text.contains(phrase)) < 5) == []
 }
 
-test "the impatient viewers do everything in a stall, and at the moment that it ends" {
+test "the random viewers do everything in a stall, and at the moment that it ends" {
   var within = List<Text>(), at_the_end = List<Text>()
   for seed in 0..300 {
-    session = worlds.generate_impatient_session(u64(seed))
+    session = sessions.generate(u64(seed), :actions_in_stall)
     trial = model.play(session.world(session.traces[0], session.policies[0]))
     for stall in trial.stalls {
       for timed in during(trial, stall) {

@@ -183,7 +183,7 @@ fn World.with_future_of(self, other: World, cut: Int) -> World {
 }
 
 test "changing the future never changes a choice" (seed: u64, other_seed: u64) {
-  world = each(worlds.generate(seed), worlds.generate_with_latency(seed))
+  world = worlds.generate(seed, has_latency: each(false, true))
   choices = world.run().choices
 
   // The future changes in the very millisecond of each choice, where a peek would show.
@@ -194,7 +194,7 @@ test "changing the future never changes a choice" (seed: u64, other_seed: u64) {
 }
 
 test "splitting a trace's rows changes nothing at all" (seed: u64, part: u8) {
-  world = each(worlds.generate(seed), worlds.generate_with_latency(seed))
+  world = worlds.generate(seed, has_latency: each(false, true))
   var stretches = List<Stretch>()
   for stretch in world.stretches {
     first = stretch.duration * part / 256
@@ -219,12 +219,7 @@ test "no pause pays for its rows, once there's nothing to download" {
   (has_latency, resumes) = (each(false, true), each(false, true))
   rows = List.filled(50_000, Stretch { duration: 1, speed: 1_000_000 })
   for seed in 0..200 {
-    var world = if has_latency {
-      worlds.generate_with_latency(u64(seed))
-    } else {
-      worlds.generate(u64(seed))
-    }
-
+    var world = worlds.generate(u64(seed), has_latency)
     paused_at = seed % 50 * 250
     world.actions.retain(timed => timed.at <= paused_at)
     world.actions.push(viewer.TimedAction { at: paused_at, action: :pause })

@@ -1,5 +1,4 @@
-// Small random viewings for other tests. Half of them use only round numbers, so that arrivals,
-// actions and an empty buffer often fall in the same millisecond.
+// Small random trials for other tests. sessions.tests puts them together into runs of the command.
 import random
 import ./network { Stretch }
 import ./player { Player, Settings }
@@ -51,156 +50,37 @@ pub fn World.speeds(self) -> List<Int> {
   @stretches.flat_map(stretch => List.filled(stretch.duration, Int(stretch.speed)))
 }
 
-// What one run of the command is given.
-pub data Session {
-  film: Film,
-  actions: List<TimedAction>,
-  settings: Settings,
-  traces: List<List<Stretch>>,
-  policies: List<Policy>,  // If there are none, the command is left to choose.
-  lead_up: Int?,           // None leaves the option out.
-  is_summary: Bool,
-  start: Int? = none,
-  interval: Int? = none,  // For --every.
-  laps: Int? = none,
-  gives_latency: Bool = false,  // Whether the settings' latency is given to --latency.
-}
-
-// The world of one of its trials.
-pub fn Session.world(self, take stretches: List<Stretch>, rule: Policy) -> World {
-  World { film: @film, stretches, actions: @actions, policy: rule, settings: @settings }
-}
-
 pub fn length_of(stretches: [Stretch]) -> Int { stretches.sum(stretch => stretch.duration) }
 
-pub fn trace_file(stretches: [Stretch]) -> Text {
-  rows = stretches.map(stretch => "{thousandths(stretch.duration)},{thousandths(stretch.speed)}\n")
-  "duration,kbps\n{rows.join("")}"
-}
-
-pub fn Session.viewer_file(self) -> Text {
-  rows = @actions.map(timed => {
-    cells = match timed.action {
-      :seek(position) => "seek,{thousandths(position)}"
-      :pause => "pause,"
-      :resume => "resume,"
-      :quit => "quit,"
-    }
-
-    "{thousandths(timed.at)},{cells}\n"
-  })
-
-  "time,action,position\n{rows.join("")}"
-}
-
 // The command refuses a `high` above the buffer's size, so that's brought down to it.
-fn fitted(rule: Policy, max_buffer: Int) -> Policy {
+pub fn fitted(rule: Policy, max_buffer: Int) -> Policy {
   high = min(rule.high, max_buffer)
   Policy { ..rule, low: if rule.low < high { rule.low } else { high / 4 }, high }
 }
 
-pub fn generate_session(seed: u64) -> Session {
-  var rng = random.new(seed)
+// Everything that's generated from a seed comes from one Dice. Half of the seeds give only round
+// numbers, so that arrivals, actions and an empty buffer often fall in the same millisecond.
+pub data Dice { rng: random.Rng, is_round: Bool }
 
-  // They're all round, or none of them is.
-  others = List.filled_by(3, _ => generate(u64(rng.below(1 << 40) * 2) + seed % 2))
+pub fn Dice.new(seed: u64) -> Dice { Dice { rng: random.new(seed), is_round: seed % 2 == 0 } }
 
-  // A few have a buffer on either side of the size at which the defaults and the names change.
-  var world = generate(seed)
-  if rng.below(6) == 0 {
-    world.settings.max_buffer = [19_999, 20_000, 30_000][rng.below(3)]
-  }
-
-  policies = others.map(other => fitted(other.policy, world.settings.max_buffer))
-  Session {
-    film: world.film,
-    actions: world.actions,
-    settings: world.settings,
-    traces: others[..1 + rng.below(3)].map(other => copy other.stretches),
-    policies: policies[..[0, 1, 1, 2, 2, 2, 2, 3][rng.below(8)]],
-    lead_up: if rng.below(4) == 0 { none } else { 1 + rng.below(8) },
-    is_summary: rng.below(8) == 0,
-  }
-}
-
-// A session that may also have the options which say where its viewings start and end.
-pub fn generate_planned_session(seed: u64) -> Session {
-  var dice = Dice { rng: random.new(~seed), is_round: seed % 2 == 0 }
-  session = generate_session(seed)
-  lengths = session.traces.map(stretches => length_of(stretches)).sorted()
-
-  // That's up to a dozen starts or so, since the slow player has to watch from each.
-  interval =
-    (lengths.sum() / (1 + dice.below(12)) + 1).round_up(if dice.is_round { 250 } else { 1 })
-  var planned = Session {
-    ..session,
-    start: if dice.below(3) == 0 { none } else { dice.amount(100, 250) % lengths[0] },
-    interval: if dice.below(2) == 0 { none } else { interval },
-    laps: if dice.below(2) == 0 { none } else { 1 + dice.below(3) },
-  }
-
-  if dice.below(2) == 0 {
-    lap = length_of(planned.traces[0])
-    end = if planned.laps is some(laps) { laps * lap } else { lap - (planned.start else 0) }
-    add_actions(edit planned.actions, edit dice, planned.film, [end - 1, end, end, end, end + 1])
-  }
-
-  planned
-}
-
-// A session with --latency, and half of the time with those other options too.
-pub fn generate_session_with_latency(seed: u64) -> Session {
-  var session = if seed % 4 < 2 { generate_session(seed) } else { generate_planned_session(seed) }
-  delayed = generate_with_latency(seed)
-  session.settings.latency = delayed.settings.latency
-  session.actions = delayed.actions
-  session.gives_latency = true
-  if session.policies.size > 0 {
-    session.policies[0] = fitted(delayed.policy, session.settings.max_buffer)
-  }
-
-  session
-}
-
-// One trace and one policy, with a viewer who acts during a stall if there is one.
-pub fn generate_impatient_session(seed: u64) -> Session {
-  var dice = Dice { rng: random.new(~seed), is_round: false }
-  var world = if seed % 4 < 2 { generate(seed) } else { generate_with_latency(seed) }
-
-  // The stall is found with the real player, which only decides what's tried.
-  if dice.rng.choice(world.run().stalls) is some(stall) {
-    end = stall.at + stall.length
-    inside = List.filled_by(2, _ => stall.at + dice.below(stall.length + 1))
-    add_actions(edit world.actions, edit dice, world.film, inside + [end - 1, end, end, end + 1])
-  }
-
-  Session {
-    film: world.film,
-    actions: world.actions,
-    settings: world.settings,
-    traces: [world.stretches],
-    policies: [world.policy],
-    lead_up: none,
-    is_summary: false,
-    gives_latency: true,
-  }
-}
-
-type Dice { rng: random.Rng, is_round: Bool }
-
-fn Dice.below(edit self, limit: Int) -> Int { @rng.below(limit) }
+pub fn Dice.below(edit self, limit: Int) -> Int { @rng.below(limit) }
 
 // From 1 to `most` times `step`, or else anything up to that.
-fn Dice.amount(edit self, most: Int, step: Int) -> Int {
+pub fn Dice.amount(edit self, most: Int, step: Int) -> Int {
   if @is_round { (1 + @below(most)) * step } else { 1 + @below(most * step) }
 }
 
-pub fn generate(seed: u64) -> World {
-  var dice = Dice { rng: random.new(seed), is_round: seed % 2 == 0 }
+pub fn generate(seed: u64, has_latency: Bool = false) -> World {
+  var dice = Dice(seed)
+  random_world(edit dice, has_latency)
+}
+
+pub fn random_world(edit dice: Dice, has_latency: Bool = false) -> World {
   lengths = List.filled_by(1 + dice.below(14), _ => dice.amount(6, 250))
   low = if dice.below(5) == 0 { 0 } else { dice.amount(4, 250) }
   min_buffer = dice.amount(8, 250)
-  world = World {
+  var world = World {
     film: Film { lengths, columns: random_columns(edit dice, lengths.size) },
     stretches: List.filled_by(1 + dice.below(12), _ => Stretch {
       duration: dice.amount(12, 250),
@@ -218,13 +98,13 @@ pub fn generate(seed: u64) -> World {
     settings: Settings { min_buffer, max_buffer: min_buffer + dice.below(4) * 1000 },
   }
 
-  World { ..world, policy: fitted(world.policy, world.settings.max_buffer) }
+  world.policy = fitted(world.policy, world.settings.max_buffer)
+  if has_latency { add_latency(edit world, edit dice) }
+  world
 }
 
-// The same world, but its requests wait. Most waits are short, so that the video still plays.
-pub fn generate_with_latency(seed: u64) -> World {
-  var dice = Dice { rng: random.new(seed +% 1), is_round: seed % 2 == 0 }
-  var world = generate(seed)
+fn add_latency(edit world: World, edit dice: Dice) {
+  // Most waits are short, so that the video still plays.
   world.settings.latency = dice.amount([1, 2, 4, 4, 10, 40][dice.below(6)], 250)
 
   // Waits hold the estimate down, so it takes a bolder policy to have anything to abandon.
@@ -244,7 +124,6 @@ pub fn generate_with_latency(seed: u64) -> World {
   }
 
   world.actions.sort_by(timed => timed.at)
-  world
 }
 
 // From one to five qualities, whose sizes overlap, so a higher one is sometimes the smaller.
@@ -270,14 +149,4 @@ fn random_actions(edit dice: Dice, video_length: Int) -> List<TimedAction> {
   })
 
   actions.sorted_by(timed => timed.at)
-}
-
-// A few more actions of any kind, at times that chance would seldom pick.
-fn add_actions(edit actions: List<TimedAction>, edit dice: Dice, film: Film, times: [Int]) {
-  for _ in 0..1 + dice.below(4) {
-    kinds: List<Action> = [:pause, :pause, :resume, :quit, :seek(dice.below(film.lengths.sum()))]
-    actions.push(TimedAction { at: times[dice.below(times.size)], action: kinds[dice.below(5)] })
-  }
-
-  actions.sort_by(timed => timed.at)
 }

@@ -3,7 +3,7 @@
 import server/scenarios { CommandResult, run_command, write_file }
 import ../main
 import ../model_policy
-import ../worlds { Session }
+import ../sessions { Session }
 
 // The machine starts with no files.
 pub fn with_tool(scene: fn()) { scenarios.run(main.main, autostart: false, files: [], scene) }
@@ -65,7 +65,7 @@ pub fn set_up(session: Session) -> Text {
   write_file("viewer.csv", session.viewer_file())
   var command = "video.csv --viewer viewer.csv"
   for number, stretches in session.traces {
-    write_file("trace{number}.csv", worlds.trace_file(stretches))
+    write_file("trace{number}.csv", sessions.trace_file(stretches))
     command.add(" trace{number}.csv")
   }
 

@@ -1,6 +1,6 @@
 // The wait that --latency puts before each request's first byte.
 import server/scenarios { write_file }
-import ../worlds
+import ../sessions
 import ./helpers { report_of, set_up, three_qualities, with_tool }
 
 test "a latency of 0 is shown in the heading" with scenarios {
@@ -21,7 +21,7 @@ test "a latency of 0 is shown in the heading" with scenarios {
 }
 
 test "a latency of 0 changes only the traces' headings" (seed: u64) with scenarios {
-  session = worlds.generate_planned_session(seed)
+  session = sessions.generate(seed, :starts)
   with_tool(() => {
     command = set_up(session)
     without = report_of(command).text

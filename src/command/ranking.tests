@@ -1,6 +1,6 @@
 // The ranked report that --every gives.
 import server/scenarios { write_file }
-import ../worlds { Session }
+import ../sessions { Session }
 import ./helpers { cells, journey, report_of, set_up, three_qualities, with_tool }
 
 test "with --every, a trace gets its totals and a ranking, and nothing else" with scenarios {
@@ -129,7 +129,7 @@ test "a viewing that never starts is all waiting" with scenarios {
 }
 
 test "a worst start, given to --start, shows the same stalled time" (seed: u64) with scenarios {
-  drawn = each(worlds.generate_planned_session(seed), worlds.generate_session_with_latency(seed))
+  drawn = sessions.generate(seed, each(:starts, :latency))
   with_tool(() => {
     text = report_of(set_up(Session { ..drawn, interval: drawn.interval else 777 })).text
     var file = "", ranked_rows = 0
