@@ -3,7 +3,8 @@
 import server/scenarios { CommandResult, run_command, write_file }
 import ../main
 import ../model_policy
-import ../sessions { Session }
+import ../model_report
+import ../sessions { Focus, Session }
 
 // The machine starts with no files.
 pub fn with_tool(scene: fn()) { scenarios.run(main.main, autostart: false, files: [], scene) }
@@ -81,4 +82,12 @@ pub fn set_up(session: Session) -> Text {
   if session.gives_latency { command.add(" --latency {settings.latency}ms") }
   if session.is_summary { command.add(" --summary") }
   "{command} --min-buffer {settings.min_buffer}ms --max-buffer {settings.max_buffer}ms"
+}
+
+pub fn expect_slow_players_report(seed: u64, focus: Focus) {
+  session = sessions.generate(seed, focus)
+  with_tool(() => {
+    expect run_command(set_up(session))
+      == CommandResult { exit_code: 0, stdout: model_report.report(session) }
+  })
 }
