@@ -23,10 +23,16 @@ expect_row 'speed 0.200 s 2 35.681 s 2.639 s 7 3,275 kbps 166.480 s viewer'
 expect_row 'Stall 1 of 1 with speed,abandon: at 180.639 s for 10.118 s'
 expect_balanced 12
 
+echo "the rows of the examples that README.md shows"
+sed -n '/^## The three files/,/^## Comparing/s/^    //p' "$examples/../README.md" > shown
+[ -s shown ]
+cat "$examples/film.csv" "$examples/tunnel.csv" "$examples/viewer.csv" > out
+if grep -vxFf out shown; then echo "those rows aren't in the examples"; exit 1; fi
+
 echo "the report that README.md shows"
 "$PROGRAM" "$examples/film.csv" "$examples/tunnel.csv" --viewer "$examples/viewer.csv" \
   -p speed -p speed,abandon --lead-up 2 > out
-sed -n '/^Part of what that prints/,/^With several/s/^    //p' "$examples/../README.md" > shown
+sed -n '/^Here is part of what that prints/,/^Each row/s/^    //p' "$examples/../README.md" > shown
 [ -s shown ]
 if grep -vxFf out shown; then echo "those lines aren't printed"; exit 1; fi
 
